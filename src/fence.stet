@@ -1,0 +1,58 @@
+// One row of pickets, which runs beside the road for the whole lap.
+import ./paint { Paint, Spot }
+import ./road { Distance, Sight }
+
+pub const min_spacing = 2
+pub const max_spacing = 400
+pub const min_height = 20
+pub const max_height = 500
+pub const max_lean = 100
+pub const max_openness = 50
+
+// From the start of one picket to the start of the next.
+pub type Spacing = Int where min_spacing <= it <= max_spacing
+pub type Height = Int where min_height <= it <= max_height
+
+// How far a picket's top is ahead of its foot, as a percentage of its height.
+pub type Lean = Int where -max_lean <= it <= max_lean
+
+// The gap's share of the spacing, in sixtieths, so that a half, a third and so on to a sixth are
+// all exact.
+pub type Openness = Int where 0 <= it <= max_openness
+
+pub data Fence {
+  distance: Distance,
+  spacing: Spacing,
+  height: Height,
+  openness: Openness = 30,
+  lean: Lean = 0,
+  paint: Paint = :plain(:white),
+}
+
+// A white fence that looks the same size from the road at any distance.
+pub fn Fence.new(distance: Distance) -> Fence {
+  Fence { distance, spacing: 4 * distance, height: road.eye_height + 10 * distance }
+}
+
+pub fn Fence.gap(self) -> Int { @spacing * @openness / 60 }
+
+// Returns where the line of sight meets a picket, or none if it gets past the fence.
+pub fn Fence.spot_on(self, sight: Sight) -> Spot? {
+  height = sight.height(@distance)
+  if not (0 <= height < @height) { return none }
+
+  // Follow the lean down to the ground, where each spacing is a gap and then a picket.
+  foot = road.wrap(sight.along(@distance) - (height * @lean).floor_div(100))
+  across = foot % @spacing - @gap()
+  if across < 0 or height >= @top(across) { return none }
+  Spot { picket: foot / @spacing, height }
+}
+
+// How tall a picket is, this far across it. Pickets are pointed, unless they're boards that touch.
+fn Fence.top(self, across: Int) -> Int {
+  require 0 <= across < max_spacing
+
+  if @openness == 0 { return @height }
+  width = @spacing - @gap()
+  @height - (2 * across + 1 - width).abs() / 2
+}
