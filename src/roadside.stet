@@ -1,0 +1,100 @@
+// All of the fences, and which of them a line of sight meets first.
+import ./fence { Fence }
+import ./paint { Spot }
+import ./road { Distance, Sight }
+
+pub type Roadside { pub readonly fences: List<Fence> = [] }
+  // The fences are in order, nearest first, and no two stand in the same place.
+  claim every far in 0..@fences.size {
+    every near in 0..far { @fences[near].distance < @fences[far].distance }
+  }
+
+// A spot on the fence that has this index.
+pub data Hit { index: Size, spot: Spot }
+
+pub type Direction = nearer | farther
+
+pub fn Roadside.of(fences: [Fence]) -> Roadside {
+  var roadside = Roadside {}
+
+  // allow(slow-guard): there are only 14 places for a fence.
+  for fence in fences { _ = roadside.plant(fence) }
+  roadside
+}
+
+pub fn Roadside.nearest(self, sight: Sight) -> Hit? {
+  // The country shows only where no picket is in the way.
+  claim (result is none) == every fence in @fences { fence.spot_on(sight) is none }
+
+  // What shows is a picket on this line of sight, and no picket on it is nearer.
+  claim if result is some(hit) {
+    hit.index < @fences.size
+      and @fences[hit.index].spot_on(sight) == hit.spot
+      and every fence in @fences {
+        if fence.spot_on(sight) is not none { @fences[hit.index].distance <= fence.distance }
+      }
+  }
+
+  for index, fence in @fences {
+    if fence.spot_on(sight) is some(spot) { return Hit { index, spot } }
+  }
+
+  none
+}
+
+pub fn Roadside.is_free(self, distance: Distance) -> Bool {
+  @fences.all(fence => fence.distance != distance)
+}
+
+// The first place with no fence, going that way from `start`.
+pub fn Roadside.next_free(self, start: Distance, direction: Direction) -> Distance? {
+  match direction {
+    :nearer => road.distances.last_where(distance => distance < start and @is_free(distance))
+    :farther => road.distances.first_where(distance => distance > start and @is_free(distance))
+  }
+}
+
+// Returns the new fence's index.
+pub fn Roadside.plant(edit self, take fence: Fence) -> Size {
+  require @is_free(fence.distance)
+
+  // Every other fence is left as it was.
+  claim result <= (old @fences).size
+  claim @fences == (old @fences)[..result] + [old fence] + (old @fences)[result..]
+
+  index = @fences.find_where(other => other.distance > fence.distance) else @fences.size
+  @fences.insert(index, fence)
+  index
+}
+
+pub fn Roadside.remove(edit self, index: Size) -> Fence {
+  require index < @fences.size
+
+  @fences.remove(index)
+}
+
+// Returns the fence's new index.
+pub fn Roadside.move(edit self, index: Size, distance: Distance) -> Size {
+  require index < @fences.size, @is_free(distance)
+
+  // Only its distance changes, and every other fence is left as it was.
+  claim result < @fences.size and @fences[result] == Fence { ..(old @fences)[index], distance }
+  claim without(@fences, result) == without(old @fences, index)
+
+  fence = @remove(index)
+
+  // allow(slow-guard): there are only 14 places for a fence.
+  @plant(Fence { ..fence, distance })
+}
+
+spec fn without(fences: [Fence], index: Int) -> [Fence] {
+  require 0 <= index < fences.size
+
+  fences[..index] + fences[index + 1..]
+}
+
+pub fn Roadside.rebuild(edit self, index: Size, take fence: Fence) {
+  require index < @fences.size, fence.distance == @fences[index].distance
+
+  @fences[index] = fence
+}
