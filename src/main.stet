@@ -9,7 +9,7 @@ import extra/term_ui as ui
 import ./app { App }
 import ./view
 
-// Counts key presses.
+// Plant picket fences beside an endless drive, and watch them ripple.
 data Options is cli.Cli {}
 
 // How long the program has to finish after a signal such as SIGTERM.
@@ -18,7 +18,8 @@ const time_to_stop = 5s
 // Takes over the terminal, runs the view until it ends, and then puts the terminal back.
 fn run_on_screen(edit app: App) -> ui.Ending {
   (ending, received) = terminal.full_screen(time_to_stop, screen => with ScreenIo = screen.io() {
-    ui.run(edit app, (edit draft, edit provider) => with ui.View = edit provider {
+    options = ui.Options { uses_mouse: false, uses_alt: false }
+    ui.run(edit app, options, (edit draft, edit provider) => with ui.View = edit provider {
       view.show(edit draft)
     })
   })
@@ -35,7 +36,6 @@ fn main() -> u8 {
     return io.report(1, "fences: can't use the terminal: {e}")
   }
 
-  // Save the user's work however it ended, but act on what they chose only after a quit.
   match ending {
     :quit => 0
     :interrupted => 130  // as a shell reports Ctrl-C

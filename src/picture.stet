@@ -1,0 +1,39 @@
+// The view from the window. It follows from the fences and the road position alone.
+import colors { Color, rgb }
+import extra/tui { Frame, Style }
+import ./road { Position, Sight }
+import ./roadside { Roadside }
+
+pub fn color_seen(roadside: Roadside, sight: Sight) -> Color uses nothing {
+  hit = roadside.nearest(sight) else return backdrop(sight)
+  roadside.fences[hit.index].paint.pigment_at(hit.spot).color
+}
+
+fn backdrop(sight: Sight) -> Color {
+  if sight.row < 0 { rgb(50, 100, 50) } else { rgb(50, 100, 170) }
+}
+
+// The line of sight through the upper half of a cell. The horizon is two fifths of the way up.
+fn sight_through(frame: Frame, position: Position, column: Int, row: Int) -> Sight {
+  rows_of_sky = frame.rows - frame.rows * 2 / 5
+  Sight { position, column: column - frame.columns / 2, row: 2 * (rows_of_sky - row) - 1 }
+}
+
+// Fills the frame, with two pixels in each cell.
+pub fn draw(edit frame: Frame, roadside: Roadside, position: Position) uses nothing {
+  for row in 0..frame.rows {
+    for column in 0..frame.columns {
+      sight = sight_through(frame, position, column, row)
+      upper = color_seen(roadside, sight)
+      lower = color_seen(roadside, Sight { ..sight, row: sight.row - 1 })
+      background = on_terminal(lower)
+      if upper == lower {
+        frame.put(column, row, " ", Style { background })
+      } else {
+        frame.put(column, row, "▀", Style { color: on_terminal(upper), background })
+      }
+    }
+  }
+}
+
+pub fn on_terminal(color: Color) -> tui.Color { :rgb(color.red(), color.green(), color.blue()) }

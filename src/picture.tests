@@ -1,0 +1,16 @@
+import ./fence { Fence }
+import ./paint { Pigment }
+
+test "each half of a cell shows its own line of sight" {
+  // The red fence ends just above the horizon, halfway up a cell.
+  low = Fence { distance: 3, spacing: 12, height: 91, openness: 0, paint: :plain(:red) }
+  tall = Fence { distance: 4, spacing: 12, height: 500, openness: 0, paint: :plain(:blue) }
+  var frame = Frame.new((4, 5))
+  draw(edit frame, Roadside.of([tall, low]), 0)
+
+  (red, blue) = (on_terminal(Pigment.red.color), on_terminal(Pigment.blue.color))
+  rows = frame.runs()
+  expect rows[1] == [tui.Run { text: "    ", style: Style { background: blue } }]
+  expect rows[2] == [tui.Run { text: "▀▀▀▀", style: Style { color: blue, background: red } }]
+  expect rows[3] == [tui.Run { text: "    ", style: Style { background: red } }]
+}
