@@ -1,16 +1,14 @@
 // The view from the window. It follows from the fences and the road position alone.
 import colors { Color, rgb }
 import extra/tui { Frame, Style }
+import ./country
 import ./road { Position, Sight }
 import ./roadside { Roadside }
 
 pub fn color_seen(roadside: Roadside, sight: Sight) -> Color uses nothing {
-  hit = roadside.nearest(sight) else return backdrop(sight)
-  roadside.fences[hit.index].paint.pigment_at(hit.spot).color
-}
-
-fn backdrop(sight: Sight) -> Color {
-  if sight.row < 0 { rgb(50, 100, 50) } else { rgb(50, 100, 170) }
+  hit = roadside.nearest(sight) else return country.color_seen(sight)
+  fence = roadside.fences[hit.index]
+  country.through_haze(fence.paint.pigment_at(hit.spot).color, fence.distance)
 }
 
 // The line of sight through the upper half of a cell. The horizon is two fifths of the way up.

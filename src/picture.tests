@@ -8,7 +8,8 @@ test "each half of a cell shows its own line of sight" {
   var frame = Frame.new((4, 5))
   draw(edit frame, Roadside.of([tall, low]), 0)
 
-  (red, blue) = (on_terminal(Pigment.red.color), on_terminal(Pigment.blue.color))
+  red = on_terminal(country.through_haze(Pigment.red.color, 3))
+  blue = on_terminal(country.through_haze(Pigment.blue.color, 4))
   rows = frame.runs()
   expect rows[1] == [tui.Run { text: "    ", style: Style { background: blue } }]
   expect rows[2] == [tui.Run { text: "▀▀▀▀", style: Style { color: blue, background: red } }]

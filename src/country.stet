@@ -1,0 +1,138 @@
+// What's behind the fences: a meadow, farms, hills and the sky. It's evening, so that white pickets
+// stand out against all of it.
+import colors { Color, rgb }
+import math { tau }
+import ./road { Sight }
+
+// How many meters away each layer is. They all divide the lap, so each loops with no seam.
+const farm_distance = 40
+const hill_distance = 90
+const cloud_distance = 144
+const mountain_distance = 180
+
+const haze = rgb(112, 122, 170)
+const leaves = rgb(24, 66, 44)
+
+const oak: List<Text> = [
+  "   llLL   ", " llllLLLL ", "lllllllLLl", "llllllllll", " llllllll ", "    tt    ", "    tt    ",
+]
+
+const poplar: List<Text> = [" L ", " L ", "llL", "llL", "llL", "lll", "lll", "lll", " l ", " t "]
+
+const barn: List<Text> = [
+  "    sss    ", "  ssbbbss  ", "ssbbbwbbbss", " bbbbbbbbb ", " bbbtttbbb ", " bbbtttbbb ",
+]
+
+const cloud: List<Text> = ["      cccc        ", "   ccccccccc ccc  ", "cccccccccccccccccc"]
+
+table art_color(letter: u8) -> Color? {
+  'l'  => leaves
+  'L'  => rgb(44, 96, 56)
+  't'  => rgb(56, 38, 32)
+  'b'  => rgb(150, 52, 44)
+  's'  => rgb(50, 46, 60)
+  'w'  => rgb(255, 214, 120)
+  'c'  => rgb(150, 136, 184)
+  else => none
+}
+
+// The farmland is divided into plots this many pixels wide, each of which may have a landmark.
+const plot_width = 12
+const cloud_spacing = 50
+
+pub fn color_seen(sight: Sight) -> Color {
+  if sight.row < 0 { return meadow(sight) }
+  if farms(sight) is some(color) { return color }
+  if is_below_ridge(sight, hill_distance, 5.0) { return rgb(52, 92, 92) }
+  if is_below_ridge(sight, mountain_distance, 9.0) { return rgb(62, 66, 116) }
+  clouds(sight) else sky(sight)
+}
+
+// How a color looks from this far away.
+pub fn through_haze(color: Color, distance: road.Distance) -> Color {
+  mix(color, haze, 2 * distance)
+}
+
+fn meadow(sight: Sight) -> Color {
+  require sight.row < 0
+
+  distance = road.eye_height.ceil_div(-sight.row)
+  patch = noise(column_in_layer(sight, distance), sight.row)
+  if patch % 89 == 0 { return rgb(196, 180, 84) }
+  grass = if patch % 7 == 0 { rgb(48, 98, 46) } else { rgb(38, 82, 40) }
+  mix(grass, rgb(96, 128, 64), distance)
+}
+
+fn farms(sight: Sight) -> Color? {
+  if sight.row == 0 { return leaves }
+  column = column_in_layer(sight, farm_distance)
+  (across, up) = (column % plot_width, sight.row - 1)
+  match noise(column / plot_width, 0) % 9 {
+    0 | 1 => art_pixel(oak, across, up)
+    2 | 3 => art_pixel(poplar, across % 6, up)
+    4 => art_pixel(barn, across, up)
+    else => none
+  }
+}
+
+fn is_below_ridge(sight: Sight, distance: Int, height: F64) -> Bool {
+  angle = tau * F64(column_in_layer(sight, distance) * distance) / F64(road.lap)
+  F64(sight.row) < height * (1.0 + 0.4 * (5.0 * angle).sin() + 0.2 * (12.0 * angle).cos())
+}
+
+fn clouds(sight: Sight) -> Color? {
+  column = column_in_layer(sight, cloud_distance)
+  number = column / cloud_spacing
+  base = if number % 2 == 0 { 16 + number } else { 24 + 4 * number }
+  art_pixel(cloud, column % cloud_spacing, sight.row - base)
+}
+
+fn sky(sight: Sight) -> Color {
+  // The sun is too far away to move.
+  if (sight.column + 24).pow(2) + (sight.row - 16).pow(2) <= 12 { return rgb(255, 196, 110) }
+  mix(haze, rgb(30, 48, 112), min(sight.row * 3, 100))
+}
+
+// Which of a layer's own columns the line of sight meets.
+fn column_in_layer(sight: Sight, distance: Int) -> Int {
+  road.wrap(sight.position + sight.column * distance) / distance
+}
+
+// The pixel at this offset from the art's lower left corner, if it's painted.
+fn art_pixel(art: [Text], across: Int, up: Int) -> Color? {
+  line = try art.get(art.size - 1 - up)
+  art_color(try line.get(across))
+}
+
+// A number that looks random, but is always the same for the same place.
+fn noise(x: Int, y: Int) -> Size {
+  seed = u32.wrap(x) *% 374_761_393 +% u32.wrap(y) *% 668_265_263
+  ((seed ^ (seed >> 13)) *% 1_274_126_177) >> 16
+}
+
+fn mix(from: Color, to: Color, percent: Int) -> Color {
+  require 0 <= percent <= 100
+
+  rgb(
+    mix_channel(from.red(), to.red(), percent),
+    mix_channel(from.green(), to.green(), percent),
+    mix_channel(from.blue(), to.blue(), percent),
+  )
+}
+
+fn mix_channel(from: Int, to: Int, percent: Int) -> u8 { u8(from + (to - from) * percent / 100) }
+
+test "every line of sight sees something" (sight: Sight) { expect color_seen(sight).alpha() == 255 }
+
+test "the layers loop with no seam, and no landmark or cloud is cut by the start line" {
+  expect road.lap % each(hill_distance, mountain_distance) == 0
+  expect road.lap % (farm_distance * plot_width) == 0
+  expect road.lap % (cloud_distance * cloud_spacing) == 0
+}
+
+test "the farms slide left by a pixel as the car goes 40 cm" (position: road.Position, column: i8) {
+  for row in 0..12 {
+    later = Sight { position: road.wrap(position + 40), column: Int(column) - 1, row }
+    expect farms(later) == farms(Sight { position, column, row })
+  }
+}
