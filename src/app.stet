@@ -1,10 +1,65 @@
 // The toy's state, and what the user can do to it. This module knows nothing about the screen.
 import ./car { Car }
-import ./fence { Fence }
-import ./roadside { Roadside }
+import ./fence { Adjustment, Fence }
+import ./road { Distance }
+import ./roadside { Direction, Roadside }
 
-pub type App { pub car: Car = Car {}, pub readonly roadside: Roadside }
+const first_distance = 8
+
+// What the user is told until the next key.
+pub type Notice = refusal(Text)
+
+pub type App {
+  pub car: Car = Car {},
+  pub notice: Notice? = none,
+  pub readonly roadside: Roadside,
+  pub readonly selected: Size = 0,  // an index into the fences
+}
+  // If there are any fences, one of them is selected.
+  claim @selected < max(@roadside.fences.size, 1)
 
 pub fn App.new() -> App {
   App { roadside: Roadside.of([Fence.new(8), Fence { ..Fence.new(10), spacing: 46 }]) }
 }
+
+pub fn App.selected_fence(self) -> Fence? { @roadside.fences.get(@selected) }
+
+pub fn App.select(edit self, direction: Direction) {
+  match direction {
+    :nearer => if @selected > 0 { @selected -= 1 }
+    :farther => if @selected + 1 < @roadside.fences.size { @selected += 1 }
+  }
+}
+
+pub fn App.plant(edit self) {
+  distance = @place_to_plant() else return @refuse("Every row has a fence in it already.")
+  @selected = @roadside.plant(Fence.new(distance))
+}
+
+// Behind the selected fence if there's room, and otherwise in front of it.
+fn App.place_to_plant(self) -> Distance? {
+  fence = @selected_fence() else return first_distance
+  @roadside.next_free(fence.distance, :farther) else @roadside.next_free(fence.distance, :nearer)
+}
+
+pub fn App.pull_up(edit self) {
+  if @roadside.fences.is_empty() { return }
+  _ = @roadside.remove(@selected)
+  @selected = max(@selected - 1, 0)
+}
+
+pub fn App.move(edit self, direction: Direction) {
+  fence = @selected_fence() else return
+  distance = @roadside.next_free(fence.distance, direction)
+    else return @refuse("There's no free row any {direction}.")
+
+  @selected = @roadside.move(@selected, distance)
+}
+
+pub fn App.adjust(edit self, adjustment: Adjustment) {
+  var fence = @selected_fence() else return
+  fence.adjust(adjustment)
+  @roadside.rebuild(@selected, fence)
+}
+
+fn App.refuse(edit self, reason: Str) { @notice = :refusal(reason) }

@@ -56,3 +56,19 @@ fn Fence.top(self, across: Int) -> Int {
   width = @spacing - @gap()
   @height - (2 * across + 1 - width).abs() / 2
 }
+
+// How much one key press changes a setting.
+pub type Step = Int where -10 <= it <= 10
+
+pub type Adjustment = spacing(Step) | openness(Step) | lean(Step) | height(Step) | repaint
+
+// Like a dial, each setting stops at the end of its range.
+pub fn Fence.adjust(edit self, adjustment: Adjustment) {
+  match adjustment {
+    :spacing(step) => @spacing = (@spacing + step).clamp(min_spacing, max_spacing)
+    :openness(step) => @openness = (@openness + step).clamp(0, max_openness)
+    :lean(step) => @lean = (@lean + step).clamp(-max_lean, max_lean)
+    :height(step) => @height = (@height + step).clamp(min_height, max_height)
+    :repaint => @paint = @paint.next()
+  }
+}

@@ -26,7 +26,26 @@ pub fn Paint.pigment_at(self, spot: Spot) -> Pigment {
   }
 }
 
+pub fn Paint.title(self) -> Text {
+  match self {
+    :plain(pigment) => pigment.name
+    :rainbow => "rainbow"
+  }
+}
+
+// The paint that the paint key changes this one to.
+pub fn Paint.next(self) -> Paint {
+  :plain(pigment) = self else return :plain(:white)
+  if Pigment.all.get(Int(pigment) + 1) is some(next) { :plain(next) } else { :rainbow }
+}
+
 test "a rainbow gives each picket the next color" {
   painted = [0, 1, 5, 6].map(picket => Paint.rainbow.pigment_at(Spot { picket, height: 0 }))
   expect painted == [:red, :orange, :pink, :red]
+}
+
+test "the paints go round in a circle" {
+  expect Paint.plain(:white).next() == :plain(:yellow)
+  expect Paint.plain(:black).next() == :rainbow
+  expect Paint.rainbow.next() == :plain(:white)
 }

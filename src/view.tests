@@ -1,5 +1,9 @@
 // A Session runs the view with no terminal.
-import extra/tui
+
+const up = "\x1b[A"
+const down = "\x1b[B"
+const right = "\x1b[C"
+const left = "\x1b[D"
 
 type Toy { app: App = App.new(), session: ui.Session = ui.Session.new((80, 24)) }
 
@@ -63,4 +67,44 @@ test "a position gives the same picture by driving, creeping, reversing or going
   lapped.app.car.position = 43_190
   lapped.wait(15)
   expect lapped.window() == driven.window()
+}
+
+test "each setting of the selected fence has a pair of keys" {
+  expect screen_after("")
+    .contains("spacing 32 cm   gap 16 cm   lean 0%   height 170 cm   paint white")
+  expect screen_after("{right}>]/tp")
+    .contains("spacing 43 cm   gap 25 cm   lean 5%   height 180 cm   paint yellow")
+  expect screen_after("{left}<[\\s").contains("spacing 21 cm   gap 8 cm   lean -5%   height 160 cm")
+  expect screen_after(">{up}").contains("spacing 46 cm")
+}
+
+test "settings stop at the ends of their ranges" {
+  var toy = Toy { session: ui.Session.new((80, 8)) }
+  expect toy.press(">]/t".repeat(45))
+    .contains("spacing 400 cm   gap 333 cm   lean 100%   height 500 cm")
+  expect toy.press("<[\\s".repeat(50))
+    .contains("spacing 2 cm   gap 0 cm   lean -100%   height 20 cm")
+}
+
+test "fences are picked, planted, moved and pulled up" {
+  expect screen_after("{up}{up}").contains("Fences at 8 [10] m")
+  expect screen_after("{up}{down}{down}").contains("Fences at [8] 10 m")
+  expect screen_after("nn").contains("Fences at 8 9 10 [12] m")
+  expect screen_after("ff").contains("Fences at 10 [12] m")
+  expect screen_after("c").contains("Fences at [6] 10 m")
+  expect screen_after("{up}x").contains("Fences at [8] m")
+}
+
+test "with no fences, only planting does anything" {
+  expect screen_after("xxxfp{up}{left}").contains("No fences")
+  expect screen_after("xxxn").contains("Fences at [8] m")
+}
+
+test "a refusal is explained until the next key" {
+  expect screen_after("ccccc").contains("There's no free row any nearer.")
+  expect not screen_after("ccccc ").contains("no free row")
+
+  full = screen_after("n".repeat(13))
+  expect full.contains("Every row has a fence in it already.")
+  expect full.contains("Fences at [3] 4 5 6 8 9 10 12 15 16 18 20 24 30 m")
 }

@@ -1,0 +1,51 @@
+// The lines below the window, which describe the car and the fences.
+import extra/term_ui as ui
+import extra/tui { Run, Style }
+import ./app { App }
+import ./car { Car }
+import ./fence { Fence }
+
+// Its height is fixed, so that the window doesn't jump when a message comes or goes.
+pub fn show(app: App) {
+  ui.row(gap: 1, () => {
+    ui.styled_text(fence_tabs(app), wraps: false, width: :fill)
+    ui.label(describe_car(app.car))
+  })
+
+  ui.label(if app.selected_fence() is some(fence) { describe_fence(fence) } else { " " })
+  ui.column(height: :fixed(2), () => match app.notice {
+    some(:refusal(reason)) => ui.text(reason, style: Style { color: :yellow, bold: true })
+    none => ui.text(commentary(app), style: Style { color: :cyan })
+  })
+}
+
+fn fence_tabs(app: App) -> List<Run> {
+  if app.roadside.fences.is_empty() { return [Run { text: "No fences" }] }
+  var runs: List<Run> = [Run { text: "Fences at" }]
+  for index, fence in app.roadside.fences {
+    runs.push(
+      if index == app.selected {
+        Run { text: " [{fence.distance}]", style: Style { bold: true } }
+      } else {
+        Run { text: " {fence.distance}" }
+      }
+    )
+  }
+
+  runs.push(Run { text: " m" })
+  runs
+}
+
+fn describe_car(car: Car) -> Text {
+  motion = if car.is_parked { "parked" } else { "speed {car.speed}" }
+  "{motion} at {car.position / 100}.{(car.position % 100).zero_pad(2)} m"
+}
+
+fn describe_fence(fence: Fence) -> Text {
+  "spacing {fence.spacing} cm   gap {fence.gap()} cm   lean {fence.lean}%   "
+    + "height {fence.height} cm   paint {fence.paint.title()}"
+}
+
+fn commentary(app: App) -> Text {
+  if app.roadside.fences.size < 2 { "Ripples take two fences. Press n to plant one." } else { "" }
+}
