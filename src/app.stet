@@ -24,6 +24,12 @@ pub fn App.new() -> App {
 
 pub fn App.selected_fence(self) -> Fence? { @roadside.fences.get(@selected) }
 
+// The selected fence is paired with the one in front of it, or if it's the nearest, the one behind.
+// Returns the index of the nearer of the two.
+pub fn App.pair_index(self) -> Size? {
+  if @roadside.fences.size < 2 { none } else { max(@selected - 1, 0) }
+}
+
 pub fn App.select(edit self, direction: Direction) {
   match direction {
     :nearer => if @selected > 0 { @selected -= 1 }

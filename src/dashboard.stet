@@ -4,6 +4,7 @@ import extra/tui { Run, Style }
 import ./app { App }
 import ./car { Car }
 import ./fence { Fence }
+import ./ripple
 
 // Its height is fixed, so that the window doesn't jump when a message comes or goes.
 pub fn show(app: App) {
@@ -47,5 +48,6 @@ fn describe_fence(fence: Fence) -> Text {
 }
 
 fn commentary(app: App) -> Text {
-  if app.roadside.fences.size < 2 { "Ripples take two fences. Press n to plant one." } else { "" }
+  index = app.pair_index() else return "Ripples take two fences. Press n to plant one."
+  ripple.describe(app.roadside.fences[index], app.roadside.fences[index + 1])
 }

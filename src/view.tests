@@ -108,3 +108,11 @@ test "a refusal is explained until the next key" {
   expect full.contains("Every row has a fence in it already.")
   expect full.contains("Fences at [3] 4 5 6 8 9 10 12 15 16 18 20 24 30 m")
 }
+
+test "the dashboard describes the ripples of the selected fence and its neighbor" {
+  expect screen_after("").contains("8 m and 10 m: bands 30 columns apart run along")
+  expect screen_after("{up}<").contains("8 m and 10 m: bands 36 columns apart run backward")
+  expect screen_after("n").contains("8 m and 9 m: in tune")
+  expect screen_after("n{up}").contains("9 m and 10 m: bands")
+  expect screen_after("x").contains("Ripples take two fences.")
+}

@@ -1,0 +1,66 @@
+// What pattern two fences make together, so that the user can tell what their tuning does.
+import ./fence { Fence }
+
+// Which way the bands cross the window, compared with the pickets.
+pub table Drift | words: Str {
+  along         | "run along with the pickets"
+  still         | "stand still as the pickets pass"
+  backward      | "run backward, against the pickets"
+}
+
+pub data Bands { columns: Int, drift: Drift, is_slanted: Bool = false }
+
+pub type Ripple =
+  | bands(Bands)
+  | swell  // The spacings look the same from the road, and so do the leans.
+  | roll   // The spacings look the same, but the leans differ.
+  | no_gaps
+  | too_fine    // The screen has less than two columns for each picket.
+  | too_unlike  // A band would be under two pickets wide.
+
+pub fn between(near: Fence, far: Fence) -> Ripple {
+  if near.gap() == 0 or far.gap() == 0 { return :no_gaps }
+  if near.spacing < 2 * near.distance or far.spacing < 2 * far.distance { return :too_fine }
+
+  // A column crosses distance / spacing of a fence's pickets, and a band is as wide as it takes
+  // one fence to gain a picket on the other.
+  gain = near.distance * far.spacing - far.distance * near.spacing
+  is_slanted = near.lean * near.distance * far.spacing != far.lean * far.distance * near.spacing
+  if gain == 0 {
+    return if is_slanted { :roll } else { :swell }
+  }
+
+  columns = near.spacing * far.spacing / gain.abs()
+  if columns * near.distance < 2 * near.spacing or columns * far.distance < 2 * far.spacing {
+    return :too_unlike
+  }
+
+  // Bands run backward when the fence that looks finer is really the coarser one.
+  drift: Drift = match (gain * (far.spacing - near.spacing)).sign() {
+    1 => :along
+    0 => :still
+    else => :backward
+  }
+
+  :bands(Bands { columns, drift, is_slanted })
+}
+
+pub fn describe(near: Fence, far: Fence) -> Text {
+  pattern: Text = match between(near, far) {
+    :bands(bands) => {
+      kind = if bands.is_slanted { "slanted bands" } else { "bands" }
+      "{kind} {bands.columns} columns apart {bands.drift.words}"
+    }
+    :swell => "in tune, so the whole fence swells and fades at once"
+    :roll => "in tune and leaning, so level bands roll through the fence"
+    :no_gaps => "no ripples, since one has no gaps"
+    :too_fine => "pickets this close are finer than the screen, and only shimmer"
+    :too_unlike => {
+      in_tune = near.spacing * far.distance / near.distance
+      "too unlike for broad bands. A spacing of {near.spacing} cm at {near.distance} m "
+        + "looks like {in_tune} cm at {far.distance} m"
+    }
+  }
+
+  "{near.distance} m and {far.distance} m: {pattern}."
+}

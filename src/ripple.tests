@@ -1,0 +1,52 @@
+import ./road { Sight }
+
+const front = Fence { distance: 5, spacing: 100, height: 400 }
+
+fn behind(spacing: fence.Spacing) -> Fence { Fence { distance: 6, spacing, height: 400 } }
+
+test "widening the far fence's spacing goes through every pattern" {
+  expect between(front, behind(11)) == :too_fine
+  expect between(front, behind(50)) == :too_unlike
+  expect between(front, behind(96)) == :bands(Bands { columns: 80, drift: :along })
+  expect between(front, behind(100)) == :bands(Bands { columns: 100, drift: :still })
+  expect between(front, behind(108)) == :bands(Bands { columns: 180, drift: :backward })
+  expect between(front, behind(120)) == :swell
+  expect between(front, behind(135)) == :bands(Bands { columns: 180, drift: :along })
+  expect between(front, behind(300)) == :too_unlike
+}
+
+test "lean tilts the bands, and a wall has none" {
+  expect between(front, Fence { ..behind(120), lean: 10 }) == :roll
+  expect between(Fence { ..front, lean: 10 }, Fence { ..behind(120), lean: 10 }) == :swell
+  expect describe(front, Fence { ..behind(108), lean: 10 })
+    == "5 m and 6 m: slanted bands 180 columns apart run backward, against the pickets."
+  expect between(front, Fence { ..behind(108), openness: 0 }) == :no_gaps
+}
+
+// Measures the bands that are really seen. It sums the daylight on the horizon as a wave of this
+// length, and returns the wave's strength and how far right its crest is, in radians.
+fn daylight_wave(far: Fence, position: road.Position, columns: Int) -> (F64, F64) {
+  var cosines = 0.0, sines = 0.0
+  for column in 0..columns {
+    sight = Sight { position, column, row: 0 }
+    if front.spot_on(sight) is none and far.spot_on(sight) is none {
+      angle = (360.0 * F64(column) / F64(columns)).to_radians()
+      cosines += angle.cos()
+      sines += angle.sin()
+    }
+  }
+
+  ((cosines * cosines + sines * sines).sqrt() / F64(columns), sines.atan2(cosines))
+}
+
+test "the bands on the screen are as wide as is said, and move that way" {
+  far = behind(each(90, 96, 100, 108, 114, 135, 150))
+  :bands(bands) = between(front, far) else panic("no bands")
+  (strength, before) = daylight_wave(far, 1000, bands.columns)
+  (_, after) = daylight_wave(far, 1100, bands.columns)
+  expect strength > 0.08
+
+  // Pickets move left.
+  shift = (after - before).sin()
+  expect bands.drift == if shift < 0.0 { :along } else if shift > 0.0 { :backward } else { :still }
+}
