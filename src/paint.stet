@@ -1,28 +1,19 @@
-// The colors that pickets can be painted.
-import colors { Color, rgb }
+// How a fence is painted.
+import ./mural { Mural }
+import ./pigment { Pigment }
 
-pub table Pigment | color: Color {
-  white           | rgb(250, 246, 232)
-  yellow          | rgb(255, 208, 64)
-  orange          | rgb(250, 140, 48)
-  red             | rgb(220, 56, 56)
-  pink            | rgb(246, 140, 196)
-  blue            | rgb(72, 170, 255)
-  green           | rgb(110, 220, 100)
-  black           | rgb(20, 18, 26)
-}
+pub type Paint = plain(pigment.Pigment) | rainbow | mural(Mural)
 
-pub type Paint = plain(Pigment) | rainbow
-
-const rainbow: List<Pigment> = [:red, :orange, :yellow, :green, :blue, :pink]
+const rainbow: List<pigment.Pigment> = [:red, :orange, :yellow, :green, :blue, :pink]
 
 // A point on a picket. Pickets are numbered from the start line.
 pub data Spot { picket: Size, height: Size }
 
-pub fn Paint.pigment_at(self, spot: Spot) -> Pigment {
+pub fn Paint.pigment_at(self, spot: Spot) -> pigment.Pigment {
   match self {
     :plain(pigment) => pigment
     :rainbow => rainbow[spot.picket % rainbow.size]
+    :mural(mural) => mural.pigment_at(spot.picket, spot.height)
   }
 }
 
@@ -30,13 +21,14 @@ pub fn Paint.title(self) -> Text {
   match self {
     :plain(pigment) => pigment.name
     :rainbow => "rainbow"
+    :mural(_) => "picture"
   }
 }
 
 // The paint that the paint key changes this one to.
 pub fn Paint.next(self) -> Paint {
   :plain(pigment) = self else return :plain(:white)
-  if Pigment.all.get(Int(pigment) + 1) is some(next) { :plain(next) } else { :rainbow }
+  if pigment.Pigment.all.get(Int(pigment) + 1) is some(next) { :plain(next) } else { :rainbow }
 }
 
 test "a rainbow gives each picket the next color" {

@@ -1,5 +1,5 @@
 import ./fence { Fence }
-import ./paint { Pigment }
+import ./pigment
 
 test "each half of a cell shows its own line of sight" {
   // The red fence ends just above the horizon, halfway up a cell.
@@ -8,8 +8,8 @@ test "each half of a cell shows its own line of sight" {
   var frame = Frame.new((4, 5))
   draw(edit frame, Roadside.of([tall, low]), 0)
 
-  red = on_terminal(country.through_haze(Pigment.red.color, 3))
-  blue = on_terminal(country.through_haze(Pigment.blue.color, 4))
+  red = on_terminal(country.through_haze(pigment.Pigment.red.color, 3))
+  blue = on_terminal(country.through_haze(pigment.Pigment.blue.color, 4))
   rows = frame.runs()
   expect rows[1] == [tui.Run { text: "    ", style: Style { background: blue } }]
   expect rows[2] == [tui.Run { text: "▀▀▀▀", style: Style { color: blue, background: red } }]

@@ -1,0 +1,47 @@
+// The few tiny frames that the user draws.
+import ./pigment { Pigment }
+
+pub const width = 11
+pub const height = 8
+
+// With more, the slits would be too far apart for the eye to join them up.
+pub const max_frames = 6
+
+// Rows of dots, from the top down. The paper is black.
+pub data Drawing { dots: [[Pigment; width]; height] = [[:black; width]; height] }
+
+pub type Flipbook = List<Drawing> where 1 <= it.size <= max_frames
+
+// Reads frames that are set side by side, with a column between them. A letter is a pigment's
+// initial, and a dot is paper.
+fn from_art(rows: [Str; height]) -> Flipbook {
+  List.filled_by((rows[0].size + 1) / (width + 1), frame => {
+    var drawing = Drawing {}
+    for y in 0..height {
+      for x in 0..width {
+        letter = rows[y][frame * (width + 1) + x]
+        if letter == '.' { continue }
+        drawing.dots[y][x] = Pigment.all.first_where(pigment => pigment.name[0] == letter)
+          else panic("no pigment has that initial")
+      }
+    }
+
+    drawing
+  })
+}
+
+pub const gull: Flipbook = from_art([
+  ".ww.....ww. ........... ........... ...........",
+  ".www...www. ........... ........... ..ww...ww..",
+  "..www.www.. www.....www ........... .wwww.wwww.",
+  "...wwwww... wwwwwwwwwww ....www.... ww.wwwww.ww",
+  "....wow.... ..wwwowww.. ..wwwowww.. w...wow...w",
+  ".....o..... .....o..... .www.o.www. .....o.....",
+  "........... ........... .ww.....ww. ...........",
+  "........... ........... ..w.....w.. ...........",
+])
+
+test "art is read into frames" {
+  expect gull.size == 4
+  expect gull[0].dots[0][..3] == [:black, :white, :white] and gull[3].dots[5][5] == :orange
+}

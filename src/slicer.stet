@@ -1,0 +1,80 @@
+// Turns two fences into an animation: the far one into a mural, and the near one into its slats.
+//
+// Each of the mural's pickets is one pixel wide. With n frames, the slats leave a slit of one pixel
+// in every n, so the slits uncover one frame's pickets at a time. The slats pass faster than the
+// mural does, which moves the slits on to the next frame.
+import ./fence { Fence, Height }
+import ./flipbook { Flipbook }
+import ./mural { Mural }
+import ./road { Distance }
+
+pub data Fit { slats: Fence, picture: Fence }
+
+pub type Misfit =
+  | one_frame
+  // Each fence moves a whole pixel at a time. Unless the mural only ever moves together with the
+  // slats, each move that it makes alone takes the animation back a frame.
+  | stutters
+  | too_tall(Int)
+
+// A dot is as tall as it's wide, up to three pixels, which is what a 24-row terminal has room for.
+fn dot_height(far: Distance, frame_count: Size) -> Int { min(frame_count, 3) * far }
+
+fn misfit(near: Distance, far: Distance, frame_count: Size) -> Misfit? {
+  height = flipbook.height * dot_height(far, frame_count)
+  if frame_count < 2 { return :one_frame }
+  if height > fence.max_height { return :too_tall(height) }
+  if far % near != 0 { return :stutters }
+  none
+}
+
+pub fn fit(near: Distance, far: Distance, frames: Flipbook) -> Fit {
+  require near < far
+
+  if misfit(near, far, frames.size) is some(reason) { fail reason }
+  mural = Mural { frames, dot_height: dot_height(far, frames.size) }
+  height = flipbook.height * mural.dot_height
+  Fit {
+    slats: Fence {
+      distance: near,
+      spacing: frames.size * near,
+      openness: 60 / frames.size,
+      height: height_to_hide(near, far, height),
+      paint: :plain(:black),
+    },
+    picture: Fence { distance: far, spacing: far, openness: 0, height, paint: :mural(mural) },
+  }
+}
+
+// How tall slats have to be to cover a mural, with three pixels to spare for their points.
+fn height_to_hide(near: Distance, far: Distance, mural_height: Height) -> Int {
+  road.eye_height + ((mural_height - road.eye_height).floor_div(far) + 3) * near
+}
+
+pub fn explain(reason: Misfit, near: Distance, far: Distance, frame_count: Size) -> Text {
+  why = match reason {
+    :one_frame => return "One frame can't move. Draw at least two."
+    :stutters => "{far} m isn't a multiple of {near} m, so the frames would stutter back and forth."
+    :too_tall(height) => "at {far} m, {frame_count} frames need a fence {height} cm tall, and pickets stop at {fence.max_height} cm."
+  }
+
+  (better_near, better_far) = closest_fit(near, far, frame_count)
+  "Won't fit: {why} Fences at {better_near} m and {better_far} m would work."
+}
+
+// The distances that would fit with the least moving.
+fn closest_fit(near: Distance, far: Distance, frame_count: Size) -> (Distance, Distance) {
+  fitting = distance_pairs().filter(((a, b)) => misfit(a, b, frame_count) is none)
+  fitting.min_by(((a, b)) => (a - near).abs() + (b - far).abs())
+    else panic("3 m and 6 m fit two frames or more")
+}
+
+// Every pair of distances, with the nearer first.
+fn distance_pairs() -> List<(Distance, Distance)> {
+  var pairs = List<(Distance, Distance)>()
+  for index, far in road.distances {
+    for near in road.distances[..index] { pairs.push((near, far)) }
+  }
+
+  pairs
+}

@@ -1,0 +1,90 @@
+import ./flipbook { Drawing }
+import ./pigment { Pigment }
+import ./road { Position, Sight }
+import ./roadside { Roadside }
+
+// Frame n is filled with pigment n.
+fn numbered_frames(count: Size) -> Flipbook {
+  List.filled_by(count, n => Drawing { dots: [[Pigment.all[n]; 11]; 8] })
+}
+
+// The paint that shows through the slits, in one row of the window.
+fn through_slits(
+  roadside: Roadside,
+  position: Position,
+  row: Int,
+  first: Int,
+  end: Int,
+) -> List<Pigment> {
+  var seen = List<Pigment>()
+  for column in first..end {
+    if roadside.nearest(Sight { position, column, row }) is some(hit) and hit.index == 1 {
+      seen.push(roadside.fences[1].paint.pigment_at(hit.spot))
+    }
+  }
+
+  seen
+}
+
+fn Fit.planted(self) -> Roadside { Roadside.of([@slats, @picture]) }
+
+test "slat spacing follows from the distances and the number of frames" {
+  four = fit(6, 12, flipbook.gull)
+  expect four.slats.spacing == 24 and four.slats.gap() == 6 and four.picture.spacing == 12
+  five = fit(3, 9, numbered_frames(5))
+  expect five.slats.spacing == 15 and five.slats.gap() == 3 and five.picture.spacing == 9
+}
+
+test "the slits show a drawing whole, and the right way round" (drawing: Drawing) {
+  roadside = fit(5, 10, [drawing, Drawing {}, Drawing {}]).planted()
+
+  // The mural stands 9 pixels below the horizon, and is 24 tall.
+  for down in 0..24 {
+    expect through_slits(roadside, 0, 14 - down, 0, 33) == drawing.dots[down / 3]
+  }
+}
+
+test "every fit shows one frame at a time and plays them in order, even across the start line" {
+  count = each(2..=6)
+  for (near, far) in distance_pairs() {
+    if far % near != 0 or (far > 20 and count > 2) {
+      expect fit(near, far, numbered_frames(count)) fails _
+      continue
+    }
+
+    roadside = fit(near, far, numbered_frames(count)).planted()
+    var played = List<Int>()
+    for position in -200..200 {
+      // Of 13 slits, two may show the margin between one copy of the picture and the next.
+      seen = through_slits(roadside, road.wrap(position), 0, -6 * count, 7 * count)
+      inked = seen.filter(pigment => pigment != :black)
+      expect seen.size == 13 and inked.size >= 11 and inked.all(pigment => pigment == inked[0])
+      played.push(Int(inked[0]))
+    }
+
+    played.dedup()
+    expect played.size > count
+    for at in 1..played.size { expect played[at] == (played[at - 1] + 1) % count }
+  }
+}
+
+test "distances that are refused as stuttering really would stutter" {
+  frames = numbered_frames(4)
+  roadside = Roadside.of([fit(8, 16, frames).slats, fit(5, 10, frames).picture])
+  played = [0, 8, 10, 16].map(position => Int(through_slits(roadside, position, 0, 0, 4)[0]))
+  expect played == [0, 1, 0, 1]
+}
+
+test "a misfit says why, and what would work" {
+  expect fit(6, 12, numbered_frames(1)) fails :one_frame
+  expect fit(8, 10, flipbook.gull) fails :stutters
+  expect fit(4, 24, flipbook.gull) fails :too_tall(576)
+
+  expect explain(:one_frame, 6, 12, 1) == "One frame can't move. Draw at least two."
+  expect explain(:stutters, 8, 10, 4)
+    == "Won't fit: 10 m isn't a multiple of 8 m, so the frames would stutter back and forth. "
+      + "Fences at 5 m and 10 m would work."
+  expect explain(:too_tall(576), 4, 24, 4)
+    == "Won't fit: at 24 m, 4 frames need a fence 576 cm tall, and pickets stop at 500 cm. "
+      + "Fences at 4 m and 20 m would work."
+}
