@@ -1,19 +1,22 @@
 // The toy's state, and what the user can do to it. This module knows nothing about the screen.
 import ./car { Car }
 import ./fence { Adjustment, Fence }
+import ./flipbook { Flipbook }
 import ./road { Distance }
 import ./roadside { Direction, Roadside }
+import ./slicer
 
 const first_distance = 8
 
 // What the user is told until the next key.
-pub type Notice = refusal(Text)
+pub type Notice = news(Text) | refusal(Text)
 
 pub type App {
   pub car: Car = Car {},
   pub notice: Notice? = none,
   pub readonly roadside: Roadside,
   pub readonly selected: Size = 0,  // an index into the fences
+  pub readonly frames: Flipbook = flipbook.gull,
 }
   // If there are any fences, one of them is selected.
   claim @selected < max(@roadside.fences.size, 1)
@@ -66,6 +69,34 @@ pub fn App.adjust(edit self, adjustment: Adjustment) {
   var fence = @selected_fence() else return
   fence.adjust(adjustment)
   @roadside.rebuild(@selected, fence)
+}
+
+// Slices the frames onto the selected pair of fences. Returns false if they won't fit.
+pub fn App.slice(edit self) -> Bool {
+  // If they won't, the user is told why, and the fences stay as they were.
+  claim if not result { @notice is some(:refusal(_)) and @roadside == old @roadside }
+
+  index = @pair_index() else {
+    @refuse("A picture takes two fences: one to paint, and a nearer one to look through.")
+    return false
+  }
+
+  (near, far) = (@roadside.fences[index].distance, @roadside.fences[index + 1].distance)
+  frames = @frames
+  fit = slicer.fit(near, far, frames) catch reason {
+    @refuse(slicer.explain(reason, near, far, frames.size))
+    return false
+  }
+
+  @roadside.rebuild(index, fit.slats)
+  @roadside.rebuild(index + 1, fit.picture)
+  var news = "Sliced {frames.size} frames onto the fence at {far} m, with slats every {fit.slats.spacing} cm at {near} m."
+  if index > 0 {
+    news.add(" Fences in front of the slats may hide some of the picture.")
+  }
+
+  @notice = :news(news)
+  true
 }
 
 fn App.refuse(edit self, reason: Str) { @notice = :refusal(reason) }

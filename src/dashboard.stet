@@ -5,6 +5,7 @@ import ./app { App }
 import ./car { Car }
 import ./fence { Fence }
 import ./ripple
+import ./slicer
 
 // Its height is fixed, so that the window doesn't jump when a message comes or goes.
 pub fn show(app: App) {
@@ -15,6 +16,7 @@ pub fn show(app: App) {
 
   ui.label(if app.selected_fence() is some(fence) { describe_fence(fence) } else { " " })
   ui.column(height: :fixed(2), () => match app.notice {
+    some(:news(news)) => ui.text(news, style: Style { color: :green })
     some(:refusal(reason)) => ui.text(reason, style: Style { color: :yellow, bold: true })
     none => ui.text(commentary(app), style: Style { color: :cyan })
   })
@@ -49,5 +51,8 @@ fn describe_fence(fence: Fence) -> Text {
 
 fn commentary(app: App) -> Text {
   index = app.pair_index() else return "Ripples take two fences. Press n to plant one."
-  ripple.describe(app.roadside.fences[index], app.roadside.fences[index + 1])
+  near = app.roadside.fences[index]
+  far = app.roadside.fences[index + 1]
+  if far.paint is :mural(mural) { return slicer.describe(near, far, mural.frames) }
+  ripple.describe(near, far)
 }

@@ -16,9 +16,11 @@ pub type Direction = nearer | farther
 
 pub fn Roadside.of(fences: [Fence]) -> Roadside {
   var roadside = Roadside {}
+  for fence in fences {
+    if not roadside.is_free(fence.distance) { panic("two fences stand in the same place") }
+    _ = roadside.plant(fence)
+  }
 
-  // allow(slow-guard): there are only 14 places for a fence.
-  for fence in fences { _ = roadside.plant(fence) }
   roadside
 }
 
@@ -56,7 +58,7 @@ pub fn Roadside.next_free(self, start: Distance, direction: Direction) -> Distan
 
 // Returns the new fence's index.
 pub fn Roadside.plant(edit self, take fence: Fence) -> Size {
-  require @is_free(fence.distance)
+  proved require @is_free(fence.distance)
 
   // Every other fence is left as it was.
   claim result <= (old @fences).size
@@ -75,15 +77,14 @@ pub fn Roadside.remove(edit self, index: Size) -> Fence {
 
 // Returns the fence's new index.
 pub fn Roadside.move(edit self, index: Size, distance: Distance) -> Size {
-  require index < @fences.size, @is_free(distance)
+  require index < @fences.size
+  proved require @is_free(distance)
 
   // Only its distance changes, and every other fence is left as it was.
   claim result < @fences.size and @fences[result] == Fence { ..(old @fences)[index], distance }
   claim without(@fences, result) == without(old @fences, index)
 
   fence = @remove(index)
-
-  // allow(slow-guard): there are only 14 places for a fence.
   @plant(Fence { ..fence, distance })
 }
 

@@ -51,6 +51,32 @@ fn height_to_hide(near: Distance, far: Distance, mural_height: Height) -> Int {
   road.eye_height + ((mural_height - road.eye_height).floor_div(far) + 3) * near
 }
 
+// Says whether a mural is playing, and if not, how to tune it in.
+pub fn describe(near: Fence, far: Fence, frames: Flipbook) -> Text {
+  require near.distance < far.distance
+
+  wanted = fit(near.distance, far.distance, frames) catch reason {
+    return explain(reason, near.distance, far.distance, frames.size)
+  }
+
+  if is_spaced_like(far, wanted.picture) {
+    if is_spaced_like(near, wanted.slats) {
+      return "In tune: {frames.size} frames at {far.distance} m play through the slats at {near.distance} m."
+    }
+
+    if near.spacing != wanted.slats.spacing {
+      change = if near.spacing < wanted.slats.spacing { "Widen" } else { "Narrow" }
+      return "A picture is hiding at {far.distance} m. {change} the spacing at {near.distance} m to find it."
+    }
+  }
+
+  "The picture at {far.distance} m is out of tune. Enter slices your frames onto it afresh."
+}
+
+fn is_spaced_like(actual: Fence, wanted: Fence) -> Bool {
+  actual.spacing == wanted.spacing and actual.gap() == wanted.gap() and actual.lean == wanted.lean
+}
+
 pub fn explain(reason: Misfit, near: Distance, far: Distance, frame_count: Size) -> Text {
   why = match reason {
     :one_frame => return "One frame can't move. Draw at least two."

@@ -54,4 +54,5 @@ fn tend_fences(edit app: App) {
   if ui.is_pressed(:char('s')) { app.adjust(:height(-10)) }
   if ui.is_pressed(:char('t')) { app.adjust(:height(10)) }
   if ui.is_pressed(:char('p')) { app.adjust(:repaint) }
+  if ui.is_pressed(:enter) { _ = app.slice() }
 }

@@ -116,3 +116,26 @@ test "the dashboard describes the ripples of the selected fence and its neighbor
   expect screen_after("n{up}").contains("9 m and 10 m: bands")
   expect screen_after("x").contains("Ripples take two fences.")
 }
+
+test "Enter slices the frames onto the selected pair" {
+  sliced = "Sliced 4 frames onto the fence at 10 m, with slats every 20 cm at 5 m."
+  expect screen_after("cc\r").contains(sliced) and screen_after("cc{up}\r").contains(sliced)
+  expect not screen_after("cc\r").contains("may hide")
+  expect screen_after("cccn{up}\r").contains("may hide")
+}
+
+test "frames that won't fit are explained, and the fences are left alone" {
+  var toy = Toy {}
+  expect toy.press("\r").contains("Won't fit: 10 m isn't a multiple of 8 m")
+  expect toy.app.roadside == App.new().roadside
+  expect screen_after("x\r").contains("A picture takes two fences")
+}
+
+test "a picture can be tuned out and back in" {
+  var toy = Toy {}
+  expect toy.press("cc\r{right}").contains("Narrow the spacing at 5 m")
+  expect toy.press("{left}{left}").contains("Widen the spacing at 5 m")
+  expect toy.press(right).contains("In tune: 4 frames at 10 m play through the slats at 5 m.")
+  expect toy.press("/").contains("out of tune")
+  expect toy.press("c").contains("10 m isn't a multiple of 4 m")
+}
