@@ -31,17 +31,17 @@ fn from_art(rows: [Str; height]) -> Flipbook {
 }
 
 pub const gull: Flipbook = from_art([
-  ".ww.....ww. ........... ........... ...........",
-  ".www...www. ........... ........... ..ww...ww..",
-  "..www.www.. www.....www ........... .wwww.wwww.",
-  "...wwwww... wwwwwwwwwww ....www.... ww.wwwww.ww",
-  "....wow.... ..wwwowww.. ..wwwowww.. w...wow...w",
-  ".....o..... .....o..... .www.o.www. .....o.....",
-  "........... ........... .ww.....ww. ...........",
-  "........... ........... ..w.....w.. ...........",
+  ".ww.....ww. ........... ...........",
+  ".www...www. ........... ...........",
+  "..www.www.. www.....www ...........",
+  "...wwwww... wwwwwwwwwww ....www....",
+  "....wow.... ..wwwowww.. ..wwwowww..",
+  ".....o..... .....o..... .www.o.www.",
+  "........... ........... .ww.....ww.",
+  "........... ........... ..w.....w..",
 ])
 
 test "art is read into frames" {
-  expect gull.size == 4
-  expect gull[0].dots[0][..3] == [:black, :white, :white] and gull[3].dots[5][5] == :orange
+  expect gull.size == 3
+  expect gull[0].dots[0][..3] == [:black, :white, :white] and gull[2].dots[5][5] == :orange
 }

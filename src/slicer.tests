@@ -29,7 +29,7 @@ fn through_slits(
 fn Fit.planted(self) -> Roadside { Roadside.of([@slats, @picture]) }
 
 test "slat spacing follows from the distances and the number of frames" {
-  four = fit(6, 12, flipbook.gull)
+  four = fit(6, 12, numbered_frames(4))
   expect four.slats.spacing == 24 and four.slats.gap() == 6 and four.picture.spacing == 12
   five = fit(3, 9, numbered_frames(5))
   expect five.slats.spacing == 15 and five.slats.gap() == 3 and five.picture.spacing == 9
@@ -77,8 +77,8 @@ test "distances that are refused as stuttering really would stutter" {
 
 test "a misfit says why, and what would work" {
   expect fit(6, 12, numbered_frames(1)) fails :one_frame
-  expect fit(8, 10, flipbook.gull) fails :stutters
-  expect fit(4, 24, flipbook.gull) fails :too_tall(576)
+  expect fit(8, 10, numbered_frames(4)) fails :stutters
+  expect fit(4, 24, numbered_frames(4)) fails :too_tall(576)
 
   expect explain(:one_frame, 6, 12, 1) == "One frame can't move. Draw at least two."
   expect explain(:stutters, 8, 10, 4)

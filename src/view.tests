@@ -118,7 +118,7 @@ test "the dashboard describes the ripples of the selected fence and its neighbor
 }
 
 test "Enter slices the frames onto the selected pair" {
-  sliced = "Sliced 4 frames onto the fence at 10 m, with slats every 20 cm at 5 m."
+  sliced = "Sliced 3 frames onto the fence at 10 m, with slats every 15 cm at 5 m."
   expect screen_after("cc\r").contains(sliced) and screen_after("cc{up}\r").contains(sliced)
   expect not screen_after("cc\r").contains("may hide")
   expect screen_after("cccn{up}\r").contains("may hide")
@@ -135,7 +135,7 @@ test "a picture can be tuned out and back in" {
   var toy = Toy {}
   expect toy.press("cc\r{right}").contains("Narrow the spacing at 5 m")
   expect toy.press("{left}{left}").contains("Widen the spacing at 5 m")
-  expect toy.press(right).contains("In tune: 4 frames at 10 m play through the slats at 5 m.")
+  expect toy.press(right).contains("In tune: 3 frames at 10 m play through the slats at 5 m.")
   expect toy.press("/").contains("out of tune")
   expect toy.press("c").contains("10 m isn't a multiple of 4 m")
 }
