@@ -31,6 +31,10 @@ fn misfit(near: Distance, far: Distance, frame_count: Size) -> Misfit? {
 pub fn fit(near: Distance, far: Distance, frames: Flipbook) -> Fit {
   require near < far
 
+  // Nothing else is ever refused.
+  claim succeeds == (frames.size >= 2 and far % near == 0 and (frames.size == 2 or far <= 20))
+  claim never panics
+
   if misfit(near, far, frames.size) is some(reason) { fail reason }
   mural = Mural { frames, dot_height: dot_height(far, frames.size) }
   height = flipbook.height * mural.dot_height

@@ -1,0 +1,138 @@
+// Proofs that fences which the slicer has fitted play their frames properly.
+import ./flipbook { Flipbook }
+import ./mural
+import ./road { Distance, Position, Sight }
+import ./slicer
+
+// The frame that should show: one more for each pixel that the slats have gained on the mural.
+spec fn frame_at(position: Int, near: Int, far: Int, frame_count: Int) -> Int {
+  require near > 0, far > 0, frame_count > 0
+
+  (position / near - position / far).floor_mod(frame_count)
+}
+
+// With n frames, exactly every nth column of the mural is uncovered, from its foot to its top.
+pub proof fn slits_are_even(near: Distance, far: Distance, frames: Flipbook, sight: Sight) {
+  require near < far
+
+  claim if slicer.fit(near, far, frames) returns fit {
+    if 0 <= sight.height(far) < fit.picture.height {
+      fit.picture.spot_on(sight) is not none
+        and (fit.slats.spot_on(sight) is none)
+          == ((sight.position / near + sight.column).floor_mod(frames.size) == 0)
+    }
+  } by {
+    cases near
+    cases frames.size
+  }
+
+  counts_pixels(sight, near, frames.size)
+}
+
+// Whichever slit a line of sight passes through, it finds a dot of that one frame, or the margin.
+pub proof fn slits_show_one_frame(near: Distance, far: Distance, frames: Flipbook, sight: Sight) {
+  require near < far
+
+  claim if slicer.fit(near, far, frames) returns fit {
+    if fit.slats.spot_on(sight) is none and fit.picture.spot_on(sight) is some(spot) {
+      drawing = frames[frame_at(sight.position, near, far, frames.size)]
+      x = spot.picket / frames.size % mural.panel_width
+      y = flipbook.height - 1 - spot.height / (fit.picture.height / flipbook.height)
+      fit.picture.paint.pigment_at(spot)
+        == if x < flipbook.width { drawing.dots[y][x] } else { :black }
+    }
+  }
+
+  slits_are_even(near, far, frames, sight)
+  slit_finds_frame(sight, near, far, frames.size)
+}
+
+// A centimeter further on, even over the start line, the frame is the same one or the next.
+pub proof fn frames_play_in_order(
+  near: Distance,
+  far: Distance,
+  frames: Flipbook,
+  position: Position,
+) {
+  require near < far
+
+  claim if slicer.fit(near, far, frames) returns _ {
+    now = frame_at(position, near, far, frames.size)
+    next = frame_at((position + 1) % road.lap, near, far, frames.size)
+    next == now or next == (now + 1) % frames.size
+  }
+
+  if far % near == 0 { steps_by_one(position, near, far, frames.size) }
+}
+
+// Wrapping at the start line doesn't change a pixel's place in its group of `count`.
+proof fn counts_pixels(sight: Sight, distance: Distance, count: Int) {
+  require 1 <= count <= flipbook.max_frames
+
+  claim sight.along(distance) / distance % count
+      == (sight.position / distance + sight.column).floor_mod(count) by {
+    cases count
+  }
+
+  claim (sight.along(distance) % (count * distance) < distance)
+      == (sight.along(distance) / distance % count == 0) by {
+    cases distance
+    cases count
+  }
+
+  laps = (sight.position + sight.column * distance).floor_div(road.lap)
+  sixties = laps * (720 / distance)
+  prove sight.along(distance) / distance
+      == sight.position / distance + sight.column - 60 * sixties by {
+    cases distance
+  }
+
+  ignores_sixties(sight.position / distance + sight.column, sixties, count)
+}
+
+proof fn ignores_sixties(number: Int, sixties: Int, count: Int) {
+  require 1 <= count <= flipbook.max_frames
+
+  claim (number - 60 * sixties).floor_mod(count) == number.floor_mod(count) by { cases count }
+}
+
+proof fn slit_finds_frame(sight: Sight, near: Distance, far: Distance, count: Int) {
+  require 1 <= count <= flipbook.max_frames
+
+  claim if (sight.position / near + sight.column).floor_mod(count) == 0 {
+    (-(sight.along(far) / far)).floor_mod(count) == frame_at(sight.position, near, far, count)
+  } by {
+    cases count
+  }
+
+  counts_pixels(sight, far, count)
+}
+
+proof fn steps_by_one(position: Position, near: Distance, far: Distance, count: Int) {
+  require 1 <= count <= flipbook.max_frames, far % near == 0
+
+  claim {
+    now = frame_at(position, near, far, count)
+    next = frame_at((position + 1) % road.lap, near, far, count)
+    next == now or next == (now + 1) % count
+  } by {
+    cases count
+  }
+
+  gain = position / near - position / far
+  if position + 1 == road.lap {
+    sixties = 720 / near - 720 / far
+    prove gain == 60 * sixties by {
+      cases near
+      cases far
+    }
+
+    ignores_sixties(gain, sixties, count)
+  } else {
+    // The mural only moves when the slats do.
+    prove gain <= (position + 1) / near - (position + 1) / far <= gain + 1 by {
+      cases near
+      cases far
+    }
+  }
+}
