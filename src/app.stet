@@ -1,9 +1,9 @@
 // The toy's state, and what the user can do to it. This module knows nothing about the screen.
 import ./car { Car }
 import ./fence { Adjustment, Fence }
-import ./flipbook { Flipbook }
 import ./road { Distance }
 import ./roadside { Direction, Roadside }
+import ./sketchpad { Sketchpad, Stroke }
 import ./slicer
 
 const first_distance = 8
@@ -13,10 +13,11 @@ pub type Notice = news(Text) | refusal(Text)
 
 pub type App {
   pub car: Car = Car {},
+  pub is_drawing: Bool = false,
   pub notice: Notice? = none,
   pub readonly roadside: Roadside,
   pub readonly selected: Size = 0,  // an index into the fences
-  pub readonly frames: Flipbook = flipbook.gull,
+  pub readonly pad: Sketchpad = Sketchpad.new(),
 }
   // If there are any fences, one of them is selected.
   claim @selected < max(@roadside.fences.size, 1)
@@ -71,6 +72,10 @@ pub fn App.adjust(edit self, adjustment: Adjustment) {
   @roadside.rebuild(@selected, fence)
 }
 
+pub fn App.sketch(edit self, stroke: Stroke) {
+  @pad.apply(stroke) catch refusal { @refuse(refusal.explanation()) }
+}
+
 // Slices the frames onto the selected pair of fences. Returns false if they won't fit.
 pub fn App.slice(edit self) -> Bool {
   // If they won't, the user is told why, and the fences stay as they were.
@@ -82,7 +87,7 @@ pub fn App.slice(edit self) -> Bool {
   }
 
   (near, far) = (@roadside.fences[index].distance, @roadside.fences[index + 1].distance)
-  frames = @frames
+  frames = @pad.frames
   fit = slicer.fit(near, far, frames) catch reason {
     @refuse(slicer.explain(reason, near, far, frames.size))
     return false

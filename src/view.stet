@@ -4,10 +4,12 @@ import extra/tui { Style }
 import ./app { App }
 import ./car { Car }
 import ./dashboard
+import ./easel
 import ./picture
 
 const tick = 40ms
-const hints = "←→ spacing  ↑↓ pick  n plant  f c move  / \\ lean  p paint  q quit"
+const road_hints = "←→ spacing  ↑↓ pick  n plant  f c move  / \\ lean  p paint  d draw  q quit"
+const easel_hints = "←↑↓→ move  Space dot  p ink  Tab frame  n new  Enter slice  Esc back"
 
 // This runs again after every key or timer, so it changes the state only inside a handler.
 pub fn show(edit app: App) {
@@ -16,13 +18,24 @@ pub fn show(edit app: App) {
     false
   })
 
-  ui.canvas((edit frame) => picture.draw(edit frame, app.roadside, app.car.position))
-  dashboard.show(app)
-  ui.label(hints, style: Style { dim: true })
+  if app.is_drawing {
+    ui.canvas((edit frame) => easel.draw(edit frame, app.pad))
+    sketch(edit app)
+  } else {
+    ui.canvas((edit frame) => picture.draw(edit frame, app.roadside, app.car.position))
+    drive(edit app.car)
+    tend_fences(edit app)
+  }
 
-  tend_fences(edit app)
-  drive(edit app.car)
+  dashboard.show(app)
+  ui.label(if app.is_drawing { easel_hints } else { road_hints }, style: Style { dim: true })
+
+  if ui.is_pressed(:char('d')) { app.is_drawing = not app.is_drawing }
   if ui.is_pressed(:char('q')) { ui.quit() }
+  if ui.is_pressed(:enter) {
+    // A misfit is mended by moving fences, unless there's only one frame.
+    if app.slice() or app.pad.frames.size > 1 { app.is_drawing = false }
+  }
 }
 
 fn drive(edit car: Car) {
@@ -54,5 +67,21 @@ fn tend_fences(edit app: App) {
   if ui.is_pressed(:char('s')) { app.adjust(:height(-10)) }
   if ui.is_pressed(:char('t')) { app.adjust(:height(10)) }
   if ui.is_pressed(:char('p')) { app.adjust(:repaint) }
-  if ui.is_pressed(:enter) { _ = app.slice() }
+}
+
+fn sketch(edit app: App) {
+  if ui.is_pressed(:left) { app.sketch(:move(-1, 0)) }
+  if ui.is_pressed(:right) { app.sketch(:move(1, 0)) }
+  if ui.is_pressed(:up) { app.sketch(:move(0, -1)) }
+  if ui.is_pressed(:down) { app.sketch(:move(0, 1)) }
+  if ui.is_pressed(:char(' ')) { app.sketch(:toggle_dot) }
+  if ui.is_pressed(:char('b')) { app.sketch(:toggle_pen) }
+  if ui.is_pressed(:char('p')) { app.sketch(:next_ink) }
+
+  if ui.is_pressed(:tab) or ui.is_pressed(:char('.')) { app.sketch(:turn_page(1)) }
+  if ui.is_pressed(:char(',')) { app.sketch(:turn_page(-1)) }
+  if ui.is_pressed(:char('n')) { app.sketch(:add_frame) }
+  if ui.is_pressed(:char('x')) { app.sketch(:remove_frame) }
+  if ui.is_pressed(:char('c')) { app.sketch(:clear_frame) }
+  if ui.is_pressed(:escape) { app.is_drawing = false }
 }

@@ -1,4 +1,5 @@
 // A Session runs the view with no terminal.
+import ./flipbook { Drawing }
 
 const up = "\x1b[A"
 const down = "\x1b[B"
@@ -138,4 +139,25 @@ test "a picture can be tuned out and back in" {
   expect toy.press(right).contains("In tune: 3 frames at 10 m play through the slats at 5 m.")
   expect toy.press("/").contains("out of tune")
   expect toy.press("c").contains("10 m isn't a multiple of 4 m")
+}
+
+test "the easel has keys of its own, and the car waits for it" {
+  var toy = Toy {}
+  expect toy.press("d").contains("Frame 1 of 3   pen up   ink white")
+  expect toy.press("\tnpb").contains("Frame 3 of 4   pen down   ink yellow")
+  expect toy.press("nnn").contains("More than 6 frames won't fit")
+  toy.wait(5)
+  expect not toy.press("\x1b").contains("Frame")
+  expect toy.app.car.position == 0 and toy.app.roadside == Toy {}.app.roadside
+}
+
+test "what's drawn is what's sliced onto the far fence" {
+  var toy = Toy {}
+  expect toy.press("ccdxxc\r").contains("One frame can't move.") and toy.app.is_drawing
+  expect toy.press(" nc{right}{down}p \r").contains("Sliced 2 frames") and not toy.app.is_drawing
+
+  var first = Drawing {}, second = Drawing {}
+  first.dots[1][5] = :white
+  second.dots[2][6] = :yellow
+  expect toy.app.roadside.fences[1].paint is :mural(mural) and mural.frames == [first, second]
 }
