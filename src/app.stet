@@ -3,6 +3,7 @@ import ./car { Car }
 import ./fence { Adjustment, Fence }
 import ./road { Distance }
 import ./roadside { Direction, Roadside }
+import ./scene { Scene }
 import ./sketchpad { Sketchpad, Stroke }
 import ./slicer
 
@@ -22,8 +23,11 @@ pub type App {
   // If there are any fences, one of them is selected.
   claim @selected < max(@roadside.fences.size, 1)
 
-pub fn App.new() -> App {
-  App { roadside: Roadside.of([Fence.new(8), Fence { ..Fence.new(10), spacing: 46 }]) }
+pub fn App.new(take roadside: Roadside) -> App { App { roadside } }
+
+pub fn App.visit(edit self, scene: Scene) {
+  @roadside = scene.roadside()
+  @selected = 0
 }
 
 pub fn App.selected_fence(self) -> Fence? { @roadside.fences.get(@selected) }

@@ -41,6 +41,17 @@ pub const gull: Flipbook = from_art([
   "........... ........... ..w.....w..",
 ])
 
+pub const heart: Flipbook = from_art([
+  "........... ........... .ppp...ppp.",
+  "...rr.rr... ..ppp.ppp.. ppwwp.ppppp",
+  "..rrrrrrr.. .ppwpppppp. ppwpppppppp",
+  "..rrrrrrr.. .ppppppppp. ppppppppppp",
+  "...rrrrr... ..ppppppp.. .ppppppppp.",
+  "....rrr.... ...ppppp... ..ppppppp..",
+  ".....r..... ....ppp.... ...ppppp...",
+  "........... .....p..... .....p.....",
+])
+
 test "art is read into frames" {
   expect gull.size == 3
   expect gull[0].dots[0][..3] == [:black, :white, :white] and gull[2].dots[5][5] == :orange

@@ -7,6 +7,7 @@ import screen_io { ScreenIo }
 import terminal
 import extra/term_ui as ui
 import ./app { App }
+import ./scene { Scene }
 import ./view
 
 // Plant picket fences beside an endless drive, and watch them ripple.
@@ -31,7 +32,7 @@ fn run_on_screen(edit app: App) -> ui.Ending {
 
 fn main() -> u8 {
   _ = cli.read<Options>("fences") catch e { return cli.report(e) }
-  var app = App.new()
+  var app = App.new(Scene.ripples.roadside())
   ending = run_on_screen(edit app) catch e {
     return io.report(1, "fences: can't use the terminal: {e}")
   }

@@ -6,6 +6,7 @@ import ./car { Car }
 import ./dashboard
 import ./easel
 import ./picture
+import ./scene { Scene }
 
 const tick = 40ms
 const road_hints = "←→ spacing  ↑↓ pick  n plant  f c move  / \\ lean  p paint  d draw  q quit"
@@ -67,6 +68,10 @@ fn tend_fences(edit app: App) {
   if ui.is_pressed(:char('s')) { app.adjust(:height(-10)) }
   if ui.is_pressed(:char('t')) { app.adjust(:height(10)) }
   if ui.is_pressed(:char('p')) { app.adjust(:repaint) }
+
+  for scene in Scene.all {
+    if ui.is_pressed(:char(scene.key)) { app.visit(scene) }
+  }
 }
 
 fn sketch(edit app: App) {

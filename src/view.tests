@@ -1,12 +1,18 @@
 // A Session runs the view with no terminal.
+import ./fence { Fence }
 import ./flipbook { Drawing }
+import ./roadside { Roadside }
 
 const up = "\x1b[A"
 const down = "\x1b[B"
 const right = "\x1b[C"
 const left = "\x1b[D"
 
-type Toy { app: App = App.new(), session: ui.Session = ui.Session.new((80, 24)) }
+fn two_fences() -> Roadside {
+  Roadside.of([Fence.new(8), Fence { ..Fence.new(10), spacing: 46 }])
+}
+
+type Toy { app: App = App.new(two_fences()), session: ui.Session = ui.Session.new((80, 24)) }
 
 fn Toy.render(edit self) -> tui.Frame {
   edit app = @app
@@ -128,7 +134,7 @@ test "Enter slices the frames onto the selected pair" {
 test "frames that won't fit are explained, and the fences are left alone" {
   var toy = Toy {}
   expect toy.press("\r").contains("Won't fit: 10 m isn't a multiple of 8 m")
-  expect toy.app.roadside == App.new().roadside
+  expect toy.app.roadside == two_fences()
   expect screen_after("x\r").contains("A picture takes two fences")
 }
 
@@ -160,4 +166,16 @@ test "what's drawn is what's sliced onto the far fence" {
   first.dots[1][5] = :white
   second.dots[2][6] = :yellow
   expect toy.app.roadside.fences[1].paint is :mural(mural) and mural.frames == [first, second]
+}
+
+test "each scene shows the effect that it's named for" {
+  expect screen_after("1").contains("run along") and screen_after("2").contains("run backward")
+  expect screen_after("3").contains("swells") and screen_after("4{up}{up}").contains("slanted")
+  expect screen_after("5").contains("In tune: 3 frames")
+  expect screen_after("6").contains("A picture is hiding")
+  expect screen_after("6{left.repeat(5)}").contains("In tune: 3 frames")
+}
+
+test "a first drawing fits the opening scene, however many frames it has" {
+  expect screen_after("1d{each("x", "", "n", "nn", "nnn")}\r").contains("Sliced")
 }
