@@ -33,10 +33,8 @@ pub fn show(edit app: App) {
 
   if ui.is_pressed(:char('d')) { app.is_drawing = not app.is_drawing }
   if ui.is_pressed(:char('q')) { ui.quit() }
-  if ui.is_pressed(:enter) {
-    // A misfit is mended by moving fences, unless there's only one frame.
-    if app.slice() or app.pad.frames.size > 1 { app.is_drawing = false }
-  }
+  if ui.is_pressed(:char('u')) { app.undo() }
+  if ui.is_pressed(:enter) { app.apply(:slice) }
 }
 
 fn drive(edit car: Car) {
@@ -52,41 +50,41 @@ fn drive(edit car: Car) {
 fn tend_fences(edit app: App) {
   if ui.is_pressed(:up) { app.select(:farther) }
   if ui.is_pressed(:down) { app.select(:nearer) }
-  if ui.is_pressed(:char('n')) { app.plant() }
-  if ui.is_pressed(:char('x')) { app.pull_up() }
-  if ui.is_pressed(:char('f')) { app.move(:farther) }
-  if ui.is_pressed(:char('c')) { app.move(:nearer) }
+  if ui.is_pressed(:char('n')) { app.apply(:plant) }
+  if ui.is_pressed(:char('x')) { app.apply(:pull_up) }
+  if ui.is_pressed(:char('f')) { app.apply(:move(:farther)) }
+  if ui.is_pressed(:char('c')) { app.apply(:move(:nearer)) }
 
-  if ui.is_pressed(:left) { app.adjust(:spacing(-1)) }
-  if ui.is_pressed(:right) { app.adjust(:spacing(1)) }
-  if ui.is_pressed(:char('<')) { app.adjust(:spacing(-10)) }
-  if ui.is_pressed(:char('>')) { app.adjust(:spacing(10)) }
-  if ui.is_pressed(:char('[')) { app.adjust(:openness(-5)) }
-  if ui.is_pressed(:char(']')) { app.adjust(:openness(5)) }
-  if ui.is_pressed(:char('\\')) { app.adjust(:lean(-5)) }
-  if ui.is_pressed(:char('/')) { app.adjust(:lean(5)) }
-  if ui.is_pressed(:char('s')) { app.adjust(:height(-10)) }
-  if ui.is_pressed(:char('t')) { app.adjust(:height(10)) }
-  if ui.is_pressed(:char('p')) { app.adjust(:repaint) }
+  if ui.is_pressed(:left) { app.apply(:adjust(:spacing(-1))) }
+  if ui.is_pressed(:right) { app.apply(:adjust(:spacing(1))) }
+  if ui.is_pressed(:char('<')) { app.apply(:adjust(:spacing(-10))) }
+  if ui.is_pressed(:char('>')) { app.apply(:adjust(:spacing(10))) }
+  if ui.is_pressed(:char('[')) { app.apply(:adjust(:openness(-5))) }
+  if ui.is_pressed(:char(']')) { app.apply(:adjust(:openness(5))) }
+  if ui.is_pressed(:char('\\')) { app.apply(:adjust(:lean(-5))) }
+  if ui.is_pressed(:char('/')) { app.apply(:adjust(:lean(5))) }
+  if ui.is_pressed(:char('s')) { app.apply(:adjust(:height(-10))) }
+  if ui.is_pressed(:char('t')) { app.apply(:adjust(:height(10))) }
+  if ui.is_pressed(:char('p')) { app.apply(:adjust(:repaint)) }
 
   for scene in Scene.all {
-    if ui.is_pressed(:char(scene.key)) { app.visit(scene) }
+    if ui.is_pressed(:char(scene.key)) { app.apply(:visit(scene)) }
   }
 }
 
 fn sketch(edit app: App) {
-  if ui.is_pressed(:left) { app.sketch(:move(-1, 0)) }
-  if ui.is_pressed(:right) { app.sketch(:move(1, 0)) }
-  if ui.is_pressed(:up) { app.sketch(:move(0, -1)) }
-  if ui.is_pressed(:down) { app.sketch(:move(0, 1)) }
-  if ui.is_pressed(:char(' ')) { app.sketch(:toggle_dot) }
-  if ui.is_pressed(:char('b')) { app.sketch(:toggle_pen) }
-  if ui.is_pressed(:char('p')) { app.sketch(:next_ink) }
+  if ui.is_pressed(:left) { app.apply(:sketch(:move(-1, 0))) }
+  if ui.is_pressed(:right) { app.apply(:sketch(:move(1, 0))) }
+  if ui.is_pressed(:up) { app.apply(:sketch(:move(0, -1))) }
+  if ui.is_pressed(:down) { app.apply(:sketch(:move(0, 1))) }
+  if ui.is_pressed(:char(' ')) { app.apply(:sketch(:toggle_dot)) }
+  if ui.is_pressed(:char('b')) { app.apply(:sketch(:toggle_pen)) }
+  if ui.is_pressed(:char('p')) { app.apply(:sketch(:next_ink)) }
 
-  if ui.is_pressed(:tab) or ui.is_pressed(:char('.')) { app.sketch(:turn_page(1)) }
-  if ui.is_pressed(:char(',')) { app.sketch(:turn_page(-1)) }
-  if ui.is_pressed(:char('n')) { app.sketch(:add_frame) }
-  if ui.is_pressed(:char('x')) { app.sketch(:remove_frame) }
-  if ui.is_pressed(:char('c')) { app.sketch(:clear_frame) }
+  if ui.is_pressed(:tab) or ui.is_pressed(:char('.')) { app.apply(:sketch(:turn_page(1))) }
+  if ui.is_pressed(:char(',')) { app.apply(:sketch(:turn_page(-1))) }
+  if ui.is_pressed(:char('n')) { app.apply(:sketch(:add_frame)) }
+  if ui.is_pressed(:char('x')) { app.apply(:sketch(:remove_frame)) }
+  if ui.is_pressed(:char('c')) { app.apply(:sketch(:clear_frame)) }
   if ui.is_pressed(:escape) { app.is_drawing = false }
 }

@@ -179,3 +179,9 @@ test "each scene shows the effect that it's named for" {
 test "a first drawing fits the opening scene, however many frames it has" {
   expect screen_after("1d{each("x", "", "n", "nn", "nnn")}\r").contains("Sliced")
 }
+
+test "undo goes to the screen where the change was made" {
+  expect screen_after("{up}xdu").contains("Fences at 8 [10] m")
+  expect not screen_after("xdu").contains("Frame")
+  expect screen_after("d\txdu").contains("Frame 2 of 3")
+}
