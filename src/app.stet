@@ -1,4 +1,4 @@
-// The toy's state, and what the user can do to it. This module knows nothing about the screen.
+// The toy's state, and what the user can do to it.
 import ./car { Car }
 import ./fence { Adjustment, Fence }
 import ./road { Distance }
@@ -19,6 +19,7 @@ data Snapshot { roadside: Roadside, selected: Size, pad: Sketchpad }
 pub type App {
   pub car: Car = Car {},
   pub is_drawing: Bool = false,
+  pub is_showing_help: Bool = false,
   pub notice: Notice? = none,
   pub readonly roadside: Roadside,
   pub readonly selected: Size = 0,  // an index into the fences

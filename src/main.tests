@@ -36,3 +36,11 @@ test "it says so if there's no terminal" {
   Terminal.attached = false
   expect main() == 1 and Log.lines.any(line => line.contains("can't use the terminal"))
 }
+
+test "Ctrl-C works while the help is open" {
+  run_as_written()
+  Stdin.after(100ms, "?")
+  Stdin.after(200ms, "\x03")
+  Stdin.after(300ms, "q")
+  expect main() == 130
+}

@@ -5,18 +5,20 @@ import ./app { App }
 import ./car { Car }
 import ./dashboard
 import ./easel
+import ./help
 import ./picture
 import ./scene { Scene }
 
 const tick = 40ms
-const road_hints = "←→ spacing  ↑↓ pick  n plant  f c move  / \\ lean  p paint  d draw  q quit"
-const easel_hints = "←↑↓→ move  Space dot  p ink  Tab frame  n new  Enter slice  Esc back"
 
 // This runs again after every key or timer, so it changes the state only inside a handler.
 pub fn show(edit app: App) {
-  ui.intercept_keys(_ => {
+  ui.intercept_keys(event => {
     app.notice = none
-    false
+
+    // The key that closes the help does nothing else, unless it's one such as Ctrl-C.
+    was_showing_help = replace(edit app.is_showing_help, false)
+    was_showing_help and event is not :key(_, :ctrl)
   })
 
   if app.is_drawing {
@@ -29,12 +31,21 @@ pub fn show(edit app: App) {
   }
 
   dashboard.show(app)
-  ui.label(if app.is_drawing { easel_hints } else { road_hints }, style: Style { dim: true })
+  hints = if app.is_drawing { help.easel_hints } else { help.road_hints }
+  ui.label(hints, style: Style { dim: true })
 
   if ui.is_pressed(:char('d')) { app.is_drawing = not app.is_drawing }
   if ui.is_pressed(:char('q')) { ui.quit() }
   if ui.is_pressed(:char('u')) { app.undo() }
   if ui.is_pressed(:enter) { app.apply(:slice) }
+  if ui.is_pressed(:char('?')) { app.is_showing_help = true }
+  if app.is_showing_help { show_help(app.is_drawing) }
+}
+
+fn show_help(is_drawing: Bool) {
+  ui.dialog("help", "Keys (press any to close)", width: :fixed(77), () => {
+    ui.text(if is_drawing { help.easel_keys } else { help.road_keys })
+  })
 }
 
 fn drive(edit car: Car) {

@@ -185,3 +185,12 @@ test "undo goes to the screen where the change was made" {
   expect not screen_after("xdu").contains("Frame")
   expect screen_after("d\txdu").contains("Frame 2 of 3")
 }
+
+test "the help fits 80 by 24, and the key that closes it does nothing else" {
+  road_help = screen_after("?")
+  easel_help = screen_after("d?")
+  for line in help.road_keys.lines() { expect road_help.contains(line) }
+  for line in help.easel_keys.lines() { expect easel_help.contains(line) }
+  expect road_help.contains(help.road_hints) and easel_help.contains(help.easel_hints)
+  expect screen_after("?x") == screen_after("")
+}
