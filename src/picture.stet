@@ -17,12 +17,17 @@ fn sight_through(frame: Frame, position: Position, column: Int, row: Int) -> Sig
   Sight { position, column: column - frame.columns / 2, row: 2 * (rows_of_sky - row) - 1 }
 }
 
-// Fills the frame, with two pixels in each cell.
-pub fn draw(edit frame: Frame, roadside: Roadside, position: Position) uses nothing {
+pub fn draw(edit frame: Frame, roadside: Roadside, position: Position, has_color: Bool)
+    uses nothing {
   for row in 0..frame.rows {
     for column in 0..frame.columns {
       sight = sight_through(frame, position, column, row)
       upper = color_seen(roadside, sight)
+      if not has_color {
+        frame.put(column, row, shade(upper), Style {})
+        continue
+      }
+
       lower = color_seen(roadside, Sight { ..sight, row: sight.row - 1 })
       background = on_terminal(lower)
       if upper == lower {
@@ -31,6 +36,17 @@ pub fn draw(edit frame: Frame, roadside: Roadside, position: Position) uses noth
         frame.put(column, row, "▀", Style { color: on_terminal(upper), background })
       }
     }
+  }
+}
+
+// A character that's as bright as the color.
+fn shade(color: Color) -> Str {
+  match max(color.red(), max(color.green(), color.blue())) {
+    0..=89 => " "
+    90..=139 => "."
+    140..=174 => ":"
+    175..=209 => "▓"
+    else => "█"
   }
 }
 

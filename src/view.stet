@@ -12,7 +12,7 @@ import ./scene { Scene }
 const tick = 40ms
 
 // This runs again after every key or timer, so it changes the state only inside a handler.
-pub fn show(edit app: App) {
+pub fn show(edit app: App, has_color: Bool = true) {
   ui.intercept_keys(event => {
     app.notice = none
 
@@ -25,7 +25,7 @@ pub fn show(edit app: App) {
     ui.canvas((edit frame) => easel.draw(edit frame, app.pad))
     sketch(edit app)
   } else {
-    ui.canvas((edit frame) => picture.draw(edit frame, app.roadside, app.car.position))
+    ui.canvas((edit frame) => picture.draw(edit frame, app.roadside, app.car.position, has_color))
     drive(edit app.car)
     tend_fences(edit app)
   }
