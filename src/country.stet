@@ -10,8 +10,9 @@ const hill_distance = 90
 const cloud_distance = 144
 const mountain_distance = 180
 
-const haze = rgb(112, 122, 170)
-const leaves = rgb(24, 66, 44)
+// The dark colors here are strong ones, since a 256-color terminal turns muted ones gray.
+const haze = rgb(108, 118, 174)
+const leaves = rgb(4, 70, 20)
 
 const oak: List<Text> = [
   "   llLL   ", " llllLLLL ", "lllllllLLl", "llllllllll", " llllllll ", "    tt    ", "    tt    ",
@@ -27,9 +28,9 @@ const cloud: List<Text> = ["      cccc        ", "   ccccccccc ccc  ", "cccccccc
 
 table art_color(letter: u8) -> Color? {
   'l'  => leaves
-  'L'  => rgb(44, 96, 56)
+  'L'  => rgb(24, 118, 36)
   't'  => rgb(56, 38, 32)
-  'b'  => rgb(150, 52, 44)
+  'b'  => rgb(156, 40, 34)
   's'  => rgb(50, 46, 60)
   'w'  => rgb(255, 214, 120)
   'c'  => rgb(150, 136, 184)
@@ -43,8 +44,8 @@ const cloud_spacing = 50
 pub fn color_seen(sight: Sight) -> Color {
   if sight.row < 0 { return meadow(sight) }
   if farms(sight) is some(color) { return color }
-  if is_below_ridge(sight, hill_distance, 5.0) { return rgb(52, 92, 92) }
-  if is_below_ridge(sight, mountain_distance, 9.0) { return rgb(62, 66, 116) }
+  if is_below_ridge(sight, hill_distance, 5.0) { return rgb(20, 92, 92) }
+  if is_below_ridge(sight, mountain_distance, 9.0) { return rgb(74, 70, 134) }
   clouds(sight) else sky(sight)
 }
 
@@ -59,8 +60,8 @@ fn meadow(sight: Sight) -> Color {
   distance = road.eye_height.ceil_div(-sight.row)
   patch = noise(column_in_layer(sight, distance), sight.row)
   if patch % 89 == 0 { return rgb(196, 180, 84) }
-  grass = if patch % 7 == 0 { rgb(48, 98, 46) } else { rgb(38, 82, 40) }
-  mix(grass, rgb(96, 128, 64), distance)
+  grass = if patch % 7 == 0 { rgb(22, 108, 24) } else { rgb(14, 88, 20) }
+  mix(grass, rgb(84, 130, 36), distance)
 }
 
 fn farms(sight: Sight) -> Color? {
@@ -90,7 +91,7 @@ fn clouds(sight: Sight) -> Color? {
 fn sky(sight: Sight) -> Color {
   // The sun is too far away to move.
   if (sight.column + 24).pow(2) + (sight.row - 16).pow(2) <= 12 { return rgb(255, 196, 110) }
-  mix(haze, rgb(30, 48, 112), min(sight.row * 3, 100))
+  mix(haze, rgb(26, 24, 128), min(sight.row * 3, 100))
 }
 
 // Which of a layer's own columns the line of sight meets.

@@ -22,7 +22,7 @@ pub fn Scene.roadside(self) -> Roadside {
     :swell => Roadside.of([pickets(6, 36), pickets(12, 72, paint: :rainbow)])
     :leaning => Roadside.of([
       pickets(8, 32, paint: :plain(:yellow)),
-      pickets(10, 48, lean: 25, paint: :plain(:yellow)),
+      pickets(10, 45, lean: 15, paint: :plain(:yellow)),
     ])
     :gull => animation(flipbook.gull, 0)
     :hidden => animation(flipbook.heart, 5)
