@@ -88,3 +88,11 @@ test "a misfit says why, and what would work" {
     == "Won't fit: at 24 m, 4 frames need a fence 576 cm tall, and pickets stop at 500 cm. "
       + "Fences at 4 m and 20 m would work."
 }
+
+test "the distances that a misfit suggests always fit" {
+  count = each(2..=6)
+  for (near, far) in distance_pairs() {
+    (better_near, better_far) = closest_fit(near, far, count)
+    expect fit(better_near, better_far, numbered_frames(count)).slats.distance == better_near
+  }
+}

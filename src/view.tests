@@ -194,3 +194,20 @@ test "the help fits 80 by 24, and the key that closes it does nothing else" {
   expect road_help.contains(help.road_hints) and easel_help.contains(help.easel_hints)
   expect screen_after("?x") == screen_after("")
 }
+
+type Extent = Int where 0 <= it <= 30
+
+test "no keys at any small size crash it or lose the selection" (
+  choices: List<u8>,
+  columns: Extent,
+  rows: Extent,
+) {
+  var toy = Toy { session: ui.Session.new((columns, rows)) }
+  toy.wait(1)
+  for choice in choices.first_items(60) {
+    events = toy.session.active_events() + [tui.Event.key(:escape, :plain)]
+    toy.session.send_event(events[choice % events.size])
+    toy.wait(1)
+    expect toy.app.roadside.fences.is_empty() == (toy.app.selected_fence() is none)
+  }
+}

@@ -1,11 +1,13 @@
 // Types into the built program, PROGRAM, on a terminal of its own, and checks what it draws.
-//
-// Keep this to starting, a key or two and quitting. Test whole screens with a ui.Session.
 import exec
 import net
 import settings
 import tasks
 import extra/tui
+
+// A large screen, which is the most work to draw.
+const columns = 400
+const rows = 120
 
 // Plays the program's output on `screen`, which is a terminal emulator, until that shows `text`.
 fn wait_for(terminal: net.Conn, edit screen: tui.Pane, text: Str) {
@@ -20,18 +22,22 @@ fn main() {
   options = exec.Start {
     input: :terminal,
     output: :terminal,
-    rows: 24,
-    columns: 80,
+    rows,
+    columns,
     input_permit: exec.any_input(),
   }
 
   // To pass arguments, write "{program} ARG" in place of `program`.
   :started(child) = exec.start(program, options) else panic("it didn't start")
   terminal = Exec.stream(child, :input) else panic("it has no terminal")
-  var screen = tui.Pane.new(80, 24, 0)
+  var screen = tui.Pane.new(columns, rows, 0)
   wait_for(terminal, edit screen, "speed 2")
   terminal.add("+".bytes)
   wait_for(terminal, edit screen, "speed 3")
+  terminal.add("dnc \r".bytes)
+  wait_for(terminal, edit screen, "Sliced 4 frames onto the fence at 16 m")
+  terminal.add("n".repeat(13).bytes)
+  wait_for(terminal, edit screen, "Every row has a fence")
   terminal.add("q".bytes)
 
   // Read to the end, since it can't end while the terminal's buffer is full.
