@@ -22,7 +22,6 @@ pub proof fn slits_are_even(near: Distance, far: Distance, frames: Flipbook, sig
           == ((sight.position / near + sight.column).floor_mod(frames.size) == 0)
     }
   } by {
-    cases near
     cases frames.size
   }
 
@@ -70,22 +69,14 @@ proof fn counts_pixels(sight: Sight, distance: Distance, count: Int) {
   require 1 <= count <= flipbook.max_frames
 
   claim sight.along(distance) / distance % count
-      == (sight.position / distance + sight.column).floor_mod(count) by {
-    cases count
-  }
+    == (sight.position / distance + sight.column).floor_mod(count)
 
   claim (sight.along(distance) % (count * distance) < distance)
-      == (sight.along(distance) / distance % count == 0) by {
-    cases distance
-    cases count
-  }
+    == (sight.along(distance) / distance % count == 0)
 
   laps = (sight.position + sight.column * distance).floor_div(road.lap)
-  sixties = laps * (720 / distance)
-  prove sight.along(distance) / distance
-      == sight.position / distance + sight.column - 60 * sixties by {
-    cases distance
-  }
+  sixties = laps * (road.lap / 60 / distance)
+  prove sight.along(distance) / distance == sight.position / distance + sight.column - 60 * sixties
 
   ignores_sixties(sight.position / distance + sight.column, sixties, count)
 }
@@ -115,13 +106,13 @@ proof fn steps_by_one(position: Position, near: Distance, far: Distance, count: 
     now = frame_at(position, near, far, count)
     next = frame_at((position + 1) % road.lap, near, far, count)
     next == now or next == (now + 1) % count
-  } by {
-    cases count
   }
 
   gain = position / near - position / far
   if position + 1 == road.lap {
-    sixties = 720 / near - 720 / far
+    sixties = road.lap / 60 / near - road.lap / 60 / far
+
+    // A lap is a whole number of plays, so the next one starts where it left off.
     prove gain == 60 * sixties by {
       cases near
       cases far
@@ -130,9 +121,6 @@ proof fn steps_by_one(position: Position, near: Distance, far: Distance, count: 
     ignores_sixties(gain, sixties, count)
   } else {
     // The mural only moves when the slats do.
-    prove gain <= (position + 1) / near - (position + 1) / far <= gain + 1 by {
-      cases near
-      cases far
-    }
+    prove gain <= (position + 1) / near - (position + 1) / far <= gain + 1
   }
 }
