@@ -1,13 +1,7 @@
 # Notes
 
 ## Open questions
-- The spec gives each screen cell one line of sight. A cell is twice as tall as it's wide, so in
-  color each half of a cell gets its own, which keeps leaning pickets and drawings square. Is that
-  all right?
-- The spec doesn't mention saving, so fences and drawings last until you quit. Should they be kept?
-- The spec doesn't say when frames "won't fit". They're refused if the far distance isn't a multiple
-  of the near one, because the animation would then step back and forth. Would a stuttering one be
-  better than none?
+None.
 
 ## Rules that must always hold
 1. Wherever I look, I see the nearest picket that's in the way, and the country only if none is.
@@ -21,14 +15,17 @@
 6. Planting or moving one fence never destroys another.
 
 ## Other rules
+- In color, each half of a cell has its own line of sight, which keeps drawings square.
+- Nothing is kept between runs.
 - The road is a loop of 432 m. At the start line, a fence whose spacing doesn't divide that has one
   odd picket, and a repeating picture's last copy is cut short.
 - A fence stands at 3, 4, 5, 6, 8, 9, 10, 12, 15, 16, 18, 20, 24 or 30 m, with one at each at most. A
   moved fence keeps its real size, and hops over any in its way.
 - Spacing goes from 2 to 400 cm, height from 20 to 500 cm, lean to 45 degrees either way, and the gap
   from nothing to five sixths of the spacing. The gap keeps its share when the spacing changes.
-- There are one to six frames, of 11 by 8 dots. They also won't fit if there's only one, or if the
-  picture would need a fence over 500 cm tall.
+- There are one to six frames, of 11 by 8 dots. They won't fit if there's only one, if the picture
+  would need a fence over 500 cm tall, or if the far distance isn't a multiple of the near one, since
+  they would then stutter.
 - Slicing rebuilds both fences where they stand. The picture is a copy, so later drawing doesn't
   change it until it's sliced again. Repainting the fence covers it.
 - A scene replaces the fences, and leaves the car and the user's frames alone.
