@@ -147,6 +147,62 @@ test "a picture can be tuned out and back in" {
   expect toy.press("c").contains("10 m isn't a multiple of 4 m")
 }
 
+const gull_in_tune = "In tune: 3 frames at 12 m play through the slats at 6 m."
+const gull_uncovered = "The slats at 6 m are too short to cover the picture. Make them taller."
+const gull_cut_short = "The picture at 12 m is cut short. Make its fence taller."
+
+// The line that describes the selected pair, after these keys are typed.
+fn Toy.line_after(edit self, keys: Str) -> Text { @press(keys).lines()[21].trim() }
+
+fn line_after(keys: Str) -> Text {
+  var toy = Toy {}
+  toy.line_after(keys)
+}
+
+test "slats that don't cover the picture aren't in tune" {
+  expect screen_after("5s").contains("height 194 cm") and line_after("5s") == gull_in_tune
+  expect line_after("5ss") == gull_uncovered
+  expect line_after("5sst") == gull_in_tune
+  expect line_after("5{"s".repeat(12)}") == gull_uncovered
+}
+
+test "slats aren't in tune if the picture shows between their points" {
+  var toy = Toy {}
+  expect toy.line_after("1dnnn\rs")
+    == "The slats at 8 m are too short to cover the picture. Make them taller."
+  expect toy.app.roadside.fences[0].height == 248
+  expect toy.line_after("t") == "In tune: 6 frames at 16 m play through the slats at 8 m."
+}
+
+test "a fence that's lower than its picture isn't in tune, but a taller one is" {
+  expect line_after("5{up}s") == gull_cut_short
+  expect line_after("5{up}ttt") == gull_in_tune
+}
+
+test "spacing is mended first, then the picture's height, and then the slats'" {
+  expect line_after("5ss{up}s") == gull_cut_short
+  expect line_after("6ss") == "A picture is hiding at 12 m. Narrow the spacing at 6 m to find it."
+  expect line_after("6ss{left.repeat(5)}") == gull_uncovered
+}
+
+test "a moved picture is judged by the size that it was painted at" {
+  // The gull is 288 cm tall. Sliced at 18 m, it would be 432.
+  var toy = Toy {}
+  in_tune = "In tune: 3 frames at 18 m play through the slats at 6 m."
+  expect toy.line_after("5{up}fff{right.repeat(6)}") == in_tune
+  expect toy.line_after("{down}ssss") == in_tune
+  expect toy.line_after("s") == gull_uncovered
+}
+
+test "a picture is cut short if its own pickets' points cut into it" {
+  // This moves a picture from 16 m to 10 m, where ] points the pickets without parting them.
+  var toy = Toy {}
+  in_tune = "In tune: 3 frames at 10 m play through the slats at 5 m."
+  expect toy.line_after("1\rcc{left.repeat(9)}{up}ccc{left.repeat(6)}") == in_tune
+  expect toy.line_after("]") == "The picture at 10 m is cut short. Make its fence taller."
+  expect toy.line_after("t") == in_tune
+}
+
 test "the easel has keys of its own, and the car waits for it" {
   var toy = Toy {}
   expect toy.press("d").contains("Frame 1 of 3   pen up   ink white")
