@@ -53,6 +53,6 @@ fn commentary(app: App) -> Text {
   index = app.pair_index() else return "Ripples take two fences. Press n to plant one."
   near = app.roadside.fences[index]
   far = app.roadside.fences[index + 1]
-  if far.paint is :mural(mural) { return slicer.describe(near, far, mural.frames) }
+  if far.paint is :mural(mural) { return slicer.describe(near, far, mural) }
   ripple.describe(near, far)
 }

@@ -9,6 +9,8 @@ pub const panel_width = flipbook.width + 2
 // `dot_height` is in centimeters.
 pub data Mural { frames: Flipbook, dot_height: Int } where dot_height > 0
 
+pub fn Mural.height(self) -> Int { flipbook.height * @dot_height }
+
 pub fn Mural.pigment_at(self, picket: Size, height: Size) -> Pigment {
   // A slit sweeps backward over these pickets as the car goes forward, so the frames go backward
   // too.

@@ -3,7 +3,7 @@
 // Each of the mural's pickets is one pixel wide. With n frames, the slats leave a slit of one pixel
 // in every n, so the slits uncover one frame's pickets at a time. The slats pass faster than the
 // mural does, which moves the slits on to the next frame.
-import ./fence { Fence, Height }
+import ./fence { Fence, Height, Spacing }
 import ./flipbook { Flipbook }
 import ./mural { Mural }
 import ./road { Distance }
@@ -37,7 +37,7 @@ pub fn fit(near: Distance, far: Distance, frames: Flipbook) -> Fit {
 
   if misfit(near, far, frames.size) is some(reason) { fail reason }
   mural = Mural { frames, dot_height: dot_height(far, frames.size) }
-  height = flipbook.height * mural.dot_height
+  height = mural.height()
   Fit {
     slats: Fence {
       distance: near,
@@ -55,26 +55,34 @@ fn height_to_hide(near: Distance, far: Distance, mural_height: Height) -> Int {
   road.eye_height + ((mural_height - road.eye_height).floor_div(far) + 3) * near
 }
 
-// Says whether a mural is playing, and if not, how to tune it in.
-pub fn describe(near: Fence, far: Fence, frames: Flipbook) -> Text {
+// Whether a mural plays through the fence in front of it.
+pub type Tuning = in_tune | hiding(wanted_spacing: Spacing) | out_of_tune | unfit(Misfit)
+
+// `mural` is what's painted on the far fence.
+pub fn tuning(near: Fence, far: Fence, mural: Mural) -> Tuning {
   require near.distance < far.distance
 
-  wanted = fit(near.distance, far.distance, frames) catch reason {
-    return explain(reason, near.distance, far.distance, frames.size)
-  }
+  wanted = fit(near.distance, far.distance, mural.frames) catch reason { return :unfit(reason) }
+  if not is_spaced_like(far, wanted.picture) { return :out_of_tune }
+  if near.spacing != wanted.slats.spacing { return :hiding(wanted.slats.spacing) }
+  if not is_spaced_like(near, wanted.slats) { return :out_of_tune }
+  :in_tune
+}
 
-  if is_spaced_like(far, wanted.picture) {
-    if is_spaced_like(near, wanted.slats) {
-      return "In tune: {frames.size} frames at {far.distance} m play through the slats at {near.distance} m."
+// Says whether a mural is playing, and if not, how to tune it in.
+pub fn describe(near: Fence, far: Fence, mural: Mural) -> Text {
+  require near.distance < far.distance
+
+  match tuning(near, far, mural) {
+    :in_tune => "In tune: {mural.frames.size} frames at {far.distance} m play through the slats at {near.distance} m."
+    :hiding(wanted_spacing) => {
+      change = if near.spacing < wanted_spacing { "Widen" } else { "Narrow" }
+      "A picture is hiding at {far.distance} m. {change} the spacing at {near.distance} m to find it."
     }
-
-    if near.spacing != wanted.slats.spacing {
-      change = if near.spacing < wanted.slats.spacing { "Widen" } else { "Narrow" }
-      return "A picture is hiding at {far.distance} m. {change} the spacing at {near.distance} m to find it."
-    }
+    :out_of_tune =>
+      "The picture at {far.distance} m is out of tune. Enter slices your frames onto it afresh."
+    :unfit(reason) => explain(reason, near.distance, far.distance, mural.frames.size)
   }
-
-  "The picture at {far.distance} m is out of tune. Enter slices your frames onto it afresh."
 }
 
 fn is_spaced_like(actual: Fence, wanted: Fence) -> Bool {
