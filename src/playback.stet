@@ -1,6 +1,7 @@
-// Proofs that fences which the slicer has fitted play their frames properly.
+// Proofs that fences which the slicer has fitted, or calls in tune, play their frames properly.
+import ./fence { Fence }
 import ./flipbook { Flipbook }
-import ./mural
+import ./mural { Mural }
 import ./road { Distance, Position, Sight }
 import ./slicer
 
@@ -62,6 +63,69 @@ pub proof fn frames_play_in_order(
   }
 
   if far % near == 0 { steps_by_one(position, near, far, frames.size) }
+}
+
+// Frames that have just been sliced are in tune.
+pub proof fn sliced_is_in_tune(near: Distance, far: Distance, frames: Flipbook) {
+  require near < far
+
+  claim if slicer.fit(near, far, frames) returns fit {
+    fit.picture.paint is :mural(painted)
+      and painted.frames == frames
+      and slicer.tuning(fit.slats, fit.picture, painted) is :in_tune
+  }
+}
+
+// Whether the line of sight crosses the far fence between the picture's foot and its top.
+spec fn is_toward_picture(sight: Sight, far: Fence, painted: Mural) -> Bool {
+  0 <= sight.height(far.distance) < flipbook.height * painted.dot_height
+}
+
+// Whether the line of sight is in one of the columns that the slats should leave open.
+spec fn is_in_slit(sight: Sight, near: Fence, painted: Mural) -> Bool {
+  (sight.position / near.distance + sight.column).floor_mod(painted.frames.size) == 0
+}
+
+// However a pair came to be in tune, the far fence holds all of the picture, and exactly every nth
+// column of that is uncovered.
+pub proof fn in_tune_is_whole(near: Fence, far: Fence, painted: Mural, sight: Sight) {
+  require near.distance < far.distance
+
+  claim if slicer.tuning(near, far, painted) is :in_tune {
+    far.height >= flipbook.height * painted.dot_height
+      and if is_toward_picture(sight, far, painted) {
+        far.spot_on(sight) is not none
+          and (near.spot_on(sight) is none) == is_in_slit(sight, near, painted)
+      }
+  } by {
+    cases painted.frames.size
+  }
+
+  counts_pixels(sight, near.distance, painted.frames.size)
+}
+
+// All that shows of a picture that's in tune is one frame, and the distances play those in order.
+pub proof fn in_tune_shows_one_frame(near: Fence, far: Fence, painted: Mural, sight: Sight) {
+  require near.distance < far.distance
+
+  claim if slicer.tuning(near, far, painted) is :in_tune {
+    if near.spot_on(sight) is none and far.spot_on(sight) is some(spot) {
+      count = painted.frames.size
+      drawing = painted.frames[frame_at(sight.position, near.distance, far.distance, count)]
+      x = spot.picket / count % mural.panel_width
+      y = flipbook.height - 1 - spot.height / painted.dot_height
+      painted.pigment_at(spot.picket, spot.height)
+        == if x < flipbook.width and y >= 0 { drawing.dots[y][x] } else { :black }
+    }
+  }
+
+  // So `frames_play_in_order` covers this pair too.
+  claim if slicer.tuning(near, far, painted) is :in_tune {
+    slicer.fit(near.distance, far.distance, painted.frames) returns _
+  }
+
+  in_tune_is_whole(near, far, painted, sight)
+  slit_finds_frame(sight, near.distance, far.distance, painted.frames.size)
 }
 
 // Wrapping at the start line doesn't change a pixel's place in its group of `count`.
