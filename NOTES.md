@@ -13,6 +13,9 @@ None.
    miss some, as a film does with a wagon's spokes.)
 5. When my frames won't fit, I'm told why, and my fences stay as they were.
 6. Planting or moving one fence never destroys another.
+7. When the line says that my frames are in tune, that pair of fences shows the whole picture, one
+   frame at a time, all the way round the road.
+8. Frames that I have just sliced are always in tune.
 
 ## Other rules
 - In color, each half of a cell has its own line of sight, which keeps drawings square.
@@ -28,5 +31,12 @@ None.
   they would then stutter.
 - Slicing rebuilds both fences where they stand. The picture is a copy, so later drawing doesn't
   change it until it's sliced again. Repainting the fence covers it.
+- The line under the window speaks of its pair alone, whatever the terminal's size and colors.
+- Once a picture's spacings, gaps and leans are right, the line says the first of these that applies.
+  Either fence may be taller than it needs to be, and a drawing's blank paper counts as picture.
+  1. It's cut short, if its fence is lower than it was painted, or its pickets' points cut into it.
+  2. The slats are too short, if at any road position some of it that should be hidden shows above
+     them or between their points.
+  3. It's in tune.
 - A scene replaces the fences, and leaves the car and the user's frames alone.
 - Undo takes back changes to fences and frames, but not driving. The car waits while you draw.

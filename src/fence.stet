@@ -1,6 +1,6 @@
 // One row of pickets, which runs beside the road for the whole lap.
 import ./paint { Paint, Spot }
-import ./road { Distance, Sight }
+import ./road { Distance, Pixels, Sight }
 
 pub const min_spacing = 2
 pub const max_spacing = 400
@@ -46,6 +46,11 @@ pub fn Fence.spot_on(self, sight: Sight) -> Spot? {
   across = foot % @spacing - @gap()
   if across < 0 or height >= @top(across) { return none }
   Spot { picket: foot / @spacing, height }
+}
+
+// Whether this row of the window is below the pickets' points, which begin at their edges.
+pub fn Fence.is_full_width_at(self, row: Pixels) -> Bool {
+  road.height_of_row(row, @distance) < @top(0)
 }
 
 // How tall a picket is, this far across it. Pickets are pointed, unless they're boards that touch.

@@ -6,8 +6,10 @@ import ./pigment { Pigment }
 // The picture repeats after this many columns of dots, of which the last few are blank.
 pub const panel_width = flipbook.width + 2
 
-// `dot_height` is in centimeters.
-pub data Mural { frames: Flipbook, dot_height: Int } where dot_height > 0
+// In centimeters. The slicer's smallest is for two frames at 6 m, and its largest for two at 30 m.
+pub type DotHeight = Int where 12 <= it <= 60
+
+pub data Mural { frames: Flipbook, dot_height: DotHeight }
 
 pub fn Mural.height(self) -> Int { flipbook.height * @dot_height }
 

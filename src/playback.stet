@@ -128,6 +128,41 @@ pub proof fn in_tune_shows_one_frame(near: Fence, far: Fence, painted: Mural, si
   slit_finds_frame(sight, near.distance, far.distance, painted.frames.size)
 }
 
+// A fence is only called too low if it is: some of the picture is missing, or shows outside a slit.
+pub proof fn too_low_is_real(near: Fence, far: Fence, painted: Mural) {
+  require near.distance < far.distance
+
+  claim if slicer.tuning(near, far, painted) is :cut_short {
+    far.height < flipbook.height * painted.dot_height or any sight: Sight {
+      is_toward_picture(sight, far, painted) and far.spot_on(sight) is none
+    }
+  }
+
+  claim if slicer.tuning(near, far, painted) is :uncovered {
+    any sight: Sight { is_leak(sight, near, far, painted) }
+  }
+
+  if far.height >= flipbook.height * painted.dot_height {
+    // The lines of sight that show it are in the picture's top row, at the edge of a picket.
+    row = road.row_below(painted.height(), far.distance)
+    past_picture = Sight { position: 0, column: 0, row }
+    prove if slicer.tuning(near, far, painted) is :cut_short {
+      is_toward_picture(past_picture, far, painted) and far.spot_on(past_picture) is none
+    }
+
+    prove if slicer.tuning(near, far, painted) is :uncovered {
+      is_leak(Sight { position: 0, column: 1, row }, near, far, painted)
+    }
+  }
+}
+
+spec fn is_leak(sight: Sight, near: Fence, far: Fence, painted: Mural) -> Bool {
+  is_toward_picture(sight, far, painted)
+    and not is_in_slit(sight, near, painted)
+    and near.spot_on(sight) is none
+    and far.spot_on(sight) is not none
+}
+
 // Wrapping at the start line doesn't change a pixel's place in its group of `count`.
 proof fn counts_pixels(sight: Sight, distance: Distance, count: Int) {
   require 1 <= count <= flipbook.max_frames

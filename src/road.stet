@@ -31,7 +31,14 @@ pub fn wrap(length: Int) -> Position { length.floor_mod(lap) }
 pub fn Sight.along(self, distance: Distance) -> Position { wrap(@position + @column * distance) }
 
 // How high the line is there. It's negative if the line has already met the ground.
-pub fn Sight.height(self, distance: Distance) -> Int { eye_height + @row * distance }
+pub fn Sight.height(self, distance: Distance) -> Int { height_of_row(@row, distance) }
+
+pub fn height_of_row(row: Pixels, distance: Distance) -> Int { eye_height + row * distance }
+
+// The highest row whose lines of sight are below `height`, this far from the road.
+pub fn row_below(height: Int, distance: Distance) -> Pixels {
+  (height - 1 - eye_height).floor_div(distance)
+}
 
 test "the list of distances has every Distance, nearest first" {
   expect distances

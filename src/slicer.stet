@@ -56,16 +56,30 @@ fn height_to_hide(near: Distance, far: Distance, mural_height: Height) -> Int {
 }
 
 // Whether a mural plays through the fence in front of it.
-pub type Tuning = in_tune | hiding(wanted_spacing: Spacing) | out_of_tune | unfit(Misfit)
+pub type Tuning =
+  | in_tune
+  | cut_short  // The far fence doesn't hold all of the mural.
+  | uncovered  // More than one frame shows above the slats, or between their points.
+  | hiding(wanted_spacing: Spacing)
+  | out_of_tune
+  | unfit(Misfit)
 
 // `mural` is what's painted on the far fence.
 pub fn tuning(near: Fence, far: Fence, mural: Mural) -> Tuning {
   require near.distance < far.distance
 
+  claim never panics
+
   wanted = fit(near.distance, far.distance, mural.frames) catch reason { return :unfit(reason) }
   if not is_spaced_like(far, wanted.picture) { return :out_of_tune }
   if near.spacing != wanted.slats.spacing { return :hiding(wanted.slats.spacing) }
   if not is_spaced_like(near, wanted.slats) { return :out_of_tune }
+
+  // A mural keeps its size when its fence is moved, so the heights in `wanted` don't apply.
+  if far.height < mural.height() { return :cut_short }
+  top_row = road.row_below(mural.height(), far.distance)
+  if not far.is_full_width_at(top_row) { return :cut_short }
+  if not near.is_full_width_at(top_row) { return :uncovered }
   :in_tune
 }
 
@@ -75,6 +89,9 @@ pub fn describe(near: Fence, far: Fence, mural: Mural) -> Text {
 
   match tuning(near, far, mural) {
     :in_tune => "In tune: {mural.frames.size} frames at {far.distance} m play through the slats at {near.distance} m."
+    :cut_short => "The picture at {far.distance} m is cut short. Make its fence taller."
+    :uncovered =>
+      "The slats at {near.distance} m are too short to cover the picture. Make them taller."
     :hiding(wanted_spacing) => {
       change = if near.spacing < wanted_spacing { "Widen" } else { "Narrow" }
       "A picture is hiding at {far.distance} m. {change} the spacing at {near.distance} m to find it."
