@@ -203,6 +203,16 @@ test "a picture is cut short if its own pickets' points cut into it" {
   expect toy.line_after("t") == in_tune
 }
 
+test "a picture that's moved so far off that a row of its dots is lost isn't in tune" {
+  // Sliced at 6 m, the gull's dots are 18 cm tall. That's one pixel at 18 m, and less at 20 m.
+  var toy = Toy {}
+  expect toy.line_after("1cccc{up}cccccc\r{"f".repeat(7)}>{right}{right}")
+    == "In tune: 3 frames at 18 m play through the slats at 3 m."
+  expect toy.line_after("f{right}{right}{down}f{right.repeat(3)}")
+    == "The picture at 20 m is out of tune. Enter slices your frames onto it afresh."
+  expect toy.line_after("\r ") == "In tune: 3 frames at 20 m play through the slats at 4 m."
+}
+
 test "the easel has keys of its own, and the car waits for it" {
   var toy = Toy {}
   expect toy.press("d").contains("Frame 1 of 3   pen up   ink white")
