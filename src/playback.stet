@@ -104,6 +104,23 @@ pub proof fn in_tune_is_whole(near: Fence, far: Fence, painted: Mural, sight: Si
   counts_pixels(sight, near.distance, painted.frames.size)
 }
 
+// No row of dots of a picture that's in tune falls between two rows of the window.
+pub proof fn in_tune_loses_no_row(near: Fence, far: Fence, painted: Mural, dots_below: Int) {
+  require near.distance < far.distance, 0 <= dots_below < flipbook.height
+
+  claim if slicer.tuning(near, far, painted) is :in_tune {
+    any sight: Sight {
+      sight.height(far.distance).floor_div(painted.dot_height) == dots_below
+    }
+  }
+
+  row = road.row_below((dots_below + 1) * painted.dot_height, far.distance)
+  highest = Sight { position: 0, column: 0, row }
+  prove if slicer.tuning(near, far, painted) is :in_tune {
+    highest.height(far.distance).floor_div(painted.dot_height) == dots_below
+  }
+}
+
 // All that shows of a picture that's in tune is one frame, and the distances play those in order.
 pub proof fn in_tune_shows_one_frame(near: Fence, far: Fence, painted: Mural, sight: Sight) {
   require near.distance < far.distance
