@@ -1,7 +1,10 @@
 # Notes
 
 ## Open questions
-None.
+- A picture that's sliced close by and then moved far off, say from 6 m to 20 m, can lose a whole row
+  of dots between two lines of sight. If both fences are tall enough, the ticket's list would call
+  that in tune, but rule 7 forbids it. So the line says "The picture at 20 m is out of tune. Enter
+  slices your frames onto it afresh." Should it have words of its own?
 
 ## Rules that must always hold
 1. Wherever I look, I see the nearest picket that's in the way, and the country only if none is.
@@ -37,6 +40,7 @@ None.
   1. It's cut short, if its fence is lower than it was painted, or its pickets' points cut into it.
   2. The slats are too short, if at any road position some of it that should be hidden shows above
      them or between their points.
-  3. It's in tune.
+  3. It's out of tune, if it's been moved so far off that no line of sight finds some row of dots.
+  4. It's in tune.
 - A scene replaces the fences, and leaves the car and the user's frames alone.
 - Undo takes back changes to fences and frames, but not driving. The car waits while you draw.

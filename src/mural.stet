@@ -2,6 +2,7 @@
 // frame.
 import ./flipbook { Flipbook }
 import ./pigment { Pigment }
+import ./road { Distance }
 
 // The picture repeats after this many columns of dots, of which the last few are blank.
 pub const panel_width = flipbook.width + 2
@@ -13,6 +14,18 @@ pub data Mural { frames: Flipbook, dot_height: DotHeight }
 
 pub fn Mural.height(self) -> Int { flipbook.height * @dot_height }
 
+// Whether a row of dots falls between two rows of the window, as it can once the mural has been
+// moved so far off that a dot is smaller than a pixel.
+pub fn Mural.loses_a_row_at(self, distance: Distance) -> Bool {
+  for dots_below in 0..flipbook.height {
+    bottom = dots_below * @dot_height
+    row = road.row_below(bottom + @dot_height, distance)
+    if road.height_of_row(row, distance) < bottom { return true }
+  }
+
+  false
+}
+
 pub fn Mural.pigment_at(self, picket: Size, height: Size) -> Pigment {
   // A slit sweeps backward over these pickets as the car goes forward, so the frames go backward
   // too.
@@ -20,4 +33,17 @@ pub fn Mural.pigment_at(self, picket: Size, height: Size) -> Pigment {
   x = picket / @frames.size % panel_width
   y = flipbook.height - 1 - height / @dot_height
   if x < flipbook.width and y >= 0 { @frames[frame].dots[y][x] } else { :black }
+}
+
+test "a row is lost only if no line of sight finds it" {
+  mural = Mural { frames: flipbook.gull, dot_height: each(12..=60) }
+  for distance in road.distances {
+    var rows_found = Set<Int>()
+    for row in -30..200 {
+      height = road.Sight { position: 0, column: 0, row }.height(distance)
+      if 0 <= height < mural.height() { rows_found.add(height / mural.dot_height) }
+    }
+
+    expect mural.loses_a_row_at(distance) == (rows_found.size < flipbook.height)
+  }
 }

@@ -80,6 +80,7 @@ pub fn tuning(near: Fence, far: Fence, mural: Mural) -> Tuning {
   top_row = road.row_below(mural.height(), far.distance)
   if not far.is_full_width_at(top_row) { return :cut_short }
   if not near.is_full_width_at(top_row) { return :uncovered }
+  if mural.loses_a_row_at(far.distance) { return :out_of_tune }
   :in_tune
 }
 
