@@ -38,6 +38,14 @@ fn screen_after(keys: Str) -> Text {
   toy.press(keys)
 }
 
+// The line that describes the selected pair, after these keys are typed.
+fn Toy.line_after(edit self, keys: Str) -> Text { @press(keys).lines()[21].trim() }
+
+fn line_after(keys: Str) -> Text {
+  var toy = Toy {}
+  toy.line_after(keys)
+}
+
 test "the car drives by itself until it's parked" {
   var toy = Toy {}
   toy.wait(10)
@@ -124,6 +132,22 @@ test "the dashboard describes the ripples of the selected fence and its neighbor
   expect screen_after("x").contains("Ripples take two fences.")
 }
 
+const no_overlap = "8 m and 16 m: no ripples, since they don't overlap. Make them taller."
+
+test "fences that don't overlap have no ripples" {
+  var toy = Toy {}
+  expect toy.line_after("1{"s".repeat(11)}")
+    == "8 m and 16 m: bands 36 columns apart run along with the pickets."
+  expect toy.app.roadside.fences[0].height == 60
+  expect toy.line_after("s") == no_overlap
+}
+
+test "no spacing, gap or lean gives ripples to fences that don't overlap" {
+  tuning =
+    each("{right}{right}{right}{right}", "{right}{right}{right}{right}/", "<<", ">>>>>", "[[[[[[")
+  expect line_after("1{tuning}{"s".repeat(12)}") == no_overlap
+}
+
 test "Enter slices the frames onto the selected pair" {
   sliced = "Sliced 3 frames onto the fence at 10 m, with slats every 15 cm at 5 m."
   expect screen_after("cc\r").contains(sliced) and screen_after("cc{up}\r").contains(sliced)
@@ -150,14 +174,6 @@ test "a picture can be tuned out and back in" {
 const gull_in_tune = "In tune: 3 frames at 12 m play through the slats at 6 m."
 const gull_uncovered = "The slats at 6 m are too short to cover the picture. Make them taller."
 const gull_cut_short = "The picture at 12 m is cut short. Make its fence taller."
-
-// The line that describes the selected pair, after these keys are typed.
-fn Toy.line_after(edit self, keys: Str) -> Text { @press(keys).lines()[21].trim() }
-
-fn line_after(keys: Str) -> Text {
-  var toy = Toy {}
-  toy.line_after(keys)
-}
 
 test "slats that don't cover the picture aren't in tune" {
   expect screen_after("5s").contains("height 194 cm") and line_after("5s") == gull_in_tune
