@@ -1,5 +1,6 @@
 // What pattern two fences make together, so that the user can tell what their tuning does.
 import ./fence { Fence }
+import ./road { Sight }
 
 // Which way the bands cross the window, compared with the pickets.
 pub table Drift | words: Str {
@@ -14,11 +15,21 @@ pub type Ripple =
   | bands(Bands)
   | swell  // The spacings look the same from the road, and so do the leans.
   | roll   // The spacings look the same, but the leans differ.
+  | no_overlap
   | no_gaps
   | too_fine    // The screen has less than two columns for each picket.
   | too_unlike  // A band would be under two pickets wide.
 
+// Whether the line of sight passes between the fence's foot and its full height.
+spec fn crosses(sight: Sight, fence: Fence) -> Bool {
+  0 <= sight.height(fence.distance) < fence.height
+}
+
 pub fn between(near: Fence, far: Fence) -> Ripple {
+  // Ripples are described exactly when some line of sight, in any terminal, crosses both fences.
+  claim (result is not :no_overlap)
+    == any sight: Sight { crosses(sight, near) and crosses(sight, far) }
+
   if near.gap() == 0 or far.gap() == 0 { return :no_gaps }
   if near.spacing < 2 * near.distance or far.spacing < 2 * far.distance { return :too_fine }
 
@@ -53,6 +64,7 @@ pub fn describe(near: Fence, far: Fence) -> Text {
     }
     :swell => "in tune, so the whole fence swells and fades at once"
     :roll => "in tune and leaning, so level bands roll through the fence"
+    :no_overlap => "no ripples, since they don't overlap. Make them taller"
     :no_gaps => "no ripples, since one has no gaps"
     :too_fine => "pickets this close are finer than the screen, and only shimmer"
     :too_unlike => {
