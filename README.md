@@ -34,11 +34,13 @@ Press `?` for all of the keys, `u` to undo and `q` to quit.
   the line speaks of, which advice comes first, and the wording are only tested.
 - The slicer refuses exactly these: a single frame, a far distance that isn't a multiple of the near
   one, and three or more frames beyond 20 m. A refused slice leaves the fences as they were.
+- Two fences are judged not to overlap, and so to have no ripples, exactly when no line of sight
+  passes between the foot and the full height of both.
 - Planting or moving a fence leaves every other as it was, and no two stand in the same place.
 
 The picture is a function of the fences, the road position and the terminal's size and colors, and
 the compiler checks that it reads no clock or anything else. That a position looks the same however
 you reached it is also tested.
 
-The ripples' description, the wording of refusals, the drawing tools, undo and the keys are only
-tested. Ranges and indexes that the compiler doesn't prove are checked at run time.
+The rest of the ripples' description, the wording of refusals, the drawing tools, undo and the keys
+are only tested. Ranges and indexes that the compiler doesn't prove are checked at run time.

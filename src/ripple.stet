@@ -30,6 +30,12 @@ pub fn between(near: Fence, far: Fence) -> Ripple {
   claim (result is not :no_overlap)
     == any sight: Sight { crosses(sight, near) and crosses(sight, far) }
 
+  // They overlap if the highest row that's below both their tops is also above both their feet.
+  row = min(road.row_below(near.height, near.distance), road.row_below(far.height, far.distance))
+  highest = Sight { position: 0, column: 0, row }
+  if highest.height(near.distance) < 0 or highest.height(far.distance) < 0 { return :no_overlap }
+  prove crosses(highest, near) and crosses(highest, far)
+
   if near.gap() == 0 or far.gap() == 0 { return :no_gaps }
   if near.spacing < 2 * near.distance or far.spacing < 2 * far.distance { return :too_fine }
 
