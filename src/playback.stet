@@ -97,8 +97,6 @@ pub proof fn in_tune_is_whole(near: Fence, far: Fence, painted: Mural, sight: Si
         far.spot_on(sight) is not none
           and (near.spot_on(sight) is none) == is_in_slit(sight, near, painted)
       }
-  } by {
-    cases painted.frames.size
   }
 
   counts_pixels(sight, near.distance, painted.frames.size)
@@ -160,7 +158,7 @@ pub proof fn too_low_is_real(near: Fence, far: Fence, painted: Mural) {
   }
 
   if far.height >= flipbook.height * painted.dot_height {
-    // The lines of sight that show it are in the picture's top row, at the edge of a picket.
+    // Either way, the line of sight that shows it is in the picture's top row, at a picket's edge.
     row = road.row_below(painted.height(), far.distance)
     past_picture = Sight { position: 0, column: 0, row }
     prove if slicer.tuning(near, far, painted) is :cut_short {

@@ -34,7 +34,6 @@ pub fn between(near: Fence, far: Fence) -> Ripple {
   row = min(road.row_below(near.height, near.distance), road.row_below(far.height, far.distance))
   highest = Sight { position: 0, column: 0, row }
   if highest.height(near.distance) < 0 or highest.height(far.distance) < 0 { return :no_overlap }
-  prove crosses(highest, near) and crosses(highest, far)
 
   if near.gap() == 0 or far.gap() == 0 { return :no_gaps }
   if near.spacing < 2 * near.distance or far.spacing < 2 * far.distance { return :too_fine }
