@@ -26,10 +26,10 @@ Press `?` for all of the keys, `u` to undo and `q` to quit.
   column of the picture is uncovered, and all of those show the same frame. A centimeter further on,
   they show that frame or the next. That the drawing comes out whole and the right way round is only
   tested.
-- The same holds of any pair that's judged to be in tune, however it was moved or adjusted. Its far
-  fence holds the picture's full height, and every row of dots has a line of sight. (A small terminal
-  crops the view, and one with no colors shows every other row of pixels.) The two fences that the
-  slicer makes are always in tune.
+- Any pair that's judged to be in tune, however it was moved or adjusted, also shows one frame at a
+  time through every nth column, in order. Its far fence holds the picture's full height, and every
+  row of dots has a line of sight. (A small terminal crops the view, and one with no colors shows
+  every other row of pixels.) The two fences that the slicer makes are always in tune.
 - A picture is only judged to be cut short, or its slats too short, if that's really so. Which pair
   the line speaks of, which advice comes first, and the wording are only tested.
 - The slicer refuses exactly these: a single frame, a far distance that isn't a multiple of the near
