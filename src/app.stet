@@ -2,7 +2,7 @@
 import ./car { Car }
 import ./fence { Adjustment, Fence }
 import ./road { Distance }
-import ./roadside { Direction, Roadside }
+import ./roadside { Direction, Roadside, is_beyond, without }
 import ./scene { Scene }
 import ./sketchpad { Sketchpad, Stroke }
 import ./slicer
@@ -43,6 +43,23 @@ pub type Change =
 pub fn App.new(take roadside: Roadside) -> App { App { roadside } }
 
 pub fn App.apply(edit self, change: Change) {
+  // Each change does its own job to the fences, and nothing else.
+  claim match change {
+    :visit(scene) => @roadside == scene.roadside()
+    :plant => has_planted(old self, self)
+    :pull_up => has_pulled_up(old self, self)
+    :move(direction) => has_moved(old self, self, direction)
+    :adjust(_) => spares_unselected(old self, self)
+    :sketch(_) => @roadside == old @roadside
+    :slice => @roadside.fences.size == old @roadside.fences.size
+  }
+
+  // A fence is only ever lost by pulling it up, or by going to a scene.
+  claim change is :pull_up | :visit(_) or @roadside.fences.size >= old @roadside.fences.size
+
+  // No change moves the car, and only drawing touches the user's frames.
+  claim @car == old @car and (change is :sketch(_) or @pad == old @pad)
+
   before = Frozen.of(Snapshot { roadside: @roadside, selected: @selected, pad: @pad })
   match change {
     :visit(scene) => @visit(scene)
@@ -58,6 +75,46 @@ pub fn App.apply(edit self, change: Change) {
   if @roadside != before.roadside or @pad.frames != before.pad.frames {
     @history.edit_value(history => history.push(before))
   }
+}
+
+// The selected fence is new and the others are as they were, unless there was no room at all.
+spec fn has_planted(before: App, after: App) -> Bool {
+  if every place: Distance { not before.roadside.is_free(place) } {
+    return after.roadside == before.roadside and after.notice is some(:refusal(_))
+  }
+
+  after.selected_fence() is some(fence)
+    and fence == Fence.new(fence.distance)
+    and unselected(after) == before.roadside.fences
+}
+
+spec fn has_pulled_up(before: App, after: App) -> Bool {
+  after.roadside.fences == unselected(before)
+}
+
+// The selected fence has gone that way, and is otherwise the same, unless there was no room for it.
+spec fn has_moved(before: App, after: App, direction: Direction) -> Bool {
+  fence = before.selected_fence() else return after.roadside == before.roadside
+  has_room = any place: Distance {
+    before.roadside.is_free(place) and is_beyond(place, fence.distance, direction)
+  }
+
+  if not has_room {
+    return after.roadside == before.roadside and after.notice is some(:refusal(_))
+  }
+
+  after.selected_fence() is some(moved)
+    and moved == Fence { ..fence, distance: moved.distance }
+    and is_beyond(moved.distance, fence.distance, direction)
+    and spares_unselected(before, after)
+}
+
+spec fn spares_unselected(before: App, after: App) -> Bool {
+  unselected(after) == unselected(before)
+}
+
+spec fn unselected(app: App) -> [Fence] {
+  if app.selected_fence() is none { [] } else { without(app.roadside.fences, app.selected) }
 }
 
 pub fn App.undo(edit self) {

@@ -50,9 +50,25 @@ pub fn Roadside.is_free(self, distance: Distance) -> Bool {
 
 // The first place with no fence, going that way from `start`.
 pub fn Roadside.next_free(self, start: Distance, direction: Direction) -> Distance? {
+  claim if result is some(found) { @is_free(found) and is_beyond(found, start, direction) }
+
+  // No free place is passed over.
+  claim every place: Distance {
+    if @is_free(place) and is_beyond(place, start, direction) {
+      result is some(found) and not is_beyond(found, place, direction)
+    }
+  }
+
   match direction {
     :nearer => road.distances.last_where(distance => distance < start and @is_free(distance))
     :farther => road.distances.first_where(distance => distance > start and @is_free(distance))
+  }
+}
+
+pub spec fn is_beyond(place: Int, start: Int, direction: Direction) -> Bool {
+  match direction {
+    :nearer => place < start
+    :farther => place > start
   }
 }
 
@@ -72,6 +88,8 @@ pub fn Roadside.plant(edit self, take fence: Fence) -> Size {
 pub fn Roadside.remove(edit self, index: Size) -> Fence {
   require index < @fences.size
 
+  claim result == (old @fences)[index] and @fences == without(old @fences, index)
+
   @fences.remove(index)
 }
 
@@ -88,7 +106,7 @@ pub fn Roadside.move(edit self, index: Size, distance: Distance) -> Size {
   @plant(Fence { ..fence, distance })
 }
 
-spec fn without(fences: [Fence], index: Int) -> [Fence] {
+pub spec fn without(fences: [Fence], index: Int) -> [Fence] {
   require 0 <= index < fences.size
 
   fences[..index] + fences[index + 1..]
@@ -96,6 +114,8 @@ spec fn without(fences: [Fence], index: Int) -> [Fence] {
 
 pub fn Roadside.rebuild(edit self, index: Size, take fence: Fence) {
   require index < @fences.size, fence.distance == @fences[index].distance
+
+  claim @fences == (old @fences)[..index] + [old fence] + (old @fences)[index + 1..]
 
   @fences[index] = fence
 }

@@ -110,6 +110,32 @@ test "fences are picked, planted, moved and pulled up" {
   expect screen_after("{up}x").contains("Fences at [8] m")
 }
 
+// Every fence has a spacing, a lean and a paint of its own, so that none can pass for another.
+const crowd: List<Fence> = [
+  Fence { ..Fence.new(3), lean: -10, paint: :plain(:red) },
+  Fence { ..Fence.new(4), lean: 5, paint: :rainbow },
+  Fence { ..Fence.new(8), lean: 20, paint: :plain(:blue) },
+  Fence { ..Fence.new(9), lean: 35, paint: :plain(:pink) },
+]
+
+fn crowded() -> Toy { Toy { app: App.new(Roadside.of(crowd)) } }
+
+fn crowd_after(keys: Str) -> List<Fence> {
+  var toy = crowded()
+  _ = toy.press(keys)
+  toy.app.roadside.fences
+}
+
+test "the keys that plant, move, adjust and pull up a fence leave the others alone" {
+  [first, second, third, fourth] = crowd else panic("there are four")
+  expect crowd_after("n") == [first, second, Fence.new(5), third, fourth]
+  expect crowd_after("fff") == [second, third, fourth, Fence { ..first, distance: 10 }]
+  expect crowd_after("{up.repeat(3)}ccc") == [first, second, Fence { ..fourth, distance: 5 }, third]
+  expect crowd_after("{up}/") == [first, Fence { ..second, lean: 10 }, third, fourth]
+  expect crowd_after("{up}{up}x") == [first, second, fourth]
+  expect crowd_after("dnfcx\x1b") == crowd
+}
+
 test "with no fences, only planting does anything" {
   expect screen_after("xxxfp{up}{left}").contains("No fences")
   expect screen_after("xxxn").contains("Fences at [8] m")
