@@ -51,7 +51,7 @@ pub fn App.apply(edit self, change: Change) {
     :move(direction) => has_moved(old self, self, direction)
     :adjust(_) => spares_unselected(old self, self)
     :sketch(_) => @roadside == old @roadside
-    :slice => @roadside.fences.size == old @roadside.fences.size
+    :slice => has_sliced(old self, self)
   }
 
   // A fence is only ever lost by pulling it up, or by going to a scene.
@@ -107,6 +107,29 @@ spec fn has_moved(before: App, after: App, direction: Direction) -> Bool {
     and moved == Fence { ..fence, distance: moved.distance }
     and is_beyond(moved.distance, fence.distance, direction)
     and spares_unselected(before, after)
+}
+
+// The user's frames are on the selected pair, which is then in tune, and every other fence is as it
+// was. Only if they won't fit is the user refused, and then no fence has changed.
+spec fn has_sliced(before: App, after: App) -> Bool {
+  (was, now) = (before.roadside.fences, after.roadside.fences)
+  is_refused = after.notice is some(:refusal(_)) and now == was
+
+  // The picture goes on the selected fence, unless that's the nearest and has to be the slats.
+  far = max(before.selected, 1)
+  near = far - 1
+  if far >= was.size { return is_refused }
+
+  if slicer.fit(was[near].distance, was[far].distance, before.pad.frames) returns fit {
+    after.notice is some(:news(_))
+      and after.selected == before.selected
+      and now == was[..near] + [fit.slats, fit.picture] + was[far + 1..]
+      and now[far].paint is :mural(painted)
+      and painted.frames == before.pad.frames
+      and slicer.tuning(now[near], now[far], painted) is :in_tune
+  } else {
+    is_refused
+  }
 }
 
 spec fn spares_unselected(before: App, after: App) -> Bool {
@@ -185,6 +208,7 @@ fn App.sketch(edit self, stroke: Stroke) {
 fn App.slice(edit self) -> Bool {
   // If they won't, the user is told why, and the fences stay as they were.
   claim if not result { @notice is some(:refusal(_)) and @roadside == old @roadside }
+  claim has_sliced(old self, self)
 
   index = @pair_index() else {
     @refuse("A picture takes two fences: one to paint, and a nearer one to look through.")

@@ -1,6 +1,8 @@
 // A Session runs the view with no terminal.
 import ./fence { Fence }
 import ./flipbook { Drawing }
+import ./mural { Mural }
+import ./paint { Paint }
 import ./roadside { Roadside }
 
 const up = "\x1b[A"
@@ -181,6 +183,22 @@ test "Enter slices the frames onto the selected pair" {
   expect screen_after("cccn{up}\r").contains("may hide")
 }
 
+test "slicing rebuilds the selected pair alone, with a copy of the frames as they are then" {
+  var toy = crowded(), frames = flipbook.gull
+  frames[0] = Drawing {}
+  expect toy.line_after("{up}{up}dc\r ")
+    == "In tune: 3 frames at 8 m play through the slats at 4 m."
+
+  slats = Fence { distance: 4, spacing: 12, height: 150, openness: 20, paint: :plain(:black) }
+  paint = Paint.mural(Mural { frames, dot_height: 24 })
+  painted = Fence { distance: 8, spacing: 8, height: 192, openness: 0, paint }
+  expect toy.app.roadside.fences == [crowd[0], slats, painted, crowd[3]]
+
+  _ = toy.press("d\tcnd")
+  expect toy.app.roadside.fences[2] == painted
+  expect toy.line_after("") == "In tune: 3 frames at 8 m play through the slats at 4 m."
+}
+
 test "frames that won't fit are explained, and the fences are left alone" {
   var toy = Toy {}
   expect toy.press("\r").contains("Won't fit: 10 m isn't a multiple of 8 m")
@@ -273,7 +291,7 @@ test "what's drawn is what's sliced onto the far fence" {
   var first = Drawing {}, second = Drawing {}
   first.dots[1][5] = :white
   second.dots[2][6] = :yellow
-  expect toy.app.roadside.fences[1].paint is :mural(mural) and mural.frames == [first, second]
+  expect toy.app.roadside.fences[1].paint is :mural(painted) and painted.frames == [first, second]
 }
 
 test "each scene shows the effect that it's named for" {
