@@ -35,6 +35,11 @@ pub fn fit(near: Distance, far: Distance, frames: Flipbook) -> Fit {
   claim succeeds == (frames.size >= 2 and far % near == 0 and (frames.size == 2 or far <= 20))
   claim never panics
 
+  // The reason that's given is a true one.
+  claim if fails :one_frame { frames.size == 1 }
+  claim if fails :stutters { far % near != 0 }
+  claim if fails :too_tall(needed) { frames.size >= 3 and far > 20 and needed > 500 }
+
   if misfit(near, far, frames.size) is some(reason) { fail reason }
   mural = Mural { frames, dot_height: dot_height(far, frames.size) }
   height = mural.height()

@@ -3,6 +3,7 @@ import ./fence { Fence }
 import ./flipbook { Drawing }
 import ./mural { Mural }
 import ./paint { Paint }
+import ./road
 import ./roadside { Roadside }
 
 const up = "\x1b[A"
@@ -204,6 +205,29 @@ test "frames that won't fit are explained, and the fences are left alone" {
   expect toy.press("\r").contains("Won't fit: 10 m isn't a multiple of 8 m")
   expect toy.app.roadside == two_fences()
   expect screen_after("x\r").contains("A picture takes two fences")
+}
+
+test "every refusal gives its own reason, whole, on a screen of 80 columns" {
+  (strokes, count) = each(("xx", 1), ("x", 2), ("", 3), ("n", 4), ("nn", 5), ("nnn", 6))
+  for index, far in road.distances {
+    for near in road.distances[..index] {
+      reason: Text = if count == 1 {
+        "One frame can't move."
+      } else if count > 2 and far > 20 {
+        "Won't fit: at {far} m, {count} frames need a fence {24 * far} cm tall"
+      } else if far % near != 0 {
+        "Won't fit: {far} m isn't a multiple of {near} m"
+      } else {
+        continue
+      }
+
+      planted = Roadside.of([Fence.new(near), Fence.new(far)])
+      var toy = Toy { app: App.new(planted), session: ui.Session.new((80, 5)) }
+      message = toy.press("d{strokes}\r").lines()[2..4].map(line => line.trim()).join(" ")
+      expect message.starts_with(reason) and toy.app.roadside == planted
+      expect message.trim().ends_with(if count == 1 { "at least two." } else { "would work." })
+    }
+  }
 }
 
 test "a picture can be tuned out and back in" {
