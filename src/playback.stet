@@ -65,6 +65,31 @@ pub proof fn frames_play_in_order(
   if far % near == 0 { steps_by_one(position, near, far, frames.size) }
 }
 
+// The picture never stalls. Wherever the car is, the next frame has come by the time the slats have
+// moved two pixels.
+pub proof fn frames_keep_playing(
+  near: Distance,
+  far: Distance,
+  frames: Flipbook,
+  position: Position,
+) {
+  require near < far
+
+  claim if slicer.fit(near, far, frames) returns _ {
+    now = frame_at(position, near, far, frames.size)
+    any length in 1..=2 * near {
+      later = frame_at((position + length) % road.lap, near, far, frames.size)
+      later != now and later == (now + 1) % frames.size
+    }
+  }
+
+  if far % near == 0 {
+    length = length_to_next_frame(position, near, far)
+    gains_a_pixel(position, near, far)
+    ignores_laps(position + length, near, far, frames.size)
+  }
+}
+
 // Frames that have just been sliced are in tune.
 pub proof fn sliced_is_in_tune(near: Distance, far: Distance, frames: Flipbook) {
   require near < far
@@ -236,5 +261,39 @@ proof fn steps_by_one(position: Position, near: Distance, far: Distance, count: 
   } else {
     // The mural only moves when the slats do.
     prove gain <= (position + 1) / near - (position + 1) / far <= gain + 1
+  }
+}
+
+// The frame changes when the slats next move, or if the mural moves with them, the time after that.
+spec fn length_to_next_frame(position: Int, near: Distance, far: Distance) -> Int {
+  length = near - position % near
+  if (position + length) % far == 0 { length + near } else { length }
+}
+
+proof fn gains_a_pixel(position: Position, near: Distance, far: Distance) {
+  require near < far, far % near == 0
+
+  claim {
+    later = position + length_to_next_frame(position, near, far)
+    later / near - later / far == position / near - position / far + 1
+  } by {
+    cases near
+    cases far
+  }
+}
+
+// A lap is a whole number of plays.
+proof fn ignores_laps(driven: Int, near: Distance, far: Distance, count: Int) {
+  require 0 <= driven < 2 * road.lap, 1 <= count <= flipbook.max_frames
+
+  claim frame_at(driven % road.lap, near, far, count) == frame_at(driven, near, far, count)
+
+  if driven >= road.lap {
+    prove (driven - road.lap) / near == driven / near - 60 * (road.lap / 60 / near) by {
+      cases near
+    }
+
+    prove (driven - road.lap) / far == driven / far - 60 * (road.lap / 60 / far) by { cases far }
+    ignores_sixties(driven / near - driven / far, road.lap / 60 / near - road.lap / 60 / far, count)
   }
 }

@@ -68,6 +68,29 @@ test "every fit shows one frame at a time and plays them in order, even across t
   }
 }
 
+test "the frames keep playing in order for a whole lap" {
+  // A lap has one change of frame for each pixel that the slats gain on the mural.
+  (near, far, count, changes_wanted) = each(
+    (3, 30, 2, 12_960),
+    (6, 12, 3, 3600),
+    (5, 15, 4, 5760),
+    (10, 20, 5, 2160),
+    (4, 16, 6, 8100),
+  )
+
+  roadside = fit(near, far, numbered_frames(count)).planted()
+  var changes = 0, changed_at = 0
+  for driven in 0..=43_200 {
+    // Of three slits, no more than two are over the margin.
+    seen = through_slits(roadside, road.wrap(driven), 0, 0, 3 * count)
+    frame = Int(seen.first_where(pigment => pigment != :black) else panic("no frame shows"))
+    if frame != changes % count { (changes, changed_at) = (changes + 1, driven) }
+    expect frame == changes % count and driven - changed_at < 2 * near
+  }
+
+  expect changes == changes_wanted
+}
+
 test "distances that are refused as stuttering really would stutter" {
   frames = numbered_frames(4)
   roadside = Roadside.of([fit(8, 16, frames).slats, fit(5, 10, frames).picture])
