@@ -168,6 +168,96 @@ pub proof fn in_tune_shows_one_frame(near: Fence, far: Fence, painted: Mural, si
   slit_finds_frame(sight, near.distance, far.distance, painted.frames.size)
 }
 
+// One dot's place on the far fence. Copies of the picture are counted from the start line, and each
+// is 11 columns of dots and then two of margin. Rows are counted from the top, as they're drawn.
+pub spec data Dot { copies_before: Size, x: Size, y: Size } where x < 13, y < 8
+
+// Whether the line of sight lands between the dot's four edges. These are measured out from the
+// start line and the ground, with none of the code's own sums, so that a slip there can't agree.
+spec fn lands_on(sight: Sight, dot: Dot, far: Fence, painted: Mural) -> Bool {
+  width = painted.frames.size * far.distance
+  left = (13 * dot.copies_before + dot.x) * width
+  top = (8 - dot.y) * painted.dot_height
+  left <= (sight.position + sight.column * far.distance).floor_mod(43_200) < left + width
+    and top - painted.dot_height <= 90 + sight.row * far.distance < top
+}
+
+// Each dot of a picture that's in tune shows in its own place, so the picture is upright and the
+// right way round.
+pub proof fn dots_are_in_place(near: Fence, far: Fence, painted: Mural, sight: Sight, dot: Dot) {
+  require near.distance < far.distance, far.paint == :mural(painted)
+
+  claim if slicer.tuning(near, far, painted) is :in_tune {
+    if lands_on(sight, dot, far, painted) and near.spot_on(sight) is none {
+      frame = frame_at(sight.position, near.distance, far.distance, painted.frames.size)
+      far.spot_on(sight) is some(spot)
+        and far.paint.pigment_at(spot)
+          == if dot.x < 11 { painted.frames[frame].dots[dot.y][dot.x] } else { :black }
+    }
+  }
+
+  in_tune_is_whole(near, far, painted, sight)
+  in_tune_shows_one_frame(near, far, painted, sight)
+  if lands_on(sight, dot, far, painted) {
+    prove sight.along(far.distance) / far.distance / painted.frames.size
+        == 13 * dot.copies_before + dot.x by {
+      cases far.distance
+      cases painted.frames.size
+    }
+
+    prove sight.height(far.distance) / painted.dot_height == 7 - dot.y by { cases dot.y }
+  }
+}
+
+// From every road position, every dot of a picture that's in tune can be seen past the slats.
+pub proof fn every_dot_shows(
+  near: Fence,
+  far: Fence,
+  painted: Mural,
+  position: Position,
+  dot: Dot,
+) {
+  require near.distance < far.distance
+
+  // The last copy is cut short at the start line.
+  require (13 * dot.copies_before + dot.x + 1) * painted.frames.size * far.distance <= 43_200
+
+  claim if slicer.tuning(near, far, painted) is :in_tune {
+    any sight: Sight {
+      sight.position == position
+        and lands_on(sight, dot, far, painted)
+        and near.spot_on(sight) is none
+    }
+  }
+
+  // A dot is as many columns wide as there are frames, so one of those is in a slit.
+  count = painted.frames.size
+  first_picket = (13 * dot.copies_before + dot.x) * count
+  first = first_picket - position / far.distance
+  skipped = (-position / near.distance - first).floor_mod(count)
+  prove 0 <= first_picket <= 43_200 by { cases far.distance }
+  row = road.row_below((8 - dot.y) * painted.dot_height, far.distance)
+  through_slit = Sight { position, column: first + skipped, row }
+  prove is_in_slit(through_slit, near, painted) by { cases count }
+  prove if slicer.tuning(near, far, painted) is :in_tune {
+    (7 - dot.y) * painted.dot_height <= 90 + row * far.distance < (8 - dot.y) * painted.dot_height
+  } by {
+    cases dot.y
+  }
+
+  prove first_picket * far.distance
+      <= (position + (first + skipped) * far.distance).floor_mod(43_200)
+      < (first_picket + count) * far.distance by {
+    cases far.distance
+  }
+
+  prove if slicer.tuning(near, far, painted) is :in_tune {
+    lands_on(through_slit, dot, far, painted)
+  }
+
+  in_tune_is_whole(near, far, painted, through_slit)
+}
+
 // A fence is only called too low if it is: some of the picture is missing, or shows outside a slit.
 pub proof fn too_low_is_real(near: Fence, far: Fence, painted: Mural) {
   require near.distance < far.distance
