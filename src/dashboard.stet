@@ -49,7 +49,17 @@ fn describe_fence(fence: Fence) -> Text {
     + "height {fence.height} cm   paint {fence.paint.title()}"
 }
 
+// Whether the selected pair is a picture and its slats, and they're in tune.
+spec fn is_playing(app: App) -> Bool {
+  (fences, far) = (app.roadside.fences, max(app.selected, 1))
+  far < fences.size
+    and fences[far].paint is :mural(painted)
+    and slicer.tuning(fences[far - 1], fences[far], painted) is :in_tune
+}
+
 fn commentary(app: App) -> Text {
+  claim result.starts_with("In tune") == is_playing(app)
+
   index = app.pair_index() else return "Ripples take two fences. Press n to plant one."
   near = app.roadside.fences[index]
   far = app.roadside.fences[index + 1]
