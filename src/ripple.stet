@@ -1,6 +1,6 @@
 // What pattern two fences make together, so that the user can tell what their tuning does.
 import ./fence { Fence }
-import ./road { Sight }
+import ./road { Distance, Sight }
 
 // Which way the bands cross the window, compared with the pickets.
 pub table Drift | words: Str {
@@ -73,11 +73,36 @@ pub fn describe(near: Fence, far: Fence) -> Text {
     :no_gaps => "no ripples, since one has no gaps"
     :too_fine => "pickets this close are finer than the screen, and only shimmer"
     :too_unlike => {
-      in_tune = near.spacing * far.distance / near.distance
+      in_tune = lookalike_spacing(near, far.distance)
       "too unlike for broad bands. A spacing of {near.spacing} cm at {near.distance} m "
         + "looks like {in_tune} cm at {far.distance} m"
     }
   }
 
   "{near.distance} m and {far.distance} m: {pattern}."
+}
+
+// The spacing at `distance` that looks the same from the road as this fence's. It may be wider than
+// a fence can have.
+fn lookalike_spacing(fence: Fence, distance: Distance) -> Int {
+  // It looks no wider, and a centimeter more would.
+  claim result * fence.distance <= fence.spacing * distance < (result + 1) * fence.distance
+
+  fence.spacing * distance / fence.distance
+}
+
+// Whoever gives the far fence the spacing that the line names isn't told that it's still wrong.
+pub proof fn named_spacing_helps(near: Fence, far: Fence, spacing: fence.Spacing) {
+  require near.distance < far.distance, spacing == lookalike_spacing(near, far.distance)
+
+  claim if between(near, far) is :too_unlike {
+    between(near, Fence { ..far, spacing }) is not :too_unlike | :too_fine
+  }
+
+  // Rounding loses so little that a band has more columns than either spacing has centimeters.
+  lost = far.distance * near.spacing - near.distance * spacing
+  if lost > 0 and near.spacing >= 2 * near.distance {
+    prove lost < near.distance and spacing >= near.spacing
+    prove near.spacing * spacing / lost >= 2 * spacing
+  }
 }

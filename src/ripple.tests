@@ -23,6 +23,18 @@ test "lean tilts the bands, and a wall has none" {
   expect between(front, Fence { ..behind(108), openness: 0 }) == :no_gaps
 }
 
+test "fences are too unlike once one looks over half as wide again as the other" {
+  // At 6 m, 120 cm looks like the front fence.
+  expect between(front, behind(79)) == :too_unlike and between(front, behind(80)) is :bands(_)
+  expect between(front, behind(181)) == :too_unlike and between(front, behind(180)) is :bands(_)
+}
+
+test "the spacing that's named is rounded down, and may be wider than a fence can have" {
+  expect describe(Fence { ..front, spacing: 104 }, behind(50))
+    == "5 m and 6 m: too unlike for broad bands. A spacing of 104 cm at 5 m looks like 124 cm at 6 m."
+  expect describe(front, Fence.new(30)).ends_with("100 cm at 5 m looks like 600 cm at 30 m.")
+}
+
 // Measures the bands that are really seen. It sums the daylight on the horizon as a wave of this
 // length, and returns the wave's strength and how far right its crest is, in radians.
 fn daylight_wave(far: Fence, position: road.Position, columns: Int) -> (F64, F64) {

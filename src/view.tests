@@ -41,8 +41,11 @@ fn screen_after(keys: Str) -> Text {
   toy.press(keys)
 }
 
-// The line that describes the selected pair, after these keys are typed.
-fn Toy.line_after(edit self, keys: Str) -> Text { @press(keys).lines()[21].trim() }
+// The line under the window after these keys are typed, which may have wrapped onto a second row.
+fn Toy.line_after(edit self, keys: Str) -> Text {
+  screen = @press(keys)
+  screen.lines().last_items(3)[..2].map(row => row.trim()).join(" ").trim()
+}
 
 fn line_after(keys: Str) -> Text {
   var toy = Toy {}
@@ -161,6 +164,25 @@ test "the dashboard describes the ripples of the selected fence and its neighbor
   expect screen_after("x").contains("Ripples take two fences.")
 }
 
+test "the line for fences that are too unlike names the spacing that tunes them" {
+  var toy = Toy {}
+  too_unlike = "8 m and 16 m: too unlike for broad bands. "
+    + "A spacing of 32 cm at 8 m looks like 64 cm at 16 m."
+
+  expect toy.line_after("1{up}>>>") == too_unlike
+  expect toy.line_after("<<<<<<<") == too_unlike
+  expect toy.press(">>>{right}{right}").contains("spacing 64 cm")
+  expect toy.line_after("") == "8 m and 16 m: in tune, so the whole fence swells and fades at once."
+}
+
+test "the line explains level bands, a wall and pickets that are too fine" {
+  expect line_after("3/")
+    == "6 m and 12 m: in tune and leaning, so level bands roll through the fence."
+  expect line_after("1[[[[[[") == "8 m and 16 m: no ripples, since one has no gaps."
+  expect line_after("1<<")
+    == "8 m and 16 m: pickets this close are finer than the screen, and only shimmer."
+}
+
 const no_overlap = "8 m and 16 m: no ripples, since they don't overlap. Make them taller."
 
 test "fences that don't overlap have no ripples" {
@@ -223,9 +245,9 @@ test "every refusal gives its own reason, whole, on a screen of 80 columns" {
 
       planted = Roadside.of([Fence.new(near), Fence.new(far)])
       var toy = Toy { app: App.new(planted), session: ui.Session.new((80, 5)) }
-      message = toy.press("d{strokes}\r").lines()[2..4].map(line => line.trim()).join(" ")
+      message = toy.line_after("d{strokes}\r")
       expect message.starts_with(reason) and toy.app.roadside == planted
-      expect message.trim().ends_with(if count == 1 { "at least two." } else { "would work." })
+      expect message.ends_with(if count == 1 { "at least two." } else { "would work." })
     }
   }
 }
