@@ -1,5 +1,9 @@
 import ./fence { Fence }
+import ./flipbook
+import ./paint { Paint }
 import ./pigment
+import ./plain_window
+import ./slicer
 
 test "each half of a cell shows its own line of sight" {
   // The red fence ends just above the horizon, halfway up a cell.
@@ -21,4 +25,63 @@ test "with no colors, pickets are drawn in characters" {
   var frame = Frame.new((8, 2))
   draw(edit frame, Roadside.of([Fence.new(4), wall]), 0, has_color: false)
   expect frame.text().lines() == ["  ██  ██", "  ██  ██"]
+}
+
+// Draws the fences both in color and in characters, and compares every cell with the model's.
+fn expect_as_modeled(fences: [Fence], position: Position, columns: Size, rows: Size) {
+  wanted = plain_window.paint(fences, position, columns, rows)
+  var colored = Frame.new((columns, rows)), shaded = Frame.new((columns, rows))
+  draw(edit colored, Roadside.of(fences), position, has_color: true)
+  expect plain_window.read_off(colored.runs()) == wanted
+
+  draw(edit shaded, Roadside.of(fences), position, has_color: false)
+  for row, runs in shaded.runs() {
+    line = runs.map(run => run.text).join("")
+    expect line.trim_end() == wanted[2 * row].map(color => shade(color)).join("").trim_end()
+  }
+}
+
+// A picture and its slats at the back, and thin pickets of many leans and paints in every other
+// row.
+fn thicket() -> List<Fence> {
+  fit = slicer.fit(15, 30, [flipbook.gull[0], flipbook.heart[2]])
+  var fences: List<Fence> = [fit.picture, fit.slats], coat = Paint.plain(:blue)
+  for index, distance in road.distances.filter(distance => distance is not 15 | 30) {
+    coat = coat.next()
+    fences.push(Fence {
+      distance,
+      spacing: 13 * distance + index,
+      height: 100 + 16 * distance,
+      openness: 50 - index % 3,
+      lean: 17 * index - 95,
+      paint: coat,
+    })
+  }
+
+  fences
+}
+
+test "a screen with a fence in every row is as the model paints it" {
+  (columns, rows) = each((80, 19), (133, 42))
+  expect_as_modeled(thicket(), each(0, 7, 21_611, 43_199), columns, rows)
+}
+
+test "every fence of that screen is in sight" {
+  whole = plain_window.paint(thicket(), 0, 80, 19)
+  for distance in road.distances {
+    others = thicket().filter(fence => fence.distance != distance)
+    expect plain_window.paint(others, 0, 80, 19) != whole
+  }
+}
+
+type Extent = Int where 0 <= it <= 50
+
+test "any fences, on a screen of any small size, are as the model paints them" (
+  fences: List<Fence>,
+  position: Position,
+  columns: Extent,
+  rows: Extent,
+) {
+  one_per_row = Map.of(fences, fence => (fence.distance, fence)).values()
+  expect_as_modeled(one_per_row, position, columns, rows)
 }

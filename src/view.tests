@@ -3,6 +3,7 @@ import ./fence { Fence }
 import ./flipbook { Drawing }
 import ./mural { Mural }
 import ./paint { Paint }
+import ./plain_window
 import ./road
 import ./roadside { Roadside }
 
@@ -381,5 +382,24 @@ test "no keys at any small size crash it or lose the selection" (
     toy.session.send_event(events[choice % events.size])
     toy.wait(1)
     expect toy.app.roadside.fences.is_empty() == (toy.app.selected_fence() is none)
+  }
+}
+
+test "whatever keys came before, the window shows the present fences from the present position" (
+  start: Scene,
+  position: road.Position,
+  choices: List<u8>,
+) {
+  var toy = Toy { app: App.new(start.roadside()) }
+  toy.app.car.position = position
+  toy.wait(1)
+  for choice in choices.first_items(20) {
+    events = toy.session.active_events() + [tui.Event.key(:escape, :plain)]
+    toy.session.send_event(events[choice % events.size])
+    toy.wait(1)
+    if toy.app.is_drawing or toy.app.is_showing_help { continue }
+
+    wanted = plain_window.paint(toy.app.roadside.fences, toy.app.car.position, 80, 19)
+    expect plain_window.read_off(toy.window()) == wanted
   }
 }
