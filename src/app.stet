@@ -60,6 +60,9 @@ pub fn App.apply(edit self, change: Change) {
   // No change moves the car, and only drawing touches the user's frames.
   claim @car == old @car and (change is :sketch(_) or @pad == old @pad)
 
+  // `closest_fit` is tested on every pair of distances and number of frames instead.
+  claim never panics except [slicer.closest_fit]
+
   before = Frozen.of(Snapshot { roadside: @roadside, selected: @selected, pad: @pad })
   match change {
     :visit(scene) => @visit(scene)

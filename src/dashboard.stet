@@ -59,6 +59,7 @@ spec fn is_playing(app: App) -> Bool {
 
 fn commentary(app: App) -> Text {
   claim result.starts_with("In tune") == is_playing(app)
+  claim never panics except [slicer.closest_fit]
 
   index = app.pair_index() else return "Ripples take two fences. Press n to plant one."
   near = app.roadside.fences[index]

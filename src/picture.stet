@@ -6,6 +6,21 @@ import ./road { Position, Sight }
 import ./roadside { Roadside }
 
 pub fn color_seen(roadside: Roadside, sight: Sight) -> Color uses nothing {
+  // The color is that of the nearest picket that's in the way, or the country's if none is.
+  claim if every fence in roadside.fences { fence.spot_on(sight) is none } {
+    result == country.color_seen(sight)
+  }
+
+  claim every fence in roadside.fences {
+    is_in_view = every other in roadside.fences {
+      other.distance >= fence.distance or other.spot_on(sight) is none
+    }
+
+    if is_in_view and fence.spot_on(sight) is some(spot) {
+      result == country.through_haze(fence.paint.pigment_at(spot).color, fence.distance)
+    }
+  }
+
   hit = roadside.nearest(sight) else return country.color_seen(sight)
   fence = roadside.fences[hit.index]
   country.through_haze(fence.paint.pigment_at(hit.spot).color, fence.distance)
