@@ -144,6 +144,9 @@ spec fn unselected(app: App) -> [Fence] {
 }
 
 pub fn App.undo(edit self) {
+  // Driving isn't undone.
+  claim @car == old @car
+
   before =
     @history.edit_value(history => history.pop()) else return @refuse("There's nothing to undo.")
 

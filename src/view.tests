@@ -115,6 +115,7 @@ test "fences are picked, planted, moved and pulled up" {
   expect screen_after("ff").contains("Fences at 10 [12] m")
   expect screen_after("c").contains("Fences at [6] 10 m")
   expect screen_after("{up}x").contains("Fences at [8] m")
+  expect screen_after("nnx").contains("Fences at 8 9 [10] m")
 }
 
 // Every fence has a spacing, a lean and a paint of its own, so that none can pass for another.
@@ -328,6 +329,17 @@ test "the easel has keys of its own, and the car waits for it" {
   toy.wait(5)
   expect not toy.press("\x1b").contains("Frame")
   expect toy.app.car.position == 0 and toy.app.roadside == Toy {}.app.roadside
+}
+
+test "the pen goes left and up, and the pages turn back" {
+  var toy = Toy {}
+  expect toy.press("d,{left}{up}").contains("Frame 3 of 3")
+  expect toy.app.pad.x == 4 and toy.app.pad.y == 0
+}
+
+test "a misfit that's mended by moving fences goes back to the road" {
+  screen = screen_after("d\r")
+  expect screen.contains("Won't fit") and not screen.contains("Frame")
 }
 
 test "what's drawn is what's sliced onto the far fence" {
