@@ -44,3 +44,13 @@ test "Ctrl-C works while the help is open" {
   Stdin.after(300ms, "q")
   expect main() == 130
 }
+
+test "the window is drawn in half blocks, or with NO_COLOR in shaded characters" {
+  run_as_written()
+  has_color = each(true, false)
+  Env.vars["TERM"] = "xterm-256color"
+  if not has_color { Env.vars["NO_COLOR"] = "1" }
+  Stdin.after(100ms, "q")
+  expect main() == 0
+  expect Stdout.out.contains("▀") == has_color and Stdout.out.contains("█") != has_color
+}

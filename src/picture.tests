@@ -27,6 +27,19 @@ test "with no colors, pickets are drawn in characters" {
   expect frame.text().lines() == ["  ██  ██", "  ██  ██"]
 }
 
+test "with no colors, a brighter color gets a denser character" {
+  levels: List<u8> = [0, 100, 150, 200, 255]
+  expect levels.map(gray => "{shade(rgb(gray, gray, gray))}").join("") == " .:▓█"
+}
+
+test "with no colors, any ink stands out from black paper and slats, at any distance" {
+  ink = each(pigment.Pigment.all)
+  for distance in road.distances {
+    glyph = shade(country.through_haze(ink.color, distance))
+    expect if ink is :black { glyph is " " | "." } else { glyph is ":" | "▓" | "█" }
+  }
+}
+
 // Draws the fences both in color and in characters, and compares every cell with the model's.
 fn expect_as_modeled(fences: [Fence], position: Position, columns: Size, rows: Size) {
   wanted = plain_window.paint(fences, position, columns, rows)
