@@ -23,6 +23,17 @@ test "lean tilts the bands, and a wall has none" {
   expect between(front, Fence { ..behind(108), openness: 0 }) == :no_gaps
 }
 
+test "the edges of the other patterns" {
+  // Two columns for each picket are just enough, and a gap of under a centimeter is none.
+  expect between(Fence { ..front, spacing: 10 }, behind(12)) == :swell
+  expect between(Fence { ..front, spacing: 9 }, behind(12)) == :too_fine
+  expect between(Fence { ..front, spacing: 11, openness: 5 }, behind(12)) == :no_gaps
+
+  // The same lean still slants the bands, unless the spacings look the same.
+  expect describe(Fence { ..front, lean: 10 }, Fence { ..behind(100), lean: 10 })
+    == "5 m and 6 m: slanted bands 100 columns apart stand still as the pickets pass."
+}
+
 test "fences are too unlike once one looks over half as wide again as the other" {
   // At 6 m, 120 cm looks like the front fence.
   expect between(front, behind(79)) == :too_unlike and between(front, behind(80)) is :bands(_)

@@ -35,6 +35,13 @@ test "slat spacing follows from the distances and the number of frames" {
   expect five.slats.spacing == 15 and five.slats.gap() == 3 and five.picture.spacing == 9
 }
 
+test "a dot is as tall as it's wide, up to three pixels" {
+  (count, pixels) = each((2, 2), (3, 3), (4, 3), (6, 3))
+  for far in [6, 9, 18] {
+    expect fit(3, far, numbered_frames(count)).picture.height == 8 * pixels * far
+  }
+}
+
 test "the slits show a drawing whole, and the right way round" (drawing: Drawing) {
   roadside = fit(5, 10, [drawing, Drawing {}, Drawing {}]).planted()
 
