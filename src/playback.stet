@@ -22,8 +22,6 @@ pub proof fn slits_are_even(near: Distance, far: Distance, frames: Flipbook, sig
         and (fit.slats.spot_on(sight) is none)
           == ((sight.position / near + sight.column).floor_mod(frames.size) == 0)
     }
-  } by {
-    cases frames.size
   }
 
   counts_pixels(sight, near, frames.size)
@@ -159,7 +157,7 @@ pub proof fn in_tune_shows_one_frame(near: Fence, far: Fence, painted: Mural, si
     }
   }
 
-  // So `frames_play_in_order` covers this pair too.
+  // So `frames_play_in_order` and `frames_keep_playing` cover this pair too.
   claim if slicer.tuning(near, far, painted) is :in_tune {
     slicer.fit(near.distance, far.distance, painted.frames) returns _
   }
@@ -200,10 +198,7 @@ pub proof fn dots_are_in_place(near: Fence, far: Fence, painted: Mural, sight: S
   in_tune_shows_one_frame(near, far, painted, sight)
   if lands_on(sight, dot, far, painted) {
     prove sight.along(far.distance) / far.distance / painted.frames.size
-        == 13 * dot.copies_before + dot.x by {
-      cases far.distance
-      cases painted.frames.size
-    }
+      == 13 * dot.copies_before + dot.x
 
     prove sight.height(far.distance) / painted.dot_height == 7 - dot.y by { cases dot.y }
   }
@@ -276,6 +271,8 @@ pub proof fn too_low_is_real(near: Fence, far: Fence, painted: Mural) {
     // Either way, the line of sight that shows it is in the picture's top row, at a picket's edge.
     row = road.row_below(painted.height(), far.distance)
     past_picture = Sight { position: 0, column: 0, row }
+
+    // If it's cut short, this one passes between the points of the picture's own pickets.
     prove if slicer.tuning(near, far, painted) is :cut_short {
       is_toward_picture(past_picture, far, painted) and far.spot_on(past_picture) is none
     }
@@ -342,12 +339,7 @@ proof fn steps_by_one(position: Position, near: Distance, far: Distance, count: 
     sixties = road.lap / 60 / near - road.lap / 60 / far
 
     // A lap is a whole number of plays, so the next one starts where it left off.
-    prove gain == 60 * sixties by {
-      cases near
-      cases far
-    }
-
-    ignores_sixties(gain, sixties, count)
+    prove gain == 60 * sixties
   } else {
     // The mural only moves when the slats do.
     prove gain <= (position + 1) / near - (position + 1) / far <= gain + 1
@@ -368,7 +360,6 @@ proof fn gains_a_pixel(position: Position, near: Distance, far: Distance) {
     later / near - later / far == position / near - position / far + 1
   } by {
     cases near
-    cases far
   }
 }
 
@@ -379,11 +370,9 @@ proof fn ignores_laps(driven: Int, near: Distance, far: Distance, count: Int) {
   claim frame_at(driven % road.lap, near, far, count) == frame_at(driven, near, far, count)
 
   if driven >= road.lap {
-    prove (driven - road.lap) / near == driven / near - 60 * (road.lap / 60 / near) by {
-      cases near
-    }
-
-    prove (driven - road.lap) / far == driven / far - 60 * (road.lap / 60 / far) by { cases far }
+    // In a lap each fence moves a multiple of 60 pixels, and any number of frames divides 60.
+    prove (driven - road.lap) / near == driven / near - 60 * (road.lap / 60 / near)
+    prove (driven - road.lap) / far == driven / far - 60 * (road.lap / 60 / far)
     ignores_sixties(driven / near - driven / far, road.lap / 60 / near - road.lap / 60 / far, count)
   }
 }
