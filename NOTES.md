@@ -32,12 +32,16 @@
 - There are one to six frames, of 11 by 8 dots. They won't fit if there's only one, if the picture
   would need a fence over 500 cm tall, or if the far distance isn't a multiple of the near one, since
   they would then stutter.
+- With n frames, a freshly sliced dot is n pixels wide, and as tall, up to three pixels.
 - Slicing rebuilds both fences where they stand. The picture is a copy, so later drawing doesn't
   change it until it's sliced again. Repainting the fence covers it.
 - The line under the window speaks of its pair alone, whatever the terminal's size and colors.
 - If no line of sight passes between the foot and the full height of both fences, the line says that
   they don't overlap, in place of anything else about ripples, even that one has no gaps. If the far
   one has a picture, the line speaks of that instead.
+- If two fences are too unlike for broad bands, the line names the far spacing that looks like the
+  near one, rounded down to a centimeter. It does so even if that's over 400 cm, when only the near
+  spacing can bring them into tune.
 - Once a picture's spacings, gaps and leans are right, the line says the first of these that applies.
   Either fence may be taller than it needs to be, and a drawing's blank paper counts as picture.
   1. It's cut short, if its fence is lower than it was painted, or its pickets' points cut into it.

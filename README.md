@@ -20,27 +20,49 @@ Press `?` for all of the keys, `u` to undo and `q` to quit.
   `x` pulls up the slats, to show what's really painted behind them.
 
 ## What's proved
-- A line of sight finds the nearest of the pickets that it meets, and none only if it meets none.
-  The pickets' shapes, and turning lines of sight into screen cells, are only tested.
-- With the two fences that the slicer makes for n frames, at every road position, exactly every nth
-  column of the picture is uncovered, and all of those show the same frame. A centimeter further on,
-  they show that frame or the next. That the drawing comes out whole and the right way round is only
+The numbers are those of the rules in NOTES.md.
+
+- **What you see (1).** A line of sight gets the color of the nearest picket that it meets, and the
+  country's only if it meets none. The pickets' shapes, plain and rainbow paint, and turning lines of
+  sight into screen cells are only tested.
+- **Slicing (3, 5, 8).** Slicing puts your frames on the selected pair, which is then in tune, and
+  leaves every other fence as it was. It refuses exactly these: fewer than two fences, a single
+  frame, a far distance that isn't a multiple of the near one, and three or more frames beyond 20 m.
+  You then get a refusal, and no fence changes. The reason that the slicer finds is a true one.
+  Putting it into words, and the distances that it suggests instead, are only tested.
+- **The line (7).** The description of the selected pair begins "In tune" exactly when that pair is
+  a picture and its slats, and is judged to be in tune. A picture is only judged to be cut short, or
+  its slats too short, if that's really so. Which advice comes first, and its wording, are only tested.
+- **A picture in tune (3, 7).** However the pair was moved or adjusted, with n frames, at every road
+  position, exactly every nth column of the picture is uncovered, and all of those show the same
+  frame. Every dot can be seen, in its own place, so the drawing is whole, upright and the right way
+  round. This is of the pair alone. Another fence may be in the way, a small terminal crops the view,
+  one with no colors shows every other row of pixels, and the start line cuts the last copy short.
+- **Playing (4).** A centimeter further on, such a pair shows the same frame or the next. It never
+  stalls: with slats at d m, the next frame comes within 2d cm, anywhere on the road.
+- **Changing fences (6).** Planting, moving, adjusting or pulling up a fence leaves every other as it
+  was, and no two stand in the same place. Planting and moving always work if there's a free row to
+  go to, and a move changes only the fence's distance. Drawing changes no fence. None of these, nor a
+  scene or a slice, moves the car, and only drawing touches your frames. Undo doesn't move the car
+  either. Which key makes which change, what an adjustment does and what undo restores are only
   tested.
-- Any pair that's judged to be in tune, however it was moved or adjusted, also shows one frame at a
-  time through every nth column, in order. Its far fence holds the picture's full height, and every
-  row of dots has a line of sight. (A small terminal crops the view, and one with no colors shows
-  every other row of pixels.) The two fences that the slicer makes are always in tune.
-- A picture is only judged to be cut short, or its slats too short, if that's really so. Which pair
-  the line speaks of, which advice comes first, and the wording are only tested.
-- The slicer refuses exactly these: a single frame, a far distance that isn't a multiple of the near
-  one, and three or more frames beyond 20 m. A refused slice leaves the fences as they were.
-- Two fences are judged not to overlap, and so to have no ripples, exactly when no line of sight
-  passes between the foot and the full height of both.
-- Planting or moving a fence leaves every other as it was, and no two stand in the same place.
+- **Ripples.** Two fences are judged not to overlap, and so to have no ripples, exactly when no line
+  of sight passes between the foot and the full height of both. If they're too unlike for broad
+  bands, the spacing that's worked out for the far one looks like the near one's, rounded down to a
+  centimeter. If it's given that spacing, they're neither too unlike nor too fine. That the line
+  prints that number is only tested.
+- **Panics.** Making one of those changes, or wording the line, can't panic, except in the search for
+  distances to suggest, which is tested on every input. Elsewhere, ranges and indexes that the
+  compiler doesn't prove are checked at run time.
 
-The picture is a function of the fences, the road position and the terminal's size and colors, and
-the compiler checks that it reads no clock or anything else. That a position looks the same however
-you reached it is also tested.
+## What's only tested
+Whole screens are compared, cell by cell, with a plain model that paints the fences from back to front
+(src/plain_window.tests). That's done for a picture among twelve leaning fences, and for
+generated fences and sizes, both in color and in characters. The model has its own geometry, but
+shares the program's country, haze and colors, and the test shares its choice of characters.
 
-The rest of the ripples' description, the wording of refusals, the drawing tools, undo and the keys
-are only tested. Ranges and indexes that the compiler doesn't prove are checked at run time.
+For rule 2, the compiler checks that drawing the window reads no clock or anything but the fences, the
+road position and the terminal's size and colors. That it's given the present ones, however you got
+there, is tested against the same model, after random keys.
+
+The rest of the ripples' description, the drawing tools and the keys are only tested.

@@ -54,8 +54,7 @@ fn expect_as_modeled(fences: [Fence], position: Position, columns: Size, rows: S
   }
 }
 
-// A picture and its slats at the back, and thin pickets of many leans and paints in every other
-// row.
+// A picture and its slats, with thin pickets of many leans and paints in all the remaining rows.
 fn thicket() -> List<Fence> {
   fit = slicer.fit(15, 30, [flipbook.gull[0], flipbook.heart[2]])
   var fences: List<Fence> = [fit.picture, fit.slats], coat = Paint.plain(:blue)
