@@ -302,6 +302,18 @@ test "a moved picture is judged by the size that it was painted at" {
   expect toy.line_after("s") == gull_uncovered
 }
 
+test "a moved picture can be in tune where it would be too tall to slice afresh" {
+  var toy = Toy {}
+  expect toy.line_after("5{up}fffff>{right}{right}")
+    == "In tune: 3 frames at 24 m play through the slats at 6 m."
+  expect toy.line_after("{down}{right}")
+    == "A picture is hiding at 24 m. Narrow the spacing at 6 m to find it."
+
+  // Enter would be refused here, so the line doesn't offer it.
+  expect toy.line_after("{left}/").starts_with("Won't fit: at 24 m, 3 frames need a fence 576 cm")
+  expect toy.line_after("c").starts_with("Won't fit: 24 m isn't a multiple of 5 m")
+}
+
 test "a picture is cut short if its own pickets' points cut into it" {
   // This moves a picture from 16 m to 10 m, where ] points the pickets without parting them.
   var toy = Toy {}
