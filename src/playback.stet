@@ -290,6 +290,43 @@ spec fn is_leak(sight: Sight, near: Fence, far: Fence, painted: Mural) -> Bool {
     and far.spot_on(sight) is not none
 }
 
+// Whether the pair has what it takes to play in order: a picket of the picture for each column of
+// the window, a slit of one column for each group of frames, and distances that don't stutter.
+spec fn is_lined_up(near: Fence, far: Fence, frame_count: Int) -> Bool {
+  frame_count >= 2
+    and far.distance % near.distance == 0
+    and far.spacing == far.distance
+    and far.gap() == 0
+    and far.lean == 0
+    and near.spacing == frame_count * near.distance
+    and near.gap() == near.distance
+    and near.lean == 0
+}
+
+spec fn shows_all_and_no_more(near: Fence, far: Fence, painted: Mural) -> Bool {
+  has_no_hole_or_leak = every sight: Sight {
+    if is_toward_picture(sight, far, painted) {
+      far.spot_on(sight) is not none and not is_leak(sight, near, far, painted)
+    }
+  }
+
+  has_no_hole_or_leak
+    and far.height >= flipbook.height * painted.dot_height
+    and not painted.loses_a_row_at(far.distance)
+}
+
+// A pair that plays its whole picture is called in tune, wherever that was sliced.
+pub proof fn playing_is_in_tune(near: Fence, far: Fence, painted: Mural) {
+  require near.distance < far.distance
+
+  claim if is_lined_up(near, far, painted.frames.size)
+      and shows_all_and_no_more(near, far, painted) {
+    slicer.tuning(near, far, painted) is :in_tune
+  }
+
+  too_low_is_real(near, far, painted)
+}
+
 // Wrapping at the start line doesn't change a pixel's place in its group of `count`.
 proof fn counts_pixels(sight: Sight, distance: Distance, count: Int) {
   require 1 <= count <= flipbook.max_frames
