@@ -35,6 +35,8 @@
 - With n frames, a freshly sliced dot is n pixels wide, and as tall, up to three pixels.
 - Slicing rebuilds both fences where they stand. The picture is a copy, so later drawing doesn't
   change it until it's sliced again. Repainting the fence covers it.
+- A moved picture keeps its size, so it can be in tune where it would be too tall to slice afresh. If
+  it's out of tune there, the line says why it won't fit, in place of offering Enter.
 - The line under the window speaks of its pair alone, whatever the terminal's size and colors.
 - If no line of sight passes between the foot and the full height of both fences, the line says that
   they don't overlap, in place of anything else about ripples, even that one has no gaps. If the far

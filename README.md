@@ -31,8 +31,10 @@ The numbers are those of the rules in NOTES.md.
   You then get a refusal, and no fence changes. The reason that the slicer finds is a true one.
   Putting it into words, and the distances that it suggests instead, are only tested.
 - **The line (7).** The description of the selected pair begins "In tune" exactly when that pair is
-  a picture and its slats, and is judged to be in tune. A picture is only judged to be cut short, or
-  its slats too short, if that's really so. Which advice comes first, and its wording, are only tested.
+  a picture and its slats, and is judged to be in tune. A pair whose distances, spacings, gaps and
+  leans are right, and that shows its whole picture and nothing that should be hidden, is always judged
+  so. A picture is only judged to be cut short, or its slats too short, if that's really so. That a
+  row of dots which is judged lost really is, which advice comes first, and its wording are only tested.
 - **A picture in tune (3, 7).** However the pair was moved or adjusted, with n frames, at every road
   position, exactly every nth column of the picture is uncovered, and all of those show the same
   frame. Every dot can be seen, in its own place, so the drawing is whole, upright and the right way

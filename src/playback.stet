@@ -45,6 +45,11 @@ pub proof fn slits_show_one_frame(near: Distance, far: Distance, frames: Flipboo
   slit_finds_frame(sight, near, far, frames.size)
 }
 
+// This holds of every pair that's in tune, and so of every pair that has just been sliced.
+spec fn can_play(near: Distance, far: Distance, frame_count: Int) -> Bool {
+  frame_count >= 2 and far % near == 0
+}
+
 // A centimeter further on, even over the start line, the frame is the same one or the next.
 pub proof fn frames_play_in_order(
   near: Distance,
@@ -54,7 +59,7 @@ pub proof fn frames_play_in_order(
 ) {
   require near < far
 
-  claim if slicer.fit(near, far, frames) returns _ {
+  claim if can_play(near, far, frames.size) {
     now = frame_at(position, near, far, frames.size)
     next = frame_at((position + 1) % road.lap, near, far, frames.size)
     next == now or next == (now + 1) % frames.size
@@ -73,7 +78,7 @@ pub proof fn frames_keep_playing(
 ) {
   require near < far
 
-  claim if slicer.fit(near, far, frames) returns _ {
+  claim if can_play(near, far, frames.size) {
     now = frame_at(position, near, far, frames.size)
     any length in 1..=2 * near {
       later = frame_at((position + length) % road.lap, near, far, frames.size)
@@ -159,7 +164,7 @@ pub proof fn in_tune_shows_one_frame(near: Fence, far: Fence, painted: Mural, si
 
   // So `frames_play_in_order` and `frames_keep_playing` cover this pair too.
   claim if slicer.tuning(near, far, painted) is :in_tune {
-    slicer.fit(near.distance, far.distance, painted.frames) returns _
+    can_play(near.distance, far.distance, painted.frames.size)
   }
 
   in_tune_is_whole(near, far, painted, sight)
@@ -293,8 +298,7 @@ spec fn is_leak(sight: Sight, near: Fence, far: Fence, painted: Mural) -> Bool {
 // Whether the pair has what it takes to play in order: a picket of the picture for each column of
 // the window, a slit of one column for each group of frames, and distances that don't stutter.
 spec fn is_lined_up(near: Fence, far: Fence, frame_count: Int) -> Bool {
-  frame_count >= 2
-    and far.distance % near.distance == 0
+  can_play(near.distance, far.distance, frame_count)
     and far.spacing == far.distance
     and far.gap() == 0
     and far.lean == 0

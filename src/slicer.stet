@@ -20,8 +20,12 @@ pub type Misfit =
 // A dot is as tall as it's wide, up to three pixels, which is what a 24-row terminal has room for.
 fn dot_height(far: Distance, frame_count: Size) -> Int { min(frame_count, 3) * far }
 
+// Why this many frames can't be sliced at these distances.
 fn misfit(near: Distance, far: Distance, frame_count: Size) -> Misfit? {
-  height = flipbook.height * dot_height(far, frame_count)
+  misfit_of_height(near, far, frame_count, flipbook.height * dot_height(far, frame_count))
+}
+
+fn misfit_of_height(near: Distance, far: Distance, frame_count: Size, height: Int) -> Misfit? {
   if frame_count < 2 { return :one_frame }
   if height > fence.max_height { return :too_tall(height) }
   if far % near != 0 { return :stutters }
@@ -75,17 +79,28 @@ pub fn tuning(near: Fence, far: Fence, mural: Mural) -> Tuning {
 
   claim never panics
 
-  wanted = fit(near.distance, far.distance, mural.frames) catch reason { return :unfit(reason) }
-  if not is_spaced_like(far, wanted.picture) { return :out_of_tune }
-  if near.spacing != wanted.slats.spacing { return :hiding(wanted.slats.spacing) }
-  if not is_spaced_like(near, wanted.slats) { return :out_of_tune }
+  // A mural keeps its size when its fence is moved, so it's judged by its own height.
+  count = mural.frames.size
+  if misfit_of_height(near.distance, far.distance, count, mural.height()) is some(reason) {
+    return :unfit(reason)
+  }
 
-  // A mural keeps its size when its fence is moved, so the heights in `wanted` don't apply.
+  // Slicing afresh is the cure for being out of tune, unless that would make it too tall.
+  out_of_tune: Tuning = match misfit(near.distance, far.distance, count) {
+    some(reason) => :unfit(reason)
+    none => :out_of_tune
+  }
+
+  slat_spacing = count * near.distance
+  if not is_upright_with(far, spacing: far.distance, gap: 0) { return out_of_tune }
+  if near.spacing != slat_spacing { return :hiding(slat_spacing) }
+  if not is_upright_with(near, spacing: slat_spacing, gap: near.distance) { return out_of_tune }
+
   if far.height < mural.height() { return :cut_short }
   top_row = road.row_below(mural.height(), far.distance)
   if not far.is_full_width_at(top_row) { return :cut_short }
   if not near.is_full_width_at(top_row) { return :uncovered }
-  if mural.loses_a_row_at(far.distance) { return :out_of_tune }
+  if mural.loses_a_row_at(far.distance) { return out_of_tune }
   :in_tune
 }
 
@@ -108,8 +123,8 @@ pub fn describe(near: Fence, far: Fence, mural: Mural) -> Text {
   }
 }
 
-fn is_spaced_like(actual: Fence, wanted: Fence) -> Bool {
-  actual.spacing == wanted.spacing and actual.gap() == wanted.gap() and actual.lean == wanted.lean
+fn is_upright_with(actual: Fence, spacing: Int, gap: Int) -> Bool {
+  actual.spacing == spacing and actual.gap() == gap and actual.lean == 0
 }
 
 pub fn explain(reason: Misfit, near: Distance, far: Distance, frame_count: Size) -> Text {
