@@ -16,11 +16,16 @@ fn two_fences() -> Roadside {
   Roadside.of([Fence.new(8), Fence { ..Fence.new(10), spacing: 46 }])
 }
 
-type Toy { app: App = App.new(two_fences()), session: ui.Session = ui.Session.new((80, 24)) }
+type Toy {
+  app: App = App.new(two_fences()),
+  session: ui.Session = ui.Session.new((80, 24)),
+  has_color: Bool = true,
+}
 
 fn Toy.render(edit self) -> tui.Frame {
   edit app = @app
-  @session.render((edit provider) => with ui.View = edit provider { show(edit app) })
+  has_color = @has_color
+  @session.render((edit provider) => with ui.View = edit provider { show(edit app, has_color) })
 }
 
 // Returns the text on the screen after these keys are typed.
@@ -331,6 +336,18 @@ test "a picture that's moved so far off that a row of its dots is lost isn't in 
   expect toy.line_after("f{right}{right}{down}f{right.repeat(3)}")
     == "The picture at 20 m is out of tune. Enter slices your frames onto it afresh."
   expect toy.line_after("\r ") == "In tune: 3 frames at 20 m play through the slats at 4 m."
+}
+
+test "with no colors, a picture that's in tune still has all of its rows" {
+  // The first is one pixel to a dot, at 18 m. The second's last row is at the foot of the window.
+  slicing = each("\r{"f".repeat(7)}>{right}{right}", "\tx\r{up}")
+  var blank = Toy { has_color: false }
+  expect blank.line_after("1cccc{up}ccccccdc{slicing}").starts_with("In tune")
+  for steps in 0..flipbook.height {
+    var dotted = Toy { has_color: false }
+    _ = dotted.press("1cccc{up}ccccccdc{down.repeat(steps)} {slicing}")
+    expect dotted.window() != blank.window()
+  }
 }
 
 test "the easel has keys of its own, and the car waits for it" {
