@@ -1,5 +1,6 @@
 import ./fence { Fence }
-import ./flipbook
+import ./flipbook { Drawing }
+import ./mural { DotHeight, Mural }
 import ./paint { Paint }
 import ./pigment
 import ./plain_window
@@ -37,6 +38,34 @@ test "with no colors, any ink stands out from black paper and slats, at any dist
   for distance in road.distances {
     glyph = shade(country.through_haze(ink.color, distance))
     expect if ink is :black { glyph is " " | "." } else { glyph is ":" | "▓" | "█" }
+  }
+}
+
+// A narrow window, tall enough for any picture, on the mural's first column of dots. Returns none
+// if the mural can't be in tune that far off.
+fn window_on(mural: Mural, far: road.Distance, has_color: Bool) -> List<List<tui.Run>>? {
+  near = try road.distances.first_where(distance => distance < far and far % distance == 0)
+  fit = slicer.fit(near, far, mural.frames)
+  slats = Fence { ..fit.slats, height: 500 }
+  painted = Fence { ..fit.picture, height: 500, paint: :mural(mural) }
+  if slicer.tuning(slats, painted, mural) is not :in_tune { return none }
+
+  var frame = Frame.new((4, 56))
+  draw(edit frame, Roadside.of([slats, painted]), 0, has_color)
+  frame.runs()
+}
+
+test "a dot of any ink and size shows in any row of a picture in tune" (dot_height: DotHeight) {
+  ink = each(pigment.Pigment.all.filter(pigment => pigment != :black))
+  has_color = each(true, false)
+  for far in road.distances {
+    blank = Mural { frames: [Drawing {}, Drawing {}], dot_height }
+    bare_paper = window_on(blank, far, has_color) else continue
+    for y in 0..flipbook.height {
+      var dotted = copy blank
+      dotted.frames[0].dots[y][0] = ink
+      expect window_on(dotted, far, has_color) is some(seen) and seen != bare_paper
+    }
   }
 }
 
