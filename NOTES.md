@@ -21,7 +21,8 @@
 8. Frames that I have just sliced are always in tune.
 
 ## Other rules
-- In color, each half of a cell has its own line of sight, which keeps drawings square.
+- Each half of a cell has its own line of sight, which keeps drawings square. With no colors, a cell
+  that's half light and half dark shows which is which, and any other has its upper half's shade.
 - Nothing is kept between runs.
 - The road is a loop of 432 m. At the start line, a fence whose spacing doesn't divide that has one
   odd picket, and a repeating picture's last copy is cut short.

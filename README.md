@@ -39,7 +39,7 @@ The numbers are those of the rules in NOTES.md.
   position, exactly every nth column of the picture is uncovered, and all of those show the same
   frame. Every dot can be seen, in its own place, so the drawing is whole, upright and the right way
   round. This is of the pair alone. Another fence may be in the way, a small terminal crops the view,
-  one with no colors shows every other row of pixels, and the start line cuts the last copy short.
+  and the start line cuts the last copy short.
 - **Playing (4).** A centimeter further on, such a pair shows the same frame or the next. It never
   stalls: with slats at d m, the next frame comes within 2d cm, anywhere on the road.
 - **Changing fences (6).** Planting, moving, adjusting or pulling up a fence leaves every other as it
@@ -62,6 +62,8 @@ Whole screens are compared, cell by cell, with a plain model that paints the fen
 (src/plain_window.tests). That's done for a picture among twelve leaning fences, and for
 generated fences and sizes, both in color and in characters. The model has its own geometry, but
 shares the program's country, haze and colors, and the test shares its choice of characters.
+
+That a dot of any ink shows against its paper, in every row, is tested both in color and in characters.
 
 For rule 2, the compiler checks that drawing the window reads no clock or anything but the fences, the
 road position and the terminal's size and colors. That it's given the present ones, however you got

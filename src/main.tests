@@ -45,12 +45,14 @@ test "Ctrl-C works while the help is open" {
   expect main() == 130
 }
 
-test "the window is drawn in half blocks, or with NO_COLOR in shaded characters" {
+test "the window is drawn in colored half blocks, or with NO_COLOR in shaded characters" {
   run_as_written()
   has_color = each(true, false)
   Env.vars["TERM"] = "xterm-256color"
   if not has_color { Env.vars["NO_COLOR"] = "1" }
   Stdin.after(100ms, "q")
   expect main() == 0
-  expect Stdout.out.contains("▀") == has_color and Stdout.out.contains("█") != has_color
+  sets_background = Stdout.out.contains("48;5;")
+  expect sets_background == has_color and Stdout.out.contains("█") != has_color
+  if has_color { expect Stdout.out.contains("▀") }
 }

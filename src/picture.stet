@@ -38,12 +38,12 @@ pub fn draw(edit frame: Frame, roadside: Roadside, position: Position, has_color
     for column in 0..frame.columns {
       sight = sight_through(frame, position, column, row)
       upper = color_seen(roadside, sight)
+      lower = color_seen(roadside, Sight { ..sight, row: sight.row - 1 })
       if not has_color {
-        frame.put(column, row, shade(upper), Style {})
+        frame.put(column, row, character(upper, lower), Style {})
         continue
       }
 
-      lower = color_seen(roadside, Sight { ..sight, row: sight.row - 1 })
       background = on_terminal(lower)
       if upper == lower {
         frame.put(column, row, " ", Style { background })
@@ -51,6 +51,18 @@ pub fn draw(edit frame: Frame, roadside: Roadside, position: Position, has_color
         frame.put(column, row, "▀", Style { color: on_terminal(upper), background })
       }
     }
+  }
+}
+
+// A cell on a terminal with no colors. Any ink is light and paper is dark, and a dot may fill just
+// half of a cell, so a light half always shows beside a dark one.
+fn character(upper: Color, lower: Color) -> Str {
+  match (shade(upper), shade(lower)) {
+    ("▓" | "█", " " | ".") => "▀"
+    (" " | ".", "▓" | "█") => "▄"
+    (":", " " | ".") => "'"
+    (" " | ".", ":") => ","
+    (whole, _) => whole
   }
 }
 

@@ -33,6 +33,12 @@ test "with no colors, a brighter color gets a denser character" {
   expect levels.map(gray => "{shade(rgb(gray, gray, gray))}").join("") == " .:▓█"
 }
 
+test "with no colors, a cell that's half light shows which half" {
+  (level, wanted) = each((255, ["▀", "▄", "█"]), (200, ["▀", "▄", "▓"]), (150, ["'", ",", ":"]))
+  (light, dark) = (rgb(u8(level), 0, 0), rgb(each(0, 100), 0, 0))
+  expect [character(light, dark), character(dark, light), character(light, light)] == wanted
+}
+
 test "with no colors, any ink stands out from black paper and slats, at any distance" {
   ink = each(pigment.Pigment.all)
   for distance in road.distances {
@@ -79,7 +85,8 @@ fn expect_as_modeled(fences: [Fence], position: Position, columns: Size, rows: S
   draw(edit shaded, Roadside.of(fences), position, has_color: false)
   for row, runs in shaded.runs() {
     line = runs.map(run => run.text).join("")
-    expect line.trim_end() == wanted[2 * row].map(color => shade(color)).join("").trim_end()
+    cells = List.filled_by(columns, x => character(wanted[2 * row][x], wanted[2 * row + 1][x]))
+    expect line.trim_end() == cells.join("").trim_end()
   }
 }
 
