@@ -47,6 +47,18 @@ test "with no colors, any ink stands out from black paper and slats, at any dist
   }
 }
 
+test "in 16 colors, a white picture at 30 m doesn't look like bare paper" {
+  white = Drawing { dots: [[:white; flipbook.width]; flipbook.height] }
+  sent = [white, Drawing {}].map(drawing => {
+    fit = slicer.fit(15, 30, [drawing, drawing])
+    var frame = Frame.new((80, 1))
+    draw(edit frame, Roadside.of([fit.slats, fit.picture]), 0, has_color: true)
+    tui.format_runs(frame.runs()[0], :ansi16)
+  })
+
+  expect sent[0] != sent[1]
+}
+
 // A narrow window, tall enough for any picture, on the mural's first column of dots. Returns none
 // if the mural can't be in tune that far off.
 fn window_on(mural: Mural, far: road.Distance, has_color: Bool) -> List<List<tui.Run>>? {
