@@ -59,6 +59,18 @@ test "in 16 colors, a white picture at 30 m doesn't look like bare paper" {
   expect sent[0] != sent[1]
 }
 
+test "however few colors a terminal has, no ink is sent as its paper's color" {
+  palette: colors.ColorSupport = each(:ansi16, :ansi256, :true_color)
+  ink = each(pigment.Pigment.all.filter(pigment => pigment != :black))
+  distance = each(road.distances)
+  sent = [ink, :black].map(pigment => {
+    background = on_terminal(country.through_haze(pigment.color, distance))
+    tui.format_runs([tui.Run { text: " ", style: Style { background } }], palette)
+  })
+
+  expect sent[0] != sent[1]
+}
+
 // A narrow window, tall enough for any picture, on the mural's first column of dots. Returns none
 // if the mural can't be in tune that far off.
 fn window_on(mural: Mural, far: road.Distance, has_color: Bool) -> List<List<tui.Run>>? {
