@@ -64,6 +64,7 @@ generated fences and sizes, both in color and in characters. The model has its o
 shares the program's country, haze and colors, and the test shares its choice of characters.
 
 That a dot of any ink shows against its paper, in every row, is tested both in color and in characters.
+So is that no ink looks like paper in 16 or 256 colors, though two inks may look alike there.
 
 For rule 2, the compiler checks that drawing the window reads no clock or anything but the fences, the
 road position and the terminal's size and colors. That it's given the present ones, however you got

@@ -49,9 +49,12 @@ pub fn color_seen(sight: Sight) -> Color {
   clouds(sight) else sky(sight)
 }
 
+// As a percentage. With more, a 16-color terminal shows white ink and black paper as the same blue.
+const max_haze = 48
+
 // How a color looks from this far away.
 pub fn through_haze(color: Color, distance: road.Distance) -> Color {
-  mix(color, haze, 2 * distance)
+  mix(color, haze, min(2 * distance, max_haze))
 }
 
 fn meadow(sight: Sight) -> Color {
