@@ -360,6 +360,13 @@ test "the easel has keys of its own, and the car waits for it" {
   expect toy.app.car.position == 0 and toy.app.roadside == Toy {}.app.roadside
 }
 
+test "with no colors, changing a dot's ink leaves no hole in the small frames" {
+  var toy = Toy { has_color: false }
+  all_white = toy.press("dp{left}{left}{left}")
+  expect toy.press(" ").lines()[2] == all_white.lines()[2]
+  expect toy.app.pad.frames[0].dots[1][2] == :yellow
+}
+
 test "the pen goes left and up, and the pages turn back" {
   var toy = Toy {}
   expect toy.press("d,{left}{up}").contains("Frame 3 of 3")
