@@ -8,7 +8,7 @@ import ./sketchpad { Column, Row, Sketchpad }
 const thumbnail_columns = flipbook.width + 2
 const thumbnail_rows = flipbook.height / 2 + 2
 
-pub fn draw(edit frame: Frame, pad: Sketchpad) {
+pub fn draw(edit frame: Frame, pad: Sketchpad, has_color: Bool) {
   pen = if pad.is_pen_down { "down" } else { "up" }
   frame.put(
     1,
@@ -33,7 +33,7 @@ pub fn draw(edit frame: Frame, pad: Sketchpad) {
     left = 4 + 2 * zoom * flipbook.width + page % 2 * thumbnail_columns
     top = 1 + page / 2 * thumbnail_rows
     frame.put(left, top, " {page + 1} ", Style { reverse: page == pad.page })
-    draw_thumbnail(edit frame, drawing, left, top + 1)
+    draw_thumbnail(edit frame, drawing, left, top + 1, has_color)
   }
 }
 
@@ -55,14 +55,15 @@ fn dot(pad: Sketchpad, x: Column, y: Row, zoom: Size) -> (Text, Style) {
   ((if before is :black { "  " } else { "· " }).repeat(zoom), on_paper(before))
 }
 
-// Ink is always in the foreground, so that the shape shows on a terminal with no colors.
-fn draw_thumbnail(edit frame: Frame, drawing: Drawing, left: Int, top: Int) {
+// A terminal with no colors shows only the foreground, so all of the ink has to be in that.
+fn draw_thumbnail(edit frame: Frame, drawing: Drawing, left: Int, top: Int, has_color: Bool) {
   for row in 0..flipbook.height / 2 {
     for x in 0..flipbook.width {
       (glyph, style) = match (drawing.dots[2 * row][x], drawing.dots[2 * row + 1][x]) {
         (:black, :black) => (" ", on_paper(:black))
         (:black, lower) => ("▄", on_paper(lower))
-        (upper, lower) if upper == lower => ("█", on_paper(upper))
+        (upper, :black) => ("▀", on_paper(upper))
+        (upper, lower) if upper == lower or not has_color => ("█", on_paper(upper))
         (upper, lower) => ("▀", painted(upper, lower))
       }
 

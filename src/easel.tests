@@ -40,7 +40,7 @@ test "the easel shows every dot of a drawing, both large and small" (drawing: Dr
   (columns, zoom) = each((80, 2), (60, 1))
   pad = pad_with(drawing)
   var frame = Frame.new((columns, 19))
-  draw(edit frame, pad)
+  draw(edit frame, pad, has_color)
 
   screen = frame.runs()
   for y, dots in drawing.dots {

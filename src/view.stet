@@ -22,7 +22,7 @@ pub fn show(edit app: App, has_color: Bool = true) {
   })
 
   if app.is_drawing {
-    ui.canvas((edit frame) => easel.draw(edit frame, app.pad))
+    ui.canvas((edit frame) => easel.draw(edit frame, app.pad, has_color))
     sketch(edit app)
   } else {
     ui.canvas((edit frame) => picture.draw(edit frame, app.roadside, app.car.position, has_color))
