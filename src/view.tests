@@ -407,6 +407,12 @@ test "undo goes to the screen where the change was made" {
   expect screen_after("d\txdu").contains("Frame 2 of 3")
 }
 
+test "undo leaves a lifted pen up, and keeps the ink that was chosen" {
+  // The last change is to a fence, or else it's the last dot of a line.
+  keys = each("dbd{right}dbpud", "db{right}bpu")
+  expect screen_after(keys).contains("pen up   ink yellow")
+}
+
 test "the help fits 80 by 24, and the key that closes it does nothing else" {
   road_help = screen_after("?")
   easel_help = screen_after("d?")
