@@ -147,6 +147,10 @@ pub fn App.undo(edit self) {
   // Driving isn't undone.
   claim @car == old @car
 
+  // It never sets the user up to draw what they didn't choose, or changes the easel unseen.
+  claim @pad.ink == old @pad.ink and (old @pad.is_pen_down or not @pad.is_pen_down)
+  claim @is_drawing or @pad == old @pad
+
   before =
     @history.edit_value(history => history.pop()) else return @refuse("There's nothing to undo.")
 
