@@ -54,3 +54,5 @@
   4. It's in tune.
 - A scene replaces the fences, and leaves the car and the user's frames alone.
 - Undo takes back changes to fences and frames, but not driving. The car waits while you draw.
+- Undoing a change to the frames goes back to the frame and the dot where it was made, and lifts the
+  pen if that was up before. Undo never puts the pen down or changes the ink.

@@ -46,8 +46,8 @@ The numbers are those of the rules in NOTES.md.
   was, and no two stand in the same place. Planting and moving always work if there's a free row to
   go to, and a move changes only the fence's distance. Drawing changes no fence. None of these, nor a
   scene or a slice, moves the car, and only drawing touches your frames. Undo doesn't move the car
-  either. Which key makes which change, what an adjustment does and what undo restores are only
-  tested.
+  either, or put the pen down, or change the ink. Which key makes which change, what an adjustment does
+  and what undo restores are only tested.
 - **Ripples.** Two fences are judged not to overlap, and so to have no ripples, exactly when no line
   of sight passes between the foot and the full height of both. If they're too unlike for broad
   bands, the spacing that's worked out for the far one looks like the near one's, rounded down to a

@@ -12,7 +12,7 @@ const first_distance = 8
 // What the user is told until the next key.
 pub type Notice = news(Text) | refusal(Text)
 
-// All that undo brings back.
+// How things were before a change, for undo.
 data Snapshot { roadside: Roadside, selected: Size, pad: Sketchpad }
   where selected < max(roadside.fences.size, 1)
 
@@ -156,7 +156,8 @@ pub fn App.undo(edit self) {
 
   // Go to the screen that shows the change, so that nothing is undone unseen.
   @is_drawing = @pad.frames != before.pad.frames
-  (@roadside, @selected, @pad) = (before.roadside, before.selected, before.pad)
+  (@roadside, @selected) = (before.roadside, before.selected)
+  if @is_drawing { @pad.go_back_to(before.pad) }
 }
 
 fn App.visit(edit self, scene: Scene) {

@@ -59,6 +59,12 @@ pub fn Sketchpad.apply(edit self, stroke: Stroke) {
   }
 }
 
+// Brings back earlier frames, with the pen where they were changed. The ink stays as it was chosen,
+// and the pen may be lifted but is never put down.
+pub fn Sketchpad.go_back_to(edit self, earlier: Sketchpad) {
+  self = Sketchpad { ..earlier, ink: @ink, is_pen_down: @is_pen_down and earlier.is_pen_down }
+}
+
 fn Sketchpad.set_dot(edit self, pigment: Pigment) { @frames[@page].dots[@y][@x] = pigment }
 
 pub fn Refusal.explanation(self) -> Text {

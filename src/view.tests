@@ -413,6 +413,11 @@ test "undo leaves a lifted pen up, and keeps the ink that was chosen" {
   expect screen_after(keys).contains("pen up   ink yellow")
 }
 
+test "undo lifts the pen only when it takes back the start of the line" {
+  expect screen_after("db{right}u").contains("pen down")
+  expect screen_after("db{right}uu").contains("pen up")
+}
+
 test "the help fits 80 by 24, and the key that closes it does nothing else" {
   road_help = screen_after("?")
   easel_help = screen_after("d?")
