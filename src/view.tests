@@ -367,6 +367,11 @@ test "with no colors, changing a dot's ink leaves no hole in the small frames" {
   expect toy.app.pad.frames[0].dots[1][2] == :yellow
 }
 
+test "at the easel, the line doesn't say that n plants a fence" {
+  expect line_after("x") == "Ripples take two fences. Press n to plant one."
+  expect line_after("xd") == "Ripples take two fences. Go back to the road to plant one."
+}
+
 test "the pen goes left and up, and the pages turn back" {
   var toy = Toy {}
   expect toy.press("d,{left}{up}").contains("Frame 3 of 3")
