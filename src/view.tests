@@ -372,6 +372,26 @@ test "at the easel, the line doesn't say that n plants a fence" {
   expect line_after("xd") == "Ripples take two fences. Go back to the road to plant one."
 }
 
+test "on either screen, a key that the line names does what it says" {
+  fences = each("xx", "x", "", ">>>", "5/", "5ss", "6", "\r")
+  screen = each("", "d", "dxxx", "dnnnn", "d\r", "du")
+  var toy = Toy {}
+  line = toy.line_after("{fences}{screen}")
+  was = toy.app
+  if line.contains("Enter") {
+    _ = toy.press("\r")
+    expect toy.app.notice is some(:news(_)) and toy.app.roadside != was.roadside
+  } else if line.cut_text("Press ") is (_, some(advice)) {
+    (key, purpose) = advice.cut(' ')
+    _ = toy.press(key)
+    expect match purpose {
+      some("to plant one.") => toy.app.roadside.fences.size == was.roadside.fences.size + 1
+      some("to clear it.") => toy.app.pad.frames == [Drawing {}]
+      else => panic("this test doesn't know that advice")
+    }
+  }
+}
+
 test "the pen goes left and up, and the pages turn back" {
   var toy = Toy {}
   expect toy.press("d,{left}{up}").contains("Frame 3 of 3")
