@@ -61,7 +61,11 @@ fn commentary(app: App) -> Text {
   claim result.starts_with("In tune") == is_playing(app)
   claim never panics except [slicer.closest_fit]
 
-  index = app.pair_index() else return "Ripples take two fences. Press n to plant one."
+  index = app.pair_index() else {
+    how = if app.is_drawing { "Go back to the road" } else { "Press n" }
+    return "Ripples take two fences. {how} to plant one."
+  }
+
   near = app.roadside.fences[index]
   far = app.roadside.fences[index + 1]
   if far.paint is :mural(mural) { return slicer.describe(near, far, mural) }
