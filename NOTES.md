@@ -5,6 +5,21 @@
   of dots between two lines of sight. If both fences are tall enough, the ticket's list would call
   that in tune, but rule 7 forbids it. So the line says "The picture at 20 m is out of tune. Enter
   slices your frames onto it afresh." Should it have words of its own?
+- Does rule 7 allow the picture's last copy to be cut short at the start line? Press `5` and `0`, and
+  a stray wing is joined to the first gull. A few wider margins round the lap would make every copy
+  whole, but would change the slicing and the window, which were to stay as they are.
+- Does rule 4 allow frames to seem to play backward, or to stop? At 3 m and 6 m and speed 12, three
+  frames show as 1, 3, 2, and two never change. Speeds up to 3 miss no frame of any pair. The line
+  could warn of that, or the car could slow down for a picture.
+- Should the line look beyond its pair? Today it doesn't, so:
+  - With fences at 6, 8 and 10 m, it says that 5 m and 10 m would work. Move the one at 8 m to 5 m, and
+    Enter is refused again, since the one at 6 m now stands between them.
+  - It says "In tune" when a third fence hides the picture, or the window crops it. One that's sliced
+    at 20 m and moved to 6 m is 40 rows tall.
+- Should the "too unlike" line name a spacing that no fence can have, as in "52 cm at 3 m looks like
+  520 cm at 30 m"? That's true, but it could name the near spacing that matches the far one instead.
+- Should the line still say "Enter slices your frames onto it afresh" if those frames have since been
+  changed so that they won't fit? Today it does, and Enter then says why not.
 
 ## Rules that must always hold
 1. Wherever I look, I see the nearest picket that's in the way, and the country only if none is.
@@ -23,6 +38,7 @@
 ## Other rules
 - Each half of a cell has its own line of sight, which keeps drawings square. With no colors, a cell
   that's half light and half dark shows which is which, and any other has its upper half's shade.
+- Fences fade into the haze with distance, as far as 24 m.
 - Nothing is kept between runs.
 - The road is a loop of 432 m. At the start line, a fence whose spacing doesn't divide that has one
   odd picket, and a repeating picture's last copy is cut short.

@@ -33,15 +33,16 @@ The numbers are those of the rules in NOTES.md.
 - **The line (7).** The description of the selected pair begins "In tune" exactly when that pair is
   a picture and its slats, and is judged to be in tune. A pair whose distances, spacings, gaps and
   leans are right, and that shows its whole picture and nothing that should be hidden, is always judged
-  so. A picture is only judged to be cut short, or its slats too short, if that's really so. That a
-  row of dots which is judged lost really is, which advice comes first, and its wording are only tested.
+  so. A picture is only judged to be cut short, or its slats too short, if that's really so. It's only
+  tested that no row of dots is wrongly judged lost, which advice comes first, and how it's worded.
 - **A picture in tune (3, 7).** However the pair was moved or adjusted, with n frames, at every road
   position, exactly every nth column of the picture is uncovered, and all of those show the same
   frame. Every dot can be seen, in its own place, so the drawing is whole, upright and the right way
   round. This is of the pair alone. Another fence may be in the way, a small terminal crops the view,
   and the start line cuts the last copy short.
 - **Playing (4).** A centimeter further on, such a pair shows the same frame or the next. It never
-  stalls: with slats at d m, the next frame comes within 2d cm, anywhere on the road.
+  stalls: with slats at d m, the next frame comes within 2d cm, anywhere on the road. But a fast
+  car goes several centimeters between screens, so what you see may skip, stop or run backward.
 - **Changing fences (6).** Planting, moving, adjusting or pulling up a fence leaves every other as it
   was, and no two stand in the same place. Planting and moving always work if there's a free row to
   go to, and a move changes only the fence's distance. Drawing changes no fence. None of these, nor a
@@ -63,8 +64,8 @@ Whole screens are compared, cell by cell, with a plain model that paints the fen
 generated fences and sizes, both in color and in characters. The model has its own geometry, but
 shares the program's country, haze and colors, and the test shares its choice of characters.
 
-That a dot of any ink shows against its paper, in every row, is tested both in color and in characters.
-So is that no ink looks like paper in 16 or 256 colors, though two inks may look alike there.
+Other tests check that a dot of any ink shows in any row of a picture, both in color and in characters,
+and that no ink has its paper's color on a terminal with 16 or 256. Two inks may look alike there.
 
 For rule 2, the compiler checks that drawing the window reads no clock or anything but the fences, the
 road position and the terminal's size and colors. That it's given the present ones, however you got
