@@ -205,7 +205,7 @@ pub proof fn dots_are_in_place(near: Fence, far: Fence, painted: Mural, sight: S
     prove sight.along(far.distance) / far.distance / painted.frames.size
       == 13 * dot.copies_before + dot.x
 
-    prove sight.height(far.distance) / painted.dot_height == 7 - dot.y by { cases dot.y }
+    prove sight.height(far.distance) / painted.dot_height == 7 - dot.y
   }
 }
 
