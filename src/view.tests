@@ -350,6 +350,37 @@ test "with no colors, a picture that's in tune still has all of its rows" {
   }
 }
 
+test "no stray wing is stuck to the gull at the start line" {
+  var toy = Toy { has_color: false }
+  gulls = """
+                 █  █                          █  █                 █  █
+              █  █  █                          █  █  █           █  █  █
+     ▄     ▄  █  █  ▀                          ▀  █  █  ▄     ▄  █  █  ▀
+     █     █  █  █                                █  █  █     █  █  █
+     █  █  █  █                                      █  █  █  █  █
+     █  █  █  ▀                                      ▀  █  █  █  ▀
+     █  █  █                                            █  █  █
+        █                                                  █
+        ▀                                                  ▀
+    """
+
+  expect toy.press(" 05").lines()[4..13].join("\n") == gulls
+  expect toy.line_after("") == gull_in_tune
+}
+
+test "a copy that ends exactly at the start line stays, with no margin after it" {
+  var toy = Toy { has_color: false }
+  gulls = """
+            ▄ ▄ ▄     ▄ ▄ ▄           ▄ ▄ ▄ ▄ ▄ ▄           ▄ ▄ ▄     ▄ ▄ ▄
+    ▄ ▄ ▄ ▄ █ █ █     █ █ █ ▄ ▄ ▄ ▄ ▄ █ █ █ █ █ █ ▄ ▄ ▄ ▄ ▄ █ █ █     █ █ █ ▄ ▄ ▄ ▄
+    █ █ █ █ █ ▀ ▀     ▀ ▀ █ █ █ █ █ █ █ ▀ ▀ ▀ ▀ █ █ █ █ █ █ █ ▀ ▀     ▀ ▀ █ █ █ █ █
+    ▀ ▓ ▀ ▀ ▀             ▀ ▀ ▀ ▓ ▀ ▀ ▀         ▀ ▀ ▀ ▓ ▀ ▀ ▀             ▀ ▀ ▀ ▓ ▀
+      ▀                         ▀                     ▀                         ▀
+    """
+
+  expect toy.press(" 01dx\r").lines()[8..13].join("\n") == gulls
+}
+
 test "the easel has keys of its own, and the car waits for it" {
   var toy = Toy {}
   expect toy.press("d").contains("Frame 1 of 3   pen up   ink white")
