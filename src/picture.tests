@@ -157,3 +157,12 @@ test "any fences, on a screen of any small size, are as the model paints them" (
   one_per_row = Map.of(fences, fence => (fence.distance, fence)).values()
   expect_as_modeled(one_per_row, position, columns, rows)
 }
+
+test "any picture, at any distance, spacing and lean, meets the start line as the model's does" (
+  fence: Fence,
+  dot_height: DotHeight,
+) {
+  white = Drawing { dots: [[:white; flipbook.width]; flipbook.height] }
+  paint = Paint.mural(Mural { frames: List.filled(each(2..=6), white), dot_height })
+  expect_as_modeled([Fence { ..fence, height: 500, paint }], 0, 160, 1)
+}

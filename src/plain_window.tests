@@ -70,14 +70,18 @@ fn pigment_on(fence: Fence, picket: Int, height: Int) -> Pigment {
   match fence.paint {
     :plain(pigment) => pigment
     :rainbow => rainbow[picket % 6]
-    :mural(painted) => dot_on(painted, picket, height) else :black
+    :mural(painted) => dot_on(painted, fence.spacing, picket, height) else :black
   }
 }
 
 // Each column of dots has a picket for the first frame, and then for the others from the last back.
-fn dot_on(painted: Mural, picket: Int, height: Int) -> Pigment? {
+fn dot_on(painted: Mural, spacing: Int, picket: Int, height: Int) -> Pigment? {
   count = painted.frames.size
   var x = 0, place = picket % (13 * count)
+
+  // A copy is left out if its last column of dots would end past the start line.
+  if (picket - place + 11 * count) * spacing > 43_200 { return none }
+
   while place >= count { (x, place) = (x + 1, place - count) }
   drawing = painted.frames[if place == 0 { 0 } else { count - place }]
 

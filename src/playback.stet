@@ -2,6 +2,7 @@
 import ./fence { Fence }
 import ./flipbook { Flipbook }
 import ./mural { Mural }
+import ./paint { Spot }
 import ./road { Distance, Position, Sight }
 import ./slicer
 
@@ -10,6 +11,11 @@ spec fn frame_at(position: Int, near: Int, far: Int, frame_count: Int) -> Int {
   require near > 0, far > 0, frame_count > 0
 
   (position / near - position / far).floor_mod(frame_count)
+}
+
+// Whether a copy of the picture has room for all 11 of its columns of dots before the start line.
+spec fn is_whole_copy(copies_before: Int, frame_count: Int, spacing: Int) -> Bool {
+  (13 * copies_before + 11) * frame_count * spacing <= 43_200
 }
 
 // With n frames, exactly every nth column of the mural is uncovered, from its foot to its top.
@@ -27,7 +33,7 @@ pub proof fn slits_are_even(near: Distance, far: Distance, frames: Flipbook, sig
   counts_pixels(sight, near, frames.size)
 }
 
-// Whichever slit a line of sight passes through, it finds a dot of that one frame, or the margin.
+// Whichever slit a line of sight passes through, it finds a dot of that one frame, or blank paper.
 pub proof fn slits_show_one_frame(near: Distance, far: Distance, frames: Flipbook, sight: Sight) {
   require near < far
 
@@ -36,8 +42,9 @@ pub proof fn slits_show_one_frame(near: Distance, far: Distance, frames: Flipboo
       drawing = frames[frame_at(sight.position, near, far, frames.size)]
       x = spot.picket / frames.size % mural.panel_width
       y = flipbook.height - 1 - spot.height / (fit.picture.height / flipbook.height)
+      is_whole = is_whole_copy(spot.picket / frames.size / mural.panel_width, frames.size, far)
       fit.picture.paint.pigment_at(spot)
-        == if x < flipbook.width { drawing.dots[y][x] } else { :black }
+        == if is_whole and x < flipbook.width { drawing.dots[y][x] } else { :black }
     }
   }
 
@@ -157,8 +164,9 @@ pub proof fn in_tune_shows_one_frame(near: Fence, far: Fence, painted: Mural, si
       drawing = painted.frames[frame_at(sight.position, near.distance, far.distance, count)]
       x = spot.picket / count % mural.panel_width
       y = flipbook.height - 1 - spot.height / painted.dot_height
+      is_whole = is_whole_copy(spot.picket / count / mural.panel_width, count, far.spacing)
       painted.pigment_at(spot.picket, spot.height)
-        == if x < flipbook.width and y >= 0 { drawing.dots[y][x] } else { :black }
+        == if is_whole and x < flipbook.width and y >= 0 { drawing.dots[y][x] } else { :black }
     }
   }
 
@@ -175,6 +183,20 @@ pub proof fn in_tune_shows_one_frame(near: Fence, far: Fence, painted: Mural, si
 // is 11 columns of dots and then two of margin. Rows are counted from the top, as they're drawn.
 pub spec data Dot { copies_before: Size, x: Size, y: Size } where x < 13, y < 8
 
+// At any distance and spacing, in tune or not, a copy has all of its dots or is blank paper.
+pub proof fn copies_are_whole_or_blank(fence: Fence, painted: Mural, spot: Spot, dot: Dot) {
+  require fence.paint == :mural(painted)
+  require spot.picket / painted.frames.size == 13 * dot.copies_before + dot.x
+  require spot.height / painted.dot_height == 7 - dot.y
+
+  claim if is_whole_copy(dot.copies_before, painted.frames.size, fence.spacing) and dot.x < 11 {
+    drawing = painted.frames[(-spot.picket).floor_mod(painted.frames.size)]
+    fence.paint.pigment_at(spot) == drawing.dots[dot.y][dot.x]
+  } else {
+    fence.paint.pigment_at(spot) == :black
+  }
+}
+
 // Whether the line of sight lands between the dot's four edges. These are measured out from the
 // start line and the ground, with none of the code's own sums, so that a slip there can't agree.
 spec fn lands_on(sight: Sight, dot: Dot, far: Fence, painted: Mural) -> Bool {
@@ -186,16 +208,17 @@ spec fn lands_on(sight: Sight, dot: Dot, far: Fence, painted: Mural) -> Bool {
 }
 
 // Each dot of a picture that's in tune shows in its own place, so the picture is upright and the
-// right way round.
+// right way round. A copy that the start line would cut into doesn't show at all.
 pub proof fn dots_are_in_place(near: Fence, far: Fence, painted: Mural, sight: Sight, dot: Dot) {
   require near.distance < far.distance, far.paint == :mural(painted)
 
   claim if slicer.tuning(near, far, painted) is :in_tune {
     if lands_on(sight, dot, far, painted) and near.spot_on(sight) is none {
       frame = frame_at(sight.position, near.distance, far.distance, painted.frames.size)
+      is_whole = is_whole_copy(dot.copies_before, painted.frames.size, far.spacing)
       far.spot_on(sight) is some(spot)
         and far.paint.pigment_at(spot)
-          == if dot.x < 11 { painted.frames[frame].dots[dot.y][dot.x] } else { :black }
+          == if is_whole and dot.x < 11 { painted.frames[frame].dots[dot.y][dot.x] } else { :black }
     }
   }
 
