@@ -5,9 +5,6 @@
   of dots between two lines of sight. If both fences are tall enough, the ticket's list would call
   that in tune, but rule 7 forbids it. So the line says "The picture at 20 m is out of tune. Enter
   slices your frames onto it afresh." Should it have words of its own?
-- Does rule 7 allow the picture's last copy to be cut short at the start line? Press `5` and `0`, and
-  a stray wing is joined to the first gull. A few wider margins round the lap would make every copy
-  whole, but would change the slicing and the window, which were to stay as they are.
 - Does rule 4 allow frames to seem to play backward, or to stop? At 3 m and 6 m and speed 12, three
   frames show as 1, 3, 2, and two never change. Speeds up to 3 miss no frame of any pair. The line
   could warn of that, or the car could slow down for a picture.
@@ -34,6 +31,7 @@
 7. When the line says that my frames are in tune, that pair of fences shows the whole picture, one
    frame at a time, all the way round the road.
 8. Frames that I have just sliced are always in tune.
+9. A picture in tune is made of whole copies, all the way round the road.
 
 ## Other rules
 - Each half of a cell has its own line of sight, which keeps drawings square. With no colors, a cell
@@ -41,7 +39,11 @@
 - Fences fade into the haze with distance, as far as 24 m.
 - Nothing is kept between runs.
 - The road is a loop of 432 m. At the start line, a fence whose spacing doesn't divide that has one
-  odd picket, and a repeating picture's last copy is cut short.
+  odd picket.
+- A picture repeats from the start line on, with two blank columns of dots after each copy. A copy
+  whose 11 columns don't all fit before the start line is left out, with blank paper in its place, at
+  any distance and spacing, in tune or not. That includes one that would end on the odd picket. A
+  whole copy stays, even with no margin after it.
 - A fence stands at 3, 4, 5, 6, 8, 9, 10, 12, 15, 16, 18, 20, 24 or 30 m, with one at each at most. A
   moved fence keeps its real size, and hops over any in its way.
 - Spacing goes from 2 to 400 cm, height from 20 to 500 cm, lean to 45 degrees either way, and the gap

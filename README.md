@@ -35,11 +35,13 @@ The numbers are those of the rules in NOTES.md.
   leans are right, and that shows its whole picture and nothing that should be hidden, is always judged
   so. A picture is only judged to be cut short, or its slats too short, if that's really so. It's only
   tested that no row of dots is wrongly judged lost, which advice comes first, and how it's worded.
-- **A picture in tune (3, 7).** However the pair was moved or adjusted, with n frames, at every road
+- **A picture in tune (3, 7, 9).** However the pair was moved or adjusted, with n frames, at every road
   position, exactly every nth column of the picture is uncovered, and all of those show the same
-  frame. Every dot can be seen, in its own place, so the drawing is whole, upright and the right way
-  round. This is of the pair alone. Another fence may be in the way, a small terminal crops the view,
-  and the start line cuts the last copy short.
+  frame. Every dot of every copy can be seen, in its own place, so the drawing is whole, upright and
+  the right way round. This is of the pair alone. Another fence may be in the way, and a small
+  terminal crops the view.
+- **Whole copies (9).** At any distance and spacing, in tune or not, a copy of a picture is painted
+  with all of its dots if they fit before the start line, and is blank paper if they don't.
 - **Playing (4).** A centimeter further on, such a pair shows the same frame or the next. It never
   stalls: with slats at d m, the next frame comes within 2d cm, anywhere on the road. But a fast
   car goes several centimeters between screens, so what you see may skip, stop or run backward.

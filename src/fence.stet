@@ -1,5 +1,6 @@
 // One row of pickets, which runs beside the road for the whole lap.
 import ./paint { Paint, Spot }
+import ./pigment { Pigment }
 import ./road { Distance, Pixels, Sight }
 
 pub const min_spacing = 2
@@ -46,6 +47,10 @@ pub fn Fence.spot_on(self, sight: Sight) -> Spot? {
   across = foot % @spacing - @gap()
   if across < 0 or height >= @top(across) { return none }
   Spot { picket: foot / @spacing, height }
+}
+
+pub fn Fence.pigment_at(self, spot: Spot) -> Pigment {
+  @paint.pigment_at(spot, road.lap / @spacing)
 }
 
 // Whether this row of the window is below the pickets' points, which begin at their edges.

@@ -26,12 +26,19 @@ pub fn Mural.loses_a_row_at(self, distance: Distance) -> Bool {
   false
 }
 
-pub fn Mural.pigment_at(self, picket: Size, height: Size) -> Pigment {
+// `picket_count` is how many whole pickets the mural's fence has in a lap.
+pub fn Mural.pigment_at(self, picket: Size, height: Size, picket_count: Size) -> Pigment {
+  column = picket / @frames.size
+  x = column % panel_width
+  y = flipbook.height - 1 - height / @dot_height
+
+  // A copy that the start line would cut into is left out. It needs no room for its margin.
+  copy_end = column - x + flipbook.width
+  if copy_end * @frames.size > picket_count { return :black }
+
   // A slit sweeps backward over these pickets as the car goes forward, so the frames go backward
   // too.
   frame = (-picket).floor_mod(@frames.size)
-  x = picket / @frames.size % panel_width
-  y = flipbook.height - 1 - height / @dot_height
   if x < flipbook.width and y >= 0 { @frames[frame].dots[y][x] } else { :black }
 }
 

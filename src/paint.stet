@@ -9,11 +9,12 @@ const rainbow: List<pigment.Pigment> = [:red, :orange, :yellow, :green, :blue, :
 // A point on a picket. Pickets are numbered from the start line.
 pub data Spot { picket: Size, height: Size }
 
-pub fn Paint.pigment_at(self, spot: Spot) -> pigment.Pigment {
+// `picket_count` is how many whole pickets the fence has in a lap.
+pub fn Paint.pigment_at(self, spot: Spot, picket_count: Size) -> pigment.Pigment {
   match self {
     :plain(pigment) => pigment
     :rainbow => rainbow[spot.picket % rainbow.size]
-    :mural(mural) => mural.pigment_at(spot.picket, spot.height)
+    :mural(mural) => mural.pigment_at(spot.picket, spot.height, picket_count)
   }
 }
 
@@ -32,7 +33,7 @@ pub fn Paint.next(self) -> Paint {
 }
 
 test "a rainbow gives each picket the next color" {
-  painted = [0, 1, 5, 6].map(picket => Paint.rainbow.pigment_at(Spot { picket, height: 0 }))
+  painted = [0, 1, 5, 6].map(picket => Paint.rainbow.pigment_at(Spot { picket, height: 0 }, 7))
   expect painted == [:red, :orange, :pink, :red]
 }
 

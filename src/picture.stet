@@ -17,13 +17,13 @@ pub fn color_seen(roadside: Roadside, sight: Sight) -> Color uses nothing {
     }
 
     if is_in_view and fence.spot_on(sight) is some(spot) {
-      result == country.through_haze(fence.paint.pigment_at(spot).color, fence.distance)
+      result == country.through_haze(fence.pigment_at(spot).color, fence.distance)
     }
   }
 
   hit = roadside.nearest(sight) else return country.color_seen(sight)
   fence = roadside.fences[hit.index]
-  country.through_haze(fence.paint.pigment_at(hit.spot).color, fence.distance)
+  country.through_haze(fence.pigment_at(hit.spot).color, fence.distance)
 }
 
 // The line of sight through the upper half of a cell. The horizon is two fifths of the way up.

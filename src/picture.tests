@@ -159,10 +159,13 @@ test "any fences, on a screen of any small size, are as the model paints them" (
 }
 
 test "any picture, at any distance, spacing and lean, meets the start line as the model's does" (
-  fence: Fence,
+  distance: road.Distance,
+  spacing: fence.Spacing,
+  openness: fence.Openness,
+  lean: fence.Lean,
   dot_height: DotHeight,
 ) {
   white = Drawing { dots: [[:white; flipbook.width]; flipbook.height] }
   paint = Paint.mural(Mural { frames: List.filled(each(2..=6), white), dot_height })
-  expect_as_modeled([Fence { ..fence, height: 500, paint }], 0, 160, 1)
+  expect_as_modeled([Fence { distance, spacing, height: 500, openness, lean, paint }], 0, 160, 1)
 }

@@ -43,7 +43,7 @@ pub proof fn slits_show_one_frame(near: Distance, far: Distance, frames: Flipboo
       x = spot.picket / frames.size % mural.panel_width
       y = flipbook.height - 1 - spot.height / (fit.picture.height / flipbook.height)
       is_whole = is_whole_copy(spot.picket / frames.size / mural.panel_width, frames.size, far)
-      fit.picture.paint.pigment_at(spot)
+      fit.picture.pigment_at(spot)
         == if is_whole and x < flipbook.width { drawing.dots[y][x] } else { :black }
     }
   }
@@ -156,7 +156,7 @@ pub proof fn in_tune_loses_no_row(near: Fence, far: Fence, painted: Mural, dots_
 
 // All that shows of a picture that's in tune is one frame, and the distances play those in order.
 pub proof fn in_tune_shows_one_frame(near: Fence, far: Fence, painted: Mural, sight: Sight) {
-  require near.distance < far.distance
+  require near.distance < far.distance, far.paint == :mural(painted)
 
   claim if slicer.tuning(near, far, painted) is :in_tune {
     if near.spot_on(sight) is none and far.spot_on(sight) is some(spot) {
@@ -165,7 +165,7 @@ pub proof fn in_tune_shows_one_frame(near: Fence, far: Fence, painted: Mural, si
       x = spot.picket / count % mural.panel_width
       y = flipbook.height - 1 - spot.height / painted.dot_height
       is_whole = is_whole_copy(spot.picket / count / mural.panel_width, count, far.spacing)
-      painted.pigment_at(spot.picket, spot.height)
+      far.pigment_at(spot)
         == if is_whole and x < flipbook.width and y >= 0 { drawing.dots[y][x] } else { :black }
     }
   }
@@ -191,9 +191,9 @@ pub proof fn copies_are_whole_or_blank(fence: Fence, painted: Mural, spot: Spot,
 
   claim if is_whole_copy(dot.copies_before, painted.frames.size, fence.spacing) and dot.x < 11 {
     drawing = painted.frames[(-spot.picket).floor_mod(painted.frames.size)]
-    fence.paint.pigment_at(spot) == drawing.dots[dot.y][dot.x]
+    fence.pigment_at(spot) == drawing.dots[dot.y][dot.x]
   } else {
-    fence.paint.pigment_at(spot) == :black
+    fence.pigment_at(spot) == :black
   }
 }
 
@@ -217,7 +217,7 @@ pub proof fn dots_are_in_place(near: Fence, far: Fence, painted: Mural, sight: S
       frame = frame_at(sight.position, near.distance, far.distance, painted.frames.size)
       is_whole = is_whole_copy(dot.copies_before, painted.frames.size, far.spacing)
       far.spot_on(sight) is some(spot)
-        and far.paint.pigment_at(spot)
+        and far.pigment_at(spot)
           == if is_whole and dot.x < 11 { painted.frames[frame].dots[dot.y][dot.x] } else { :black }
     }
   }
@@ -242,7 +242,7 @@ pub proof fn every_dot_shows(
 ) {
   require near.distance < far.distance
 
-  // The last copy is cut short at the start line.
+  // This holds of every dot of a whole copy.
   require (13 * dot.copies_before + dot.x + 1) * painted.frames.size * far.distance <= 43_200
 
   claim if slicer.tuning(near, far, painted) is :in_tune {

@@ -19,7 +19,7 @@ fn through_slits(
   var seen = List<Pigment>()
   for column in first..end {
     if roadside.nearest(Sight { position, column, row }) is some(hit) and hit.index == 1 {
-      seen.push(roadside.fences[1].paint.pigment_at(hit.spot))
+      seen.push(roadside.fences[1].pigment_at(hit.spot))
     }
   }
 
@@ -51,6 +51,13 @@ test "the slits show a drawing whole, and the right way round" (drawing: Drawing
   }
 }
 
+// Whether this place along a mural is in a whole copy, and not in a margin or a copy that's left
+// out.
+fn is_in_a_copy(along: Position, dot_width: Int) -> Bool {
+  copy_end = along - along % (13 * dot_width) + 11 * dot_width
+  along < copy_end <= 43_200
+}
+
 test "every fit shows one frame at a time and plays them in order, even across the start line" {
   count = each(2..=6)
   for (near, far) in distance_pairs() {
@@ -62,10 +69,14 @@ test "every fit shows one frame at a time and plays them in order, even across t
     roadside = fit(near, far, numbered_frames(count)).planted()
     var played = List<Int>()
     for position in -200..200 {
-      // Of 13 slits, two may show the margin between one copy of the picture and the next.
+      slits =
+        List.filled_by(13, n => (n - 6) * count + (-position.floor_div(near)).floor_mod(count))
+      over_copies =
+        slits.count(column => is_in_a_copy(road.wrap(position + column * far), count * far))
       seen = through_slits(roadside, road.wrap(position), 0, -6 * count, 7 * count)
       inked = seen.filter(pigment => pigment != :black)
-      expect seen.size == 13 and inked.size >= 11 and inked.all(pigment => pigment == inked[0])
+      expect seen.size == 13 and inked.size == over_copies
+      expect inked.all(pigment => pigment == inked[0])
       played.push(Int(inked[0]))
     }
 
@@ -88,8 +99,8 @@ test "the frames keep playing in order for a whole lap" {
   roadside = fit(near, far, numbered_frames(count)).planted()
   var changes = 0, changed_at = 0
   for driven in 0..=43_200 {
-    // Of three slits, no more than two are over the margin.
-    seen = through_slits(roadside, road.wrap(driven), 0, 0, 3 * count)
+    // Of 13 slits, no more than 12 are over a margin and a copy that's left out.
+    seen = through_slits(roadside, road.wrap(driven), 0, 0, 13 * count)
     frame = Int(seen.first_where(pigment => pigment != :black) else panic("no frame shows"))
     if frame != changes % count { (changes, changed_at) = (changes + 1, driven) }
     expect frame == changes % count and driven - changed_at < 2 * near
