@@ -236,6 +236,33 @@ test "frames that won't fit are explained, and the fences are left alone" {
   expect screen_after("x\r").contains("A picture takes two fences")
 }
 
+const stutter_at_8_and_10 =
+  "Won't fit: 10 m isn't a multiple of 8 m, so the frames would stutter back and forth."
+
+test "the distances that Enter suggests have no other fence between them" {
+  expect line_after(" 02\r") == "{stutter_at_8_and_10} Fences at 5 m and 10 m would work."
+
+  var toy = Toy {}
+  expect toy.press(" 02{up}ncc{up}{up}").contains("Fences at 6 8 [10] m")
+  expect toy.line_after("\r") == "{stutter_at_8_and_10} Fences at 8 m and 16 m would work."
+  expect toy.line_after("fff\r").starts_with("Sliced 3 frames onto the fence at 16 m")
+}
+
+test "if other fences are in the way of every fit, Enter says to pull them up" {
+  var toy = Toy {}
+  expect toy.press(" 02{up}ncc{up}{up}nf{down}").contains("Fences at 6 8 [10] 15 m")
+  planted = toy.app.roadside
+  expect toy.line_after("\r") == "{stutter_at_8_and_10} Pull up other fences to make room."
+  expect toy.app.roadside == planted
+}
+
+test "the line under the window steers clear of other fences too" {
+  var toy = Toy {}
+  expect toy.press(" 05n{up}c").contains("Fences at 6 8 [10] m")
+  expect toy.line_after("") == "{stutter_at_8_and_10} Fences at 8 m and 16 m would work."
+  expect toy.line_after("nf{down}") == "{stutter_at_8_and_10} Pull up other fences to make room."
+}
+
 test "every refusal gives its own reason, whole, on a screen of 80 columns" {
   (strokes, count) = each(("xx", 1), ("x", 2), ("", 3), ("n", 4), ("nn", 5), ("nnn", 6))
   for index, far in road.distances {
