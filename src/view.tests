@@ -4,7 +4,7 @@ import ./flipbook { Drawing }
 import ./mural { Mural }
 import ./paint { Paint }
 import ./plain_window
-import ./road
+import ./road { Distance }
 import ./roadside { Roadside }
 
 const up = "\x1b[A"
@@ -261,6 +261,65 @@ test "the line under the window steers clear of other fences too" {
   expect toy.press(" 05n{up}c").contains("Fences at 6 8 [10] m")
   expect toy.line_after("") == "{stutter_at_8_and_10} Fences at 8 m and 16 m would work."
   expect toy.line_after("nf{down}") == "{stutter_at_8_and_10} Pull up other fences to make room."
+}
+
+// The distances that should be suggested, found the plain way.
+fn best_places(pair: (Int, Int), others: [Distance], frame_count: Int) -> (Distance, Distance)? {
+  for meters in 0..=60 {
+    for index, far in road.distances {
+      for near in road.distances[..index] {
+        fits = far % near == 0 and (frame_count == 2 or far <= 20)
+        is_clear = others.all(other => other < near or other > far)
+        moved = (near - pair.0).abs() + (far - pair.1).abs()
+        if fits and is_clear and moved == meters { return (near, far) }
+      }
+    }
+  }
+
+  none
+}
+
+fn Toy.pick(edit self, distance: Distance) {
+  fences = @app.roadside.fences
+  _ = @press(
+    down.repeat(@app.selected) + up.repeat(fences.count(fence => fence.distance < distance))
+  )
+}
+
+fn Toy.move(edit self, from: Distance, to: Distance) {
+  @pick(from)
+  on_the_way = road.distances.filter(place => min(from, to) <= place <= max(from, to))
+  presses = on_the_way.count(place => @app.roadside.is_free(place))
+  key = if to < from { "c" } else { "f" }
+  expect @press(key.repeat(presses)).contains("[{to}]")
+}
+
+test "among any fences, the closest distances that work are suggested, and they do work" (
+  bystanders: List<Distance>,
+) {
+  far = each(road.distances[1..])
+  near = each(road.distances.filter(place => place < far))
+  others = road.distances.filter(place => bystanders.has(place) and not (near <= place <= far))
+  planted = Roadside.of((others + [near, far]).map(place => Fence.new(place)))
+  var toy = Toy { app: App.new(planted), session: ui.Session.new((80, 5)) }
+  toy.pick(far)
+  (strokes, count) = each(("x", 2), ("", 3), ("nnn", 6))
+  message = toy.line_after("d{strokes}\r")
+  (new_near, new_far) = best_places((near, far), others, count) else {
+    expect message.ends_with(". Pull up other fences to make room.")
+    return
+  }
+
+  if (new_near, new_far) != (near, far) {
+    expect message.ends_with(". Fences at {new_near} m and {new_far} m would work.")
+  }
+
+  // Neither can go to its place while the other is standing there.
+  var moves = [(near, new_near), (far, new_far)]
+  if new_near == far { moves.reverse() }
+  for (from, to) in moves { toy.move(from, to) }
+  toy.pick(new_far)
+  expect toy.line_after("\r").starts_with("Sliced {count} frames onto the fence at {new_far} m")
 }
 
 test "every refusal gives its own reason, whole, on a screen of 80 columns" {
