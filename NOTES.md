@@ -1,6 +1,10 @@
 # Notes
 
 ## Open questions
+- Does rule 10 hold whichever of the pair is picked? Enter still slices onto the picked fence and the
+  one in front of it. With fences at 3, 8 and 10 m, I'm told that 5 m and 10 m would work. If I move
+  the one at 8 m to 5 m and leave it picked, Enter tries 3 m and 5 m, and refuses. It slices once I
+  press ↑. Should the advice say to pick the far one?
 - A picture that's sliced close by and then moved far off, say from 6 m to 20 m, can lose a whole row
   of dots between two lines of sight. If both fences are tall enough, the ticket's list would call
   that in tune, but rule 7 forbids it. So the line says "The picture at 20 m is out of tune. Enter
@@ -9,8 +13,6 @@
   frames show as 1, 3, 2, and two never change. Speeds up to 3 miss no frame of any pair. The line
   could warn of that, or the car could slow down for a picture.
 - Should the line look beyond its pair? Today it doesn't, so:
-  - With fences at 6, 8 and 10 m, it says that 5 m and 10 m would work. Move the one at 8 m to 5 m, and
-    Enter is refused again, since the one at 6 m now stands between them.
   - It says "In tune" when a third fence hides the picture, or the window crops it. One that's sliced
     at 20 m and moved to 6 m is 40 rows tall.
 - Should the "too unlike" line name a spacing that no fence can have, as in "52 cm at 3 m looks like
@@ -32,6 +34,7 @@
    frame at a time, all the way round the road.
 8. Frames that I have just sliced are always in tune.
 9. A picture in tune is made of whole copies, all the way round the road.
+10. If I move the pair to the distances that I was told would work, Enter slices my frames.
 
 ## Other rules
 - Each half of a cell has its own line of sight, which keeps drawings square. With no colors, a cell
@@ -51,6 +54,9 @@
 - There are one to six frames, of 11 by 8 dots. They won't fit if there's only one, if the picture
   would need a fence over 500 cm tall, or if the far distance isn't a multiple of the near one, since
   they would then stutter.
+- A refusal suggests two distances where the frames fit, with no fence but the pair at either one or
+  between them. It names those that take the fewest meters of moving in all, then the nearest far
+  distance, then the nearest near one. If there are none, it ends "Pull up other fences to make room."
 - With n frames, a freshly sliced dot is n pixels wide, and as tall, up to three pixels.
 - Slicing rebuilds both fences where they stand. The picture is a copy, so later drawing doesn't
   change it until it's sliced again. Repainting the fence covers it.

@@ -29,7 +29,11 @@ The numbers are those of the rules in NOTES.md.
   leaves every other fence as it was. It refuses exactly these: fewer than two fences, a single
   frame, a far distance that isn't a multiple of the near one, and three or more frames beyond 20 m.
   You then get a refusal, and no fence changes. The reason that the slicer finds is a true one.
-  Putting it into words, and the distances that it suggests instead, are only tested.
+  Putting it into words is only tested.
+- **Suggested distances (10).** The frames fit at the distances that are worked out, no other fence is
+  at either one or between them, and no such distances take less moving. Some are found whenever there
+  are any. How a tie is settled, that the message prints them, and that the keys can move the pair
+  there are only tested. With a fence in front of the pair, the far one has to be picked for Enter.
 - **The line (7).** The description of the selected pair begins "In tune" exactly when that pair is
   a picture and its slats, and is judged to be in tune. A pair whose distances, spacings, gaps and
   leans are right, and that shows its whole picture and nothing that should be hidden, is always judged
@@ -56,9 +60,8 @@ The numbers are those of the rules in NOTES.md.
   bands, the spacing that's worked out for the far one looks like the near one's, rounded down to a
   centimeter. If it's given that spacing, they're neither too unlike nor too fine. That the line
   prints that number is only tested.
-- **Panics.** Making one of those changes, or wording the line, can't panic, except in the search for
-  distances to suggest, which is tested on every input. Elsewhere, ranges and indexes that the
-  compiler doesn't prove are checked at run time.
+- **Panics.** Making one of those changes, or wording the line, can't panic. Elsewhere, ranges and
+  indexes that the compiler doesn't prove are checked at run time.
 
 ## What's only tested
 Whole screens are compared, cell by cell, with a plain model that paints the fences from back to front

@@ -60,8 +60,7 @@ pub fn App.apply(edit self, change: Change) {
   // No change moves the car, and only drawing touches the user's frames.
   claim @car == old @car and (change is :sketch(_) or @pad == old @pad)
 
-  // `closest_fit` is tested on every pair of distances and number of frames instead.
-  claim never panics except [slicer.closest_fit]
+  claim never panics
 
   before = Frozen.of(Snapshot { roadside: @roadside, selected: @selected, pad: @pad })
   match change {
@@ -229,7 +228,7 @@ fn App.slice(edit self) -> Bool {
   (near, far) = (@roadside.fences[index].distance, @roadside.fences[index + 1].distance)
   frames = @pad.frames
   fit = slicer.fit(near, far, frames) catch reason {
-    @refuse(slicer.explain(reason, near, far, frames.size))
+    @refuse(slicer.explain(reason, near, far, frames.size, @roadside))
     return false
   }
 

@@ -59,7 +59,7 @@ spec fn is_playing(app: App) -> Bool {
 
 fn commentary(app: App) -> Text {
   claim result.starts_with("In tune") == is_playing(app)
-  claim never panics except [slicer.closest_fit]
+  claim never panics
 
   index = app.pair_index() else {
     how = if app.is_drawing { "Go back to the road" } else { "Press n" }
@@ -68,6 +68,6 @@ fn commentary(app: App) -> Text {
 
   near = app.roadside.fences[index]
   far = app.roadside.fences[index + 1]
-  if far.paint is :mural(mural) { return slicer.describe(near, far, mural) }
+  if far.paint is :mural(mural) { return slicer.describe(near, far, mural, app.roadside) }
   ripple.describe(near, far)
 }

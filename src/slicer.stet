@@ -7,6 +7,7 @@ import ./fence { Fence, Height, Spacing }
 import ./flipbook { Flipbook }
 import ./mural { Mural }
 import ./road { Distance }
+import ./roadside { Roadside }
 
 pub data Fit { slats: Fence, picture: Fence }
 
@@ -32,11 +33,15 @@ fn misfit_of_height(near: Distance, far: Distance, frame_count: Size, height: In
   none
 }
 
+spec fn fits(near: Distance, far: Distance, frame_count: Int) -> Bool {
+  frame_count >= 2 and far % near == 0 and (frame_count == 2 or far <= 20)
+}
+
 pub fn fit(near: Distance, far: Distance, frames: Flipbook) -> Fit {
   require near < far
 
   // Nothing else is ever refused.
-  claim succeeds == (frames.size >= 2 and far % near == 0 and (frames.size == 2 or far <= 20))
+  claim succeeds == fits(near, far, frames.size)
   claim never panics
 
   // The reason that's given is a true one.
@@ -105,7 +110,7 @@ pub fn tuning(near: Fence, far: Fence, mural: Mural) -> Tuning {
 }
 
 // Says whether a mural is playing, and if not, how to tune it in.
-pub fn describe(near: Fence, far: Fence, mural: Mural) -> Text {
+pub fn describe(near: Fence, far: Fence, mural: Mural, roadside: Roadside) -> Text {
   require near.distance < far.distance
 
   match tuning(near, far, mural) {
@@ -119,7 +124,7 @@ pub fn describe(near: Fence, far: Fence, mural: Mural) -> Text {
     }
     :out_of_tune =>
       "The picture at {far.distance} m is out of tune. Enter slices your frames onto it afresh."
-    :unfit(reason) => explain(reason, near.distance, far.distance, mural.frames.size)
+    :unfit(reason) => explain(reason, near.distance, far.distance, mural.frames.size, roadside)
   }
 }
 
@@ -127,29 +132,98 @@ fn is_upright_with(actual: Fence, spacing: Int, gap: Int) -> Bool {
   actual.spacing == spacing and actual.gap() == gap and actual.lean == 0
 }
 
-pub fn explain(reason: Misfit, near: Distance, far: Distance, frame_count: Size) -> Text {
+// Says why frames won't fit the roadside's fences at `near` and `far`, and what to do about it.
+pub fn explain(
+  reason: Misfit,
+  near: Distance,
+  far: Distance,
+  frame_count: Size,
+  roadside: Roadside,
+) -> Text {
   why = match reason {
     :one_frame => return "One frame can't move. Draw at least two."
     :stutters => "{far} m isn't a multiple of {near} m, so the frames would stutter back and forth."
     :too_tall(height) => "at {far} m, {frame_count} frames need a fence {height} cm tall, and pickets stop at {fence.max_height} cm."
   }
 
-  (better_near, better_far) = closest_fit(near, far, frame_count)
+  (better_near, better_far) = closest_fit(near, far, frame_count, roadside)
+    else return "Won't fit: {why} Pull up other fences to make room."
+
   "Won't fit: {why} Fences at {better_near} m and {better_far} m would work."
 }
 
-// The distances that would fit with the least moving.
-fn closest_fit(near: Distance, far: Distance, frame_count: Size) -> (Distance, Distance) {
-  fitting = distance_pairs().filter(((a, b)) => misfit(a, b, frame_count) is none)
-  fitting.min_by(((a, b)) => (a - near).abs() + (b - far).abs())
-    else panic("3 m and 6 m fit two frames or more")
+// Whether the frames fit at `a` and `b`, with no fence but the pair's at either one or between.
+spec fn would_work(
+  a: Distance,
+  b: Distance,
+  pair: (Distance, Distance),
+  frame_count: Int,
+  roadside: Roadside,
+) -> Bool {
+  is_clear = every fence in roadside.fences {
+    if a <= fence.distance <= b { fence.distance == pair.0 or fence.distance == pair.1 }
+  }
+
+  a < b and fits(a, b, frame_count) and is_clear
+}
+
+// Where the pair at `near` and `far` would work with the least moving. A tie goes to the nearest
+// far distance, and then the nearest near one.
+fn closest_fit(
+  near: Distance,
+  far: Distance,
+  frame_count: Size,
+  roadside: Roadside,
+) -> (Distance, Distance)? {
+  claim if result is some((a, b)) { would_work(a, b, (near, far), frame_count, roadside) }
+
+  // If any distances would work, some are found, and they take no more moving.
+  claim every a: Distance {
+    every b: Distance {
+      if would_work(a, b, (near, far), frame_count, roadside) {
+        result is some(best)
+          and (best.0 - near).abs() + (best.1 - far).abs() <= (a - near).abs() + (b - far).abs()
+      }
+    }
+  }
+
+  working = distance_pairs().filter(((a, b)) => {
+    is_blocked = roadside.fences.any(fence => {
+      fence.distance != near and fence.distance != far and a <= fence.distance <= b
+    })
+
+    misfit(a, b, frame_count) is none and not is_blocked
+  })
+
+  working.min_by(((a, b)) => ((a - near).abs() + (b - far).abs(), b, a))
 }
 
 // Every pair of distances, with the nearer first.
 fn distance_pairs() -> List<(Distance, Distance)> {
+  claim every pair in result { pair.0 < pair.1 }
+  claim every near: Distance {
+    every far: Distance {
+      if near < far { result.has((near, far)) }
+    }
+  }
+
   var pairs = List<(Distance, Distance)>()
   for index, far in road.distances {
-    for near in road.distances[..index] { pairs.push((near, far)) }
+    invariant every pair in pairs { pair.0 < pair.1 }
+    invariant every j in 0..index {
+      every i in 0..j { pairs.has((road.distances[i], road.distances[j])) }
+    }
+
+    for at, near in road.distances[..index] {
+      invariant every pair in pairs { pair.0 < pair.1 }
+      invariant every j in 0..index {
+        every i in 0..j { pairs.has((road.distances[i], road.distances[j])) }
+      }
+
+      invariant every i in 0..at { pairs.has((road.distances[i], far)) }
+
+      pairs.push((near, far))
+    }
   }
 
   pairs
