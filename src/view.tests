@@ -405,6 +405,38 @@ test "a moved picture can be in tune where it would be too tall to slice afresh"
   expect toy.line_after("c").starts_with("Won't fit: 24 m isn't a multiple of 5 m")
 }
 
+const one_frame = "One frame can't move. Draw at least two."
+
+test "the line doesn't offer Enter for frames that won't fit" {
+  var toy = Toy {}
+  expect toy.line_after(" 05/dxxd") == one_frame
+  expect toy.line_after("dnd")
+    == "The picture at 12 m is out of tune. Enter slices your frames onto it afresh."
+}
+
+test "the line offers Enter for frames that fit, though the picture's own wouldn't" {
+  var toy = Toy {}
+  expect toy.line_after(" 05{up}fffff")
+    == "Won't fit: at 24 m, 3 frames need a fence 576 cm tall, and pickets stop at 500 cm. "
+      + "Fences at 5 m and 20 m would work."
+  expect toy.line_after("dxd")
+    == "The picture at 24 m is out of tune. Enter slices your frames onto it afresh."
+  expect toy.line_after("\r").starts_with("Sliced 2 frames onto the fence at 24 m")
+}
+
+test "in tune, hiding, cut short and too short don't depend on the easel" {
+  (keys, line) = each(
+    ("5", gull_in_tune),
+    ("6", "A picture is hiding at 12 m. Narrow the spacing at 6 m to find it."),
+    ("5{up}s", gull_cut_short),
+    ("5ss", gull_uncovered),
+  )
+
+  var toy = Toy {}
+  expect toy.line_after(" 0{keys}") == line
+  for key in "dxxddnd".chars { expect toy.line_after("{key}") == line }
+}
+
 test "a picture is cut short if its own pickets' points cut into it" {
   // This moves a picture from 16 m to 10 m, where ] points the pickets without parting them.
   var toy = Toy {}
