@@ -49,16 +49,30 @@ fn describe_fence(fence: Fence) -> Text {
     + "height {fence.height} cm   paint {fence.paint.title()}"
 }
 
-// Whether the selected pair is a picture and its slats, and they're in tune.
-spec fn is_playing(app: App) -> Bool {
+// How the selected pair is tuned, if it's a picture and its slats.
+spec fn tuning_of(app: App) -> slicer.Tuning? {
+  (fences, far) = (app.roadside.fences, max(app.selected, 1))
+  if far < fences.size and fences[far].paint is :mural(painted) {
+    slicer.tuning(fences[far - 1], fences[far], painted)
+  } else {
+    none
+  }
+}
+
+// Whether Enter would slice the easel's frames, as `App.apply` claims that it does.
+spec fn would_slice(app: App) -> Bool {
   (fences, far) = (app.roadside.fences, max(app.selected, 1))
   far < fences.size
-    and fences[far].paint is :mural(painted)
-    and slicer.tuning(fences[far - 1], fences[far], painted) is :in_tune
+    and slicer.fit(fences[far - 1].distance, fences[far].distance, app.pad.frames) returns _
 }
 
 fn commentary(app: App) -> Text {
-  claim result.starts_with("In tune") == is_playing(app)
+  claim result.starts_with("In tune") == (tuning_of(app) is some(:in_tune))
+
+  // Enter is offered exactly when the picture needs it and it would work.
+  claim result.ends_with("Enter slices your frames onto it afresh.")
+    == (tuning_of(app) is some(:out_of_tune | :unfit(_)) and would_slice(app))
+
   claim never panics
 
   index = app.pair_index() else {
