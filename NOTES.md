@@ -17,8 +17,6 @@
     at 20 m and moved to 6 m is 40 rows tall.
 - Should the "too unlike" line name a spacing that no fence can have, as in "52 cm at 3 m looks like
   520 cm at 30 m"? That's true, but it could name the near spacing that matches the far one instead.
-- Should the line still say "Enter slices your frames onto it afresh" if those frames have since been
-  changed so that they won't fit? Today it does, and Enter then says why not.
 
 ## Rules that must always hold
 1. Wherever I look, I see the nearest picket that's in the way, and the country only if none is.
@@ -34,7 +32,8 @@
    frame at a time, all the way round the road.
 8. Frames that I have just sliced are always in tune.
 9. A picture in tune is made of whole copies, all the way round the road.
-10. If I move the pair to the distances that I was told would work, Enter slices my frames.
+10. If the line offers Enter, or I move the pair to the distances that I was told would work, Enter
+    slices my frames.
 
 ## Other rules
 - Each half of a cell has its own line of sight, which keeps drawings square. With no colors, a cell
@@ -60,8 +59,10 @@
 - With n frames, a freshly sliced dot is n pixels wide, and as tall, up to three pixels.
 - Slicing rebuilds both fences where they stand. The picture is a copy, so later drawing doesn't
   change it until it's sliced again. Repainting the fence covers it.
-- A moved picture keeps its size, so it can be in tune where it would be too tall to slice afresh. If
-  it's out of tune there, the line says why it won't fit, in place of offering Enter.
+- A moved picture keeps its size, so it can be in tune where it would be too tall to slice afresh.
+- Of a picture that's out of tune, the line offers Enter if that would slice the frames on the easel,
+  and otherwise gives the very refusal that Enter would. "In tune", "hiding", "cut short" and "too
+  short" go by the picture on the fence. It's out of tune if its distance isn't a multiple of the slats'.
 - The line under the window speaks of its pair alone, whatever the terminal's size and colors.
 - If no line of sight passes between the foot and the full height of both fences, the line says that
   they don't overlap, in place of anything else about ripples, even that one has no gaps. If the far

@@ -34,11 +34,13 @@ The numbers are those of the rules in NOTES.md.
   at either one or between them, and no such distances take less moving. Some are found whenever there
   are any. How a tie is settled, that the message prints them, and that the keys can move the pair
   there are only tested. With a fence in front of the pair, the far one has to be picked for Enter.
-- **The line (7).** The description of the selected pair begins "In tune" exactly when that pair is
+- **The line (7, 10).** The description of the selected pair begins "In tune" exactly when that pair is
   a picture and its slats, and is judged to be in tune. A pair whose distances, spacings, gaps and
   leans are right, and that shows its whole picture and nothing that should be hidden, is always judged
-  so. A picture is only judged to be cut short, or its slats too short, if that's really so. It's only
-  tested that no row of dots is wrongly judged lost, which advice comes first, and how it's worded.
+  so. A picture is only judged to be cut short, or its slats too short, if that's really so. The line
+  offers to slice afresh exactly when the picture is judged out of tune and Enter would slice the frames
+  on the easel. It's only tested that it otherwise gives Enter's own refusal, that no row of dots is
+  wrongly judged lost, which advice comes first, and how it's worded.
 - **A picture in tune (3, 7, 9).** However the pair was moved or adjusted, with n frames, at every road
   position, exactly every nth column of the picture is uncovered, and all of those show the same
   frame. Every dot of every copy can be seen, in its own place, so the drawing is whole, upright and

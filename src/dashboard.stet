@@ -69,9 +69,8 @@ spec fn would_slice(app: App) -> Bool {
 fn commentary(app: App) -> Text {
   claim result.starts_with("In tune") == (tuning_of(app) is some(:in_tune))
 
-  // Enter is offered exactly when the picture needs it and it would work.
-  claim result.ends_with("Enter slices your frames onto it afresh.")
-    == (tuning_of(app) is some(:out_of_tune | :unfit(_)) and would_slice(app))
+  // It offers to slice afresh exactly when the picture is out of tune and Enter would work.
+  claim result.ends_with("afresh.") == (tuning_of(app) is some(:out_of_tune) and would_slice(app))
 
   claim never panics
 
@@ -82,6 +81,9 @@ fn commentary(app: App) -> Text {
 
   near = app.roadside.fences[index]
   far = app.roadside.fences[index + 1]
-  if far.paint is :mural(mural) { return slicer.describe(near, far, mural, app.roadside) }
+  if far.paint is :mural(mural) {
+    return slicer.describe(near, far, mural, app.pad.frames, app.roadside)
+  }
+
   ripple.describe(near, far)
 }

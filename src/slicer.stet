@@ -23,11 +23,8 @@ fn dot_height(far: Distance, frame_count: Size) -> Int { min(frame_count, 3) * f
 
 // Why this many frames can't be sliced at these distances.
 fn misfit(near: Distance, far: Distance, frame_count: Size) -> Misfit? {
-  misfit_of_height(near, far, frame_count, flipbook.height * dot_height(far, frame_count))
-}
-
-fn misfit_of_height(near: Distance, far: Distance, frame_count: Size, height: Int) -> Misfit? {
   if frame_count < 2 { return :one_frame }
+  height = flipbook.height * dot_height(far, frame_count)
   if height > fence.max_height { return :too_tall(height) }
   if far % near != 0 { return :stutters }
   none
@@ -76,7 +73,6 @@ pub type Tuning =
   | uncovered  // More than one frame shows above the slats, or between their points.
   | hiding(wanted_spacing: Spacing)
   | out_of_tune
-  | unfit(Misfit)
 
 // `mural` is what's painted on the far fence.
 pub fn tuning(near: Fence, far: Fence, mural: Mural) -> Tuning {
@@ -84,33 +80,32 @@ pub fn tuning(near: Fence, far: Fence, mural: Mural) -> Tuning {
 
   claim never panics
 
-  // A mural keeps its size when its fence is moved, so it's judged by its own height.
+  // A mural keeps its size when its fence is moved, so it can play where a fresh one is too tall.
   count = mural.frames.size
-  if misfit_of_height(near.distance, far.distance, count, mural.height()) is some(reason) {
-    return :unfit(reason)
-  }
-
-  // Slicing afresh is the cure for being out of tune, unless that would make it too tall.
-  out_of_tune: Tuning = match misfit(near.distance, far.distance, count) {
-    some(reason) => :unfit(reason)
-    none => :out_of_tune
-  }
+  if count < 2 or far.distance % near.distance != 0 { return :out_of_tune }
 
   slat_spacing = count * near.distance
-  if not is_upright_with(far, spacing: far.distance, gap: 0) { return out_of_tune }
+  if not is_upright_with(far, spacing: far.distance, gap: 0) { return :out_of_tune }
   if near.spacing != slat_spacing { return :hiding(slat_spacing) }
-  if not is_upright_with(near, spacing: slat_spacing, gap: near.distance) { return out_of_tune }
+  if not is_upright_with(near, spacing: slat_spacing, gap: near.distance) { return :out_of_tune }
 
   if far.height < mural.height() { return :cut_short }
   top_row = road.row_below(mural.height(), far.distance)
   if not far.is_full_width_at(top_row) { return :cut_short }
   if not near.is_full_width_at(top_row) { return :uncovered }
-  if mural.loses_a_row_at(far.distance) { return out_of_tune }
+  if mural.loses_a_row_at(far.distance) { return :out_of_tune }
   :in_tune
 }
 
-// Says whether a mural is playing, and if not, how to tune it in.
-pub fn describe(near: Fence, far: Fence, mural: Mural, roadside: Roadside) -> Text {
+// Says whether a mural is playing, and if not, how to tune it in. `frames` are those that Enter
+// would slice, which may not be the mural's.
+pub fn describe(
+  near: Fence,
+  far: Fence,
+  mural: Mural,
+  frames: Flipbook,
+  roadside: Roadside,
+) -> Text {
   require near.distance < far.distance
 
   match tuning(near, far, mural) {
@@ -122,9 +117,11 @@ pub fn describe(near: Fence, far: Fence, mural: Mural, roadside: Roadside) -> Te
       change = if near.spacing < wanted_spacing { "Widen" } else { "Narrow" }
       "A picture is hiding at {far.distance} m. {change} the spacing at {near.distance} m to find it."
     }
-    :out_of_tune =>
-      "The picture at {far.distance} m is out of tune. Enter slices your frames onto it afresh."
-    :unfit(reason) => explain(reason, near.distance, far.distance, mural.frames.size, roadside)
+    :out_of_tune => match misfit(near.distance, far.distance, frames.size) {
+      some(reason) => explain(reason, near.distance, far.distance, frames.size, roadside)
+      none =>
+        "The picture at {far.distance} m is out of tune. Enter slices your frames onto it afresh."
+    }
   }
 }
 

@@ -402,7 +402,8 @@ test "a moved picture can be in tune where it would be too tall to slice afresh"
 
   // Enter would be refused here, so the line doesn't offer it.
   expect toy.line_after("{left}/").starts_with("Won't fit: at 24 m, 3 frames need a fence 576 cm")
-  expect toy.line_after("c").starts_with("Won't fit: 24 m isn't a multiple of 5 m")
+  expect toy.line_after("c").starts_with("Won't fit: at 24 m, 3 frames need a fence 576 cm")
+  expect toy.line_after("dxd").starts_with("Won't fit: 24 m isn't a multiple of 5 m")
 }
 
 const one_frame = "One frame can't move. Draw at least two."
