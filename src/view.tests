@@ -182,6 +182,16 @@ test "the line for fences that are too unlike names the spacing that tunes them"
   expect toy.line_after("") == "8 m and 16 m: in tune, so the whole fence swells and fades at once."
 }
 
+test "the line names the near spacing if the far one would be over 400 cm" {
+  var toy = Toy {}
+  too_unlike = "8 m and 16 m: too unlike for broad bands."
+  turned_round = "{too_unlike} A spacing of 72 cm at 16 m looks like 36 cm at 8 m."
+  expect toy.line_after(" 01{">".repeat(17)}{left}{left}")
+    == "{too_unlike} A spacing of 200 cm at 8 m looks like 400 cm at 16 m."
+  expect toy.line_after(right) == turned_round
+  expect line_after("1{">".repeat(30)}") == turned_round
+}
+
 test "the line explains level bands, a wall and pickets that are too fine" {
   expect line_after("3/")
     == "6 m and 12 m: in tune and leaning, so level bands roll through the fence."
