@@ -46,6 +46,32 @@ test "the spacing that's named is rounded down, and may be wider than a fence ca
   expect describe(front, Fence.new(30)).ends_with("100 cm at 5 m looks like 600 cm at 30 m.")
 }
 
+test "the spacing that the line says to match can be set, and mends the pair" (
+  near_spacing: fence.Spacing,
+  far_spacing: fence.Spacing,
+) {
+  for index, far in road.distances {
+    for near in road.distances[..index] {
+      var pair = [
+        Fence { ..Fence.new(near), spacing: near_spacing },
+        Fence { ..Fence.new(far), spacing: far_spacing },
+      ]
+
+      if between(pair[0], pair[1]) is not :too_unlike { continue }
+      line = describe(pair[0], pair[1])
+      words = line.words().list()
+      ["like", named, "cm", "at", place, "m."] =
+        words.last_items(6) else panic("it names no spacing")
+      edit matched =
+        pair.first_where(fence => place == "{fence.distance}") else panic("no fence is there")
+      number = named.to_int() else panic("that's no number")
+      matched.spacing =
+        fence.Spacing.of(number) else panic("no fence can have a spacing of {number} cm")
+      expect between(pair[0], pair[1]) is not :too_unlike | :too_fine
+    }
+  }
+}
+
 // Measures the bands that are really seen. It sums the daylight on the horizon as a wave of this
 // length, and returns the wave's strength and how far right its crest is, in radians.
 fn daylight_wave(far: Fence, position: road.Position, columns: Int) -> (F64, F64) {
