@@ -15,8 +15,6 @@
 - Should the line look beyond its pair? Today it doesn't, so:
   - It says "In tune" when a third fence hides the picture, or the window crops it. One that's sliced
     at 20 m and moved to 6 m is 40 rows tall.
-- Should the "too unlike" line name a spacing that no fence can have, as in "52 cm at 3 m looks like
-  520 cm at 30 m"? That's true, but it could name the near spacing that matches the far one instead.
 
 ## Rules that must always hold
 1. Wherever I look, I see the nearest picket that's in the way, and the country only if none is.
@@ -34,6 +32,8 @@
 9. A picture in tune is made of whole copies, all the way round the road.
 10. If the line offers Enter, or I move the pair to the distances that I was told would work, Enter
     slices my frames.
+11. The spacing that the "too unlike" line tells me to match is one that I can set, and with it the
+    fences are no longer too unlike.
 
 ## Other rules
 - Each half of a cell has its own line of sight, which keeps drawings square. With no colors, a cell
@@ -68,8 +68,8 @@
   they don't overlap, in place of anything else about ripples, even that one has no gaps. If the far
   one has a picture, the line speaks of that instead.
 - If two fences are too unlike for broad bands, the line names the far spacing that looks like the
-  near one, rounded down to a centimeter. It does so even if that's over 400 cm, when only the near
-  spacing can bring them into tune.
+  near one, rounded down to a centimeter. If that's over 400 cm, it names the near spacing that looks
+  like the far one instead, also rounded down.
 - Once a picture's spacings, gaps and leans are right, the line says the first of these that applies.
   Either fence may be taller than it needs to be, and a drawing's blank paper counts as picture.
   1. It's cut short, if its fence is lower than it was painted, or its pickets' points cut into it.

@@ -57,11 +57,11 @@ The numbers are those of the rules in NOTES.md.
   scene or a slice, moves the car, and only drawing touches your frames. Undo doesn't move the car
   either, or put the pen down, or change the ink. Which key makes which change, what an adjustment does
   and what undo restores are only tested.
-- **Ripples.** Two fences are judged not to overlap, and so to have no ripples, exactly when no line
+- **Ripples (11).** Two fences are judged not to overlap, and so to have no ripples, exactly when no line
   of sight passes between the foot and the full height of both. If they're too unlike for broad
-  bands, the spacing that's worked out for the far one looks like the near one's, rounded down to a
-  centimeter. If it's given that spacing, they're neither too unlike nor too fine. That the line
-  prints that number is only tested.
+  bands, the spacing that's worked out for one of them looks like the other's, rounded down to a
+  centimeter. It's one that a fence can have, and with it they're neither too unlike nor too fine.
+  That the line prints that number, for that fence, is only tested.
 - **Panics.** Making one of those changes, or wording the line, can't panic. Elsewhere, ranges and
   indexes that the compiler doesn't prove are checked at run time.
 

@@ -73,9 +73,10 @@ pub fn describe(near: Fence, far: Fence) -> Text {
     :no_gaps => "no ripples, since one has no gaps"
     :too_fine => "pickets this close are finer than the screen, and only shimmer"
     :too_unlike => {
-      in_tune = lookalike_spacing(near, far.distance)
-      "too unlike for broad bands. A spacing of {near.spacing} cm at {near.distance} m "
-        + "looks like {in_tune} cm at {far.distance} m"
+      (kept, changed) = if can_far_match(near, far) { (near, far) } else { (far, near) }
+      in_tune = lookalike_spacing(kept, changed.distance)
+      "too unlike for broad bands. A spacing of {kept.spacing} cm at {kept.distance} m "
+        + "looks like {in_tune} cm at {changed.distance} m"
     }
   }
 
@@ -91,18 +92,38 @@ fn lookalike_spacing(fence: Fence, distance: Distance) -> Int {
   fence.spacing * distance / fence.distance
 }
 
-// Whoever gives the far fence the spacing that the line names isn't told that it's still wrong.
-pub proof fn named_spacing_helps(near: Fence, far: Fence, spacing: fence.Spacing) {
-  require near.distance < far.distance, spacing == lookalike_spacing(near, far.distance)
+// If it can't, the line says how the near fence can match the far one instead.
+fn can_far_match(near: Fence, far: Fence) -> Bool {
+  lookalike_spacing(near, far.distance) <= fence.max_spacing
+}
 
-  claim if between(near, far) is :too_unlike {
-    between(near, Fence { ..far, spacing }) is not :too_unlike | :too_fine
+// The spacing that the line names can be set, and whoever sets it isn't told that it's still wrong.
+pub proof fn named_spacing_helps(near: Fence, far: Fence) {
+  require near.distance < far.distance, between(near, far) is :too_unlike
+
+  claim if can_far_match(near, far) {
+    fence.Spacing.of(lookalike_spacing(near, far.distance)) is some(spacing)
+      and between(near, Fence { ..far, spacing }) is not :too_unlike | :too_fine
+  } else {
+    fence.Spacing.of(lookalike_spacing(far, near.distance)) is some(spacing)
+      and between(Fence { ..near, spacing }, far) is not :too_unlike | :too_fine
   }
 
-  // Rounding loses so little that a band has more columns than either spacing has centimeters.
-  lost = far.distance * near.spacing - near.distance * spacing
-  if lost > 0 and near.spacing >= 2 * near.distance {
-    prove lost < near.distance and spacing >= near.spacing
-    prove near.spacing * spacing / lost >= 2 * spacing
+  // Rounding loses so little that a band has twice as many columns as that spacing has centimeters.
+  if can_far_match(near, far) {
+    spacing = lookalike_spacing(near, far.distance)
+    lost = far.distance * near.spacing - near.distance * spacing
+    if lost > 0 {
+      prove lost < near.distance and spacing >= near.spacing
+      prove near.spacing * spacing / lost >= 2 * spacing
+    }
+  } else {
+    spacing = lookalike_spacing(far, near.distance)
+    lost = near.distance * far.spacing - far.distance * spacing
+    if lost > 0 {
+      prove lost < far.distance and spacing >= 2 * near.distance
+      prove spacing * far.spacing / lost >= 2 * spacing
+      prove spacing * far.distance >= far.spacing
+    }
   }
 }

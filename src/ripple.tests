@@ -40,10 +40,16 @@ test "fences are too unlike once one looks over half as wide again as the other"
   expect between(front, behind(181)) == :too_unlike and between(front, behind(180)) is :bands(_)
 }
 
-test "the spacing that's named is rounded down, and may be wider than a fence can have" {
+test "the spacing that's named is rounded down, either way round" {
   expect describe(Fence { ..front, spacing: 104 }, behind(50))
     == "5 m and 6 m: too unlike for broad bands. A spacing of 104 cm at 5 m looks like 124 cm at 6 m."
-  expect describe(front, Fence.new(30)).ends_with("100 cm at 5 m looks like 600 cm at 30 m.")
+  expect describe(front, Fence.new(30)).ends_with("120 cm at 30 m looks like 20 cm at 5 m.")
+
+  // At 6 m, these look like 400.8 cm and 402 cm.
+  expect describe(Fence { ..front, spacing: 334 }, behind(50))
+    .ends_with("334 cm at 5 m looks like 400 cm at 6 m.")
+  expect describe(Fence { ..front, spacing: 335 }, behind(50))
+    .ends_with("50 cm at 6 m looks like 41 cm at 5 m.")
 }
 
 test "the spacing that the line says to match can be set, and mends the pair" (
