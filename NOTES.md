@@ -5,16 +5,6 @@
   one in front of it. With fences at 3, 8 and 10 m, I'm told that 5 m and 10 m would work. If I move
   the one at 8 m to 5 m and leave it picked, Enter tries 3 m and 5 m, and refuses. It slices once I
   press ↑. Should the advice say to pick the far one?
-- A picture that's sliced close by and then moved far off, say from 6 m to 20 m, can lose a whole row
-  of dots between two lines of sight. If both fences are tall enough, the ticket's list would call
-  that in tune, but rule 7 forbids it. So the line says "The picture at 20 m is out of tune. Enter
-  slices your frames onto it afresh." Should it have words of its own?
-- Does rule 4 allow frames to seem to play backward, or to stop? At 3 m and 6 m and speed 12, three
-  frames show as 1, 3, 2, and two never change. Speeds up to 3 miss no frame of any pair. The line
-  could warn of that, or the car could slow down for a picture.
-- Should the line look beyond its pair? Today it doesn't, so:
-  - It says "In tune" when a third fence hides the picture, or the window crops it. One that's sliced
-    at 20 m and moved to 6 m is 40 rows tall.
 
 ## Rules that must always hold
 1. Wherever I look, I see the nearest picket that's in the way, and the country only if none is.
@@ -22,8 +12,8 @@
    there.
 3. When the program says that my frames fit, all the slits show the same frame at once, all the way
    round the road.
-4. As I drive forward, my frames play in the order that I drew them. (At high speed the screen may
-   miss some, as a film does with a wagon's spokes.)
+4. As I drive forward, my frames play in the order that I drew them. (At high speed they may seem to
+   skip, stop or run backward, as a wagon's spokes do in a film. That needs no warning or slowing.)
 5. When my frames won't fit, I'm told why, and my fences stay as they were.
 6. Planting or moving one fence never destroys another.
 7. When the line says that my frames are in tune, that pair of fences shows the whole picture, one
@@ -63,7 +53,8 @@
 - Of a picture that's out of tune, the line offers Enter if that would slice the frames on the easel,
   and otherwise gives the very refusal that Enter would. "In tune", "hiding", "cut short" and "too
   short" go by the picture on the fence. It's out of tune if its distance isn't a multiple of the slats'.
-- The line under the window speaks of its pair alone, whatever the terminal's size and colors.
+- The line under the window speaks of its pair alone, whatever the terminal's size and colors. It says
+  "In tune" even if a third fence hides the picture, or the window crops it.
 - If no line of sight passes between the foot and the full height of both fences, the line says that
   they don't overlap, in place of anything else about ripples, even that one has no gaps. If the far
   one has a picture, the line speaks of that instead.
@@ -75,7 +66,8 @@
   1. It's cut short, if its fence is lower than it was painted, or its pickets' points cut into it.
   2. The slats are too short, if at any road position some of it that should be hidden shows above
      them or between their points.
-  3. It's out of tune, if it's been moved so far off that no line of sight finds some row of dots.
+  3. It's out of tune, if it's been moved so far off that no line of sight finds some row of dots. That
+     has no words of its own.
   4. It's in tune.
 - A scene replaces the fences, and leaves the car and the user's frames alone.
 - Undo takes back changes to fences and frames, but not driving. The car waits while you draw.
