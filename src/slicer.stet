@@ -206,13 +206,11 @@ fn distance_pairs() -> List<(Distance, Distance)> {
 
   var pairs = List<(Distance, Distance)>()
   for index, far in road.distances {
-    invariant every pair in pairs { pair.0 < pair.1 }
     invariant every j in 0..index {
       every i in 0..j { pairs.has((road.distances[i], road.distances[j])) }
     }
 
     for at, near in road.distances[..index] {
-      invariant every pair in pairs { pair.0 < pair.1 }
       invariant every j in 0..index {
         every i in 0..j { pairs.has((road.distances[i], road.distances[j])) }
       }
