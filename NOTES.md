@@ -1,10 +1,7 @@
 # Notes
 
 ## Open questions
-- Does rule 10 hold whichever of the pair is picked? Enter still slices onto the picked fence and the
-  one in front of it. With fences at 3, 8 and 10 m, I'm told that 5 m and 10 m would work. If I move
-  the one at 8 m to 5 m and leave it picked, Enter tries 3 m and 5 m, and refuses. It slices once I
-  press ↑. Should the advice say to pick the far one?
+None.
 
 ## Rules that must always hold
 1. Wherever I look, I see the nearest picket that's in the way, and the country only if none is.
@@ -21,15 +18,17 @@
 8. Frames that I have just sliced are always in tune.
 9. A picture in tune is made of whole copies, all the way round the road.
 10. If the line offers Enter, or I move the pair to the distances that I was told would work, Enter
-    slices my frames.
+    slices my frames. Either of the pair may be picked, unless I was told to pick the far one.
 11. The spacing that the "too unlike" line tells me to match is one that I can set, and with it the
     fences are no longer too unlike.
+12. What I save opens exactly as it was, with the same picture at every road position.
+13. A save never leaves half a file, or replaces contents that this run didn't open or save.
+14. A damaged or cut-off file never crashes the toy, or opens in part.
 
 ## Other rules
 - Each half of a cell has its own line of sight, which keeps drawings square. With no colors, a cell
   that's half light and half dark shows which is which, and any other has its upper half's shade.
 - Fences fade into the haze with distance, as far as 24 m.
-- Nothing is kept between runs.
 - The road is a loop of 432 m. At the start line, a fence whose spacing doesn't divide that has one
   odd picket.
 - A picture repeats from the start line on, with two blank columns of dots after each copy. A copy
@@ -46,6 +45,7 @@
 - A refusal suggests two distances where the frames fit, with no fence but the pair at either one or
   between them. It names those that take the fewest meters of moving in all, then the nearest far
   distance, then the nearest near one. If there are none, it ends "Pull up other fences to make room."
+  If another fence would stand in front of the two, it ends "would work, with the far one picked."
 - With n frames, a freshly sliced dot is n pixels wide, and as tall, up to three pixels.
 - Slicing rebuilds both fences where they stand. The picture is a copy, so later drawing doesn't
   change it until it's sliced again. Repainting the fence covers it.
@@ -73,3 +73,16 @@
 - Undo takes back changes to fences and frames, but not driving. The car waits while you draw.
 - Undoing a change to the frames goes back to the frame and the dot where it was made, and lifts the
   pen if that was up before. Undo never puts the pen down or changes the ink.
+- A file keeps the car, the fences, which is picked and the frames. It opens on the road, with the pen
+  as usual and nothing to undo. If FILE or its folder doesn't exist, the toy starts as with no FILE.
+- A file is refused at its first wrong line, or the one after its last if it stops early. A set of frames
+  has as many as its first row does. Tabs, capitals, a byte-order mark and numbers such as +5 or 05 are
+  wrong. A FILE that can't be read, or is a folder, a pipe or a device, is refused with no line number.
+- Only `w` writes a file. It goes to FILE, unless there's none, it can't be written, or it holds anything
+  but the bytes that this run last opened or saved. It then takes the first unused drive-N.fences in the
+  working folder, which is FILE from then on. A FILE that has been deleted is written again.
+- A save that fails changes nothing: FILE is the same, and the work still counts as not saved. Undo goes
+  back past a save, without touching the file.
+- `q` asks first if the frames or fences differ from those of the last save, or of the start if there's
+  been none. Driving, picking, and fences that are exactly a scene's don't count. A second `q` quits, and
+  any other key drops the question and does its usual job. Ctrl-C never asks.
