@@ -33,8 +33,8 @@ The numbers are those of the rules in NOTES.md.
 - **Suggested distances (10).** The frames fit at the distances that are worked out, no other fence is
   at either one or between them, and no such distances take less moving. Some are found whenever there
   are any. How a tie is settled, that the message names those for your fences and frames, and that the
-  keys can move the pair there are only tested. With a fence in front of the pair, Enter needs the far
-  one picked.
+  keys can move the pair there are only tested. So is that the message says to pick the far one exactly
+  when another fence would stand in front.
 - **The line (7, 10).** The description of the selected pair begins "In tune" exactly when that pair is
   a picture and its slats, and is judged to be in tune. A pair whose distances, spacings, gaps and
   leans are right, and that shows its whole picture and nothing that should be hidden, is always judged

@@ -146,7 +146,13 @@ pub fn explain(
   (better_near, better_far) = closest_fit(near, far, frame_count, roadside)
     else return "Won't fit: {why} Pull up other fences to make room."
 
-  "Won't fit: {why} Fences at {better_near} m and {better_far} m would work."
+  // With the near one picked, Enter would pair it with the fence in front.
+  has_fence_in_front = roadside.fences.any(fence => {
+    fence.distance != near and fence.distance != far and fence.distance < better_near
+  })
+
+  advice = "Won't fit: {why} Fences at {better_near} m and {better_far} m would work"
+  if has_fence_in_front { "{advice}, with the far one picked." } else { "{advice}." }
 }
 
 // Whether the frames fit at `a` and `b`, with no fence but the pair's at either one or between.

@@ -254,8 +254,18 @@ test "the distances that Enter suggests have no other fence between them" {
 
   var toy = Toy {}
   expect toy.press(" 02{up}ncc{up}{up}").contains("Fences at 6 8 [10] m")
-  expect toy.line_after("\r") == "{stutter_at_8_and_10} Fences at 8 m and 16 m would work."
+  expect toy.line_after("\r")
+    == "{stutter_at_8_and_10} Fences at 8 m and 16 m would work, with the far one picked."
   expect toy.line_after("fff\r").starts_with("Sliced 3 frames onto the fence at 16 m")
+}
+
+test "the advice says to pick the far one if another fence would stand in front" {
+  var toy = Toy {}
+  expect toy.press(" 02ncccc{up}{up}").contains("Fences at 3 8 [10] m")
+  expect toy.line_after("\r")
+    == "{stutter_at_8_and_10} Fences at 5 m and 10 m would work, with the far one picked."
+  expect toy.line_after("{down}cc\r").starts_with("Won't fit: 5 m isn't a multiple of 3 m")
+  expect toy.line_after("{up}\r").starts_with("Sliced 3 frames onto the fence at 10 m")
 }
 
 test "if other fences are in the way of every fit, Enter says to pull them up" {
@@ -269,7 +279,8 @@ test "if other fences are in the way of every fit, Enter says to pull them up" {
 test "the line under the window steers clear of other fences too" {
   var toy = Toy {}
   expect toy.press(" 05n{up}c").contains("Fences at 6 8 [10] m")
-  expect toy.line_after("") == "{stutter_at_8_and_10} Fences at 8 m and 16 m would work."
+  expect toy.line_after("")
+    == "{stutter_at_8_and_10} Fences at 8 m and 16 m would work, with the far one picked."
   expect toy.line_after("nf{down}") == "{stutter_at_8_and_10} Pull up other fences to make room."
 }
 
@@ -320,16 +331,21 @@ test "among any fences, the closest distances that work are suggested, and they 
     return
   }
 
+  needs_far_picked = others.any(other => other < new_near)
   if (new_near, new_far) != (near, far) {
-    expect message.ends_with(". Fences at {new_near} m and {new_far} m would work.")
+    ending = if needs_far_picked { ", with the far one picked." } else { "." }
+    expect message.ends_with(". Fences at {new_near} m and {new_far} m would work{ending}")
   }
 
   // Neither can go to its place while the other is standing there.
   var moves = [(near, new_near), (far, new_far)]
   if new_near == far { moves.reverse() }
   for (from, to) in moves { toy.move(from, to) }
-  toy.pick(new_far)
-  expect toy.line_after("\r").starts_with("Sliced {count} frames onto the fence at {new_far} m")
+  pickable: List<Distance> = if needs_far_picked { [new_far] } else { [new_near, new_far] }
+  for picked in pickable {
+    toy.pick(picked)
+    expect toy.line_after("\r").starts_with("Sliced {count} frames onto the fence at {new_far} m")
+  }
 }
 
 test "every refusal gives its own reason, whole, on a screen of 80 columns" {
