@@ -12,17 +12,29 @@ pub data Drawing { dots: [[Pigment; width]; height] = [[:black; width]; height] 
 
 pub type Flipbook = List<Drawing> where 1 <= it.size <= max_frames
 
-// Reads frames that are set side by side, with a column between them. A letter is a pigment's
-// initial, and a dot is paper.
+// Sets the frames side by side, a space apart, with a line for each row.
+pub fn to_art(frames: Flipbook) -> Text {
+  var art = ""
+  for y in 0..height {
+    for index, drawing in frames {
+      if index > 0 { art.push(' ') }
+      for pigment in drawing.dots[y] { art.push(pigment.letter) }
+    }
+
+    art.push('\n')
+  }
+
+  art
+}
+
+// Reads the program's own frames, which are set out as `to_art` would.
 fn from_art(rows: [Str; height]) -> Flipbook {
   List.filled_by((rows[0].size + 1) / (width + 1), frame => {
     var drawing = Drawing {}
     for y in 0..height {
       for x in 0..width {
         letter = rows[y][frame * (width + 1) + x]
-        if letter == '.' { continue }
-        drawing.dots[y][x] = Pigment.all.first_where(pigment => pigment.name[0] == letter)
-          else panic("no pigment has that initial")
+        drawing.dots[y][x] = Pigment.from_letter(letter) else panic("no pigment has that letter")
       }
     }
 
