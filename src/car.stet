@@ -1,7 +1,7 @@
 // Where the car is, and how fast it's going.
 import ./road { Position }
 
-const max_speed = 12
+pub const max_speed = 12
 
 // Centimeters for each tick of the clock. It's negative in reverse.
 pub type Speed = Int where -max_speed <= it <= max_speed

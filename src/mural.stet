@@ -8,7 +8,9 @@ import ./road { Distance }
 pub const panel_width = flipbook.width + 2
 
 // In centimeters. The slicer's smallest is for two frames at 6 m, and its largest for two at 30 m.
-pub type DotHeight = Int where 12 <= it <= 60
+pub const min_dot_height = 12
+pub const max_dot_height = 60
+pub type DotHeight = Int where min_dot_height <= it <= max_dot_height
 
 pub data Mural { frames: Flipbook, dot_height: DotHeight }
 
