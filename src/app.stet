@@ -1,5 +1,6 @@
 // The toy's state, and what the user can do to it.
 import ./car { Car }
+import ./drive { Drive }
 import ./fence { Adjustment, Fence }
 import ./road { Distance }
 import ./roadside { Direction, Roadside, is_beyond, without }
@@ -41,6 +42,18 @@ pub type Change =
   | slice
 
 pub fn App.new(take roadside: Roadside) -> App { App { roadside } }
+
+pub fn App.of(take drive: Drive) -> App {
+  claim result.drive() == old drive
+
+  Drive { car, roadside, selected, frames } = take drive
+  App { car, roadside, selected, pad: Sketchpad.of(frames) }
+}
+
+// All that a file keeps.
+pub fn App.drive(self) -> Drive {
+  Drive { car: @car, roadside: @roadside, selected: @selected, frames: @pad.frames }
+}
 
 pub fn App.apply(edit self, change: Change) {
   // Each change does its own job to the fences, and nothing else.

@@ -1,17 +1,24 @@
-// fences
+// fences [FILE]
 //
 // Shows a screen on the terminal until the user quits.
 import cli
 import io
 import screen_io { ScreenIo }
+import system
 import terminal
 import extra/term_ui as ui
 import ./app { App }
+import ./drive_file
+import ./drive_reader { WrongLine }
 import ./scene { Scene }
 import ./view
 
 // Plant picket fences beside an endless drive, and watch them ripple.
-data Options is cli.Cli {}
+data Options {
+  file: cli.File?,  // the drive to open, and to save to
+}
+
+Options is cli.Cli { file as "FILE" }
 
 // How long the program has to finish after a signal such as SIGTERM.
 const time_to_stop = 5s
@@ -32,8 +39,21 @@ fn run_on_screen(edit app: App) -> ui.Ending {
 }
 
 fn main() -> u8 {
-  _ = cli.read<Options>("fences") catch e { return cli.report(e) }
+  options = cli.read<Options>("fences") catch e { return cli.report(e) }
   var app = App.new(Scene.ripples.roadside())
+  if options.file is some(file) {
+    drive = drive_file.open(file.path()) catch e {
+      why = match e {
+        WrongLine(line) => "{file.text()}: line {line.number}: {line.problem}"
+        io.Error(error) => error.unquoted()
+      }
+
+      return io.report(1, "fences: {system.unquoted_line(why)}")
+    }
+
+    if drive is some(opened) { app = App.of(opened) }
+  }
+
   ending = run_on_screen(edit app) catch e {
     return io.report(1, "fences: can't use the terminal: {e}")
   }

@@ -31,6 +31,8 @@ pub type Refusal = too_many_frames | only_frame
 
 pub fn Sketchpad.new() -> Sketchpad { Sketchpad {} }
 
+pub fn Sketchpad.of(take frames: Flipbook) -> Sketchpad { Sketchpad { frames } }
+
 pub fn Sketchpad.apply(edit self, stroke: Stroke) {
   match stroke {
     :move(across, down) => {
