@@ -1,6 +1,7 @@
 // The toy's state, and what the user can do to it.
 import ./car { Car }
 import ./drive { Drive }
+import ./drive_file { DriveFile }
 import ./fence { Adjustment, Fence }
 import ./road { Distance }
 import ./roadside { Direction, Roadside, is_beyond, without }
@@ -22,6 +23,7 @@ pub type App {
   pub is_drawing: Bool = false,
   pub is_showing_help: Bool = false,
   pub notice: Notice? = none,
+  pub file: DriveFile? = none,
   pub readonly roadside: Roadside,
   pub readonly selected: Size = 0,  // an index into the fences
   pub readonly pad: Sketchpad = Sketchpad.new(),
@@ -170,6 +172,15 @@ pub fn App.undo(edit self) {
   @is_drawing = @pad.frames != before.pad.frames
   (@roadside, @selected) = (before.roadside, before.selected)
   if @is_drawing { @pad.go_back_to(before.pad) }
+}
+
+pub fn App.save(edit self) {
+  (file, news) = drive_file.save(@file, @drive()) catch e {
+    return @refuse("Can't save: {e.unquoted().trim_prefix("./")}.")
+  }
+
+  @file = file
+  @notice = :news(news)
 }
 
 fn App.visit(edit self, scene: Scene) {

@@ -1,13 +1,58 @@
 // The file that a drive is kept in.
+import file_changes { Snapshot }
 import io
 import ./drive { Drive }
 import ./drive_reader
 
-// Returns none if the file doesn't exist yet.
-pub fn open(path: Path) -> Drive? {
-  stat = try io.stat(path)
+pub type DriveFile {
+  path: Path,
+  name: Text,  // as the user would write it
+  // What this run last read from the file or saved to it. It's frozen since it's part of the App,
+  // which is copied at every tick.
+  known: Frozen<Snapshot> = Frozen.of(Snapshot { bytes: none }),
+}
+
+// There's no drive if the file doesn't exist yet.
+pub fn open(take path: Path, take name: Text) -> (DriveFile, Drive?) {
+  stat = io.stat(path) else return (DriveFile { path, name }, none)
 
   // A pipe or a device might never end.
   if stat.kind is not :file | :folder { fail io.error(path, :not_file) }
-  drive_reader.parse(io.read(path))
+  contents = io.read(path)
+  drive = drive_reader.parse(contents)
+  (DriveFile { path, name, known: Frozen.of(Snapshot { bytes: contents }) }, drive)
+}
+
+// Saves to `file` if it can, and otherwise to a new one. Returns the one that it saved to, and what
+// to tell the user.
+pub fn save(file: DriveFile?, drive: Drive) -> (DriveFile, Text) {
+  contents = drive.to_text().into_bytes()
+  known = Frozen.of(Snapshot { bytes: contents })
+  var news = ""
+  if file is some(own) {
+    if own.write(contents) { return (DriveFile { ..own, known }, "Saved to {own.name}.") }
+    news = "Left {own.name} alone. "
+  }
+
+  var number = 1
+  while not write_if_unused("drive-{number}.fences", contents) { number += 1 }
+  name = "drive-{number}.fences"
+  (DriveFile { path: "drive-{number}.fences", name, known }, "{news}Saved to {name}.")
+}
+
+// Returns false if the file holds something that this run doesn't know, or can't be written.
+fn DriveFile.write(self, contents: [u8]) -> Bool {
+  was_missing = write_if_unused(@path, contents) catch _ { return false }
+  if not was_missing {
+    @known.replace_if_unchanged(@path, contents) catch _ { return false }
+  }
+
+  true
+}
+
+// Returns false if the name is taken, even by another program during the save.
+fn write_if_unused(path: Path, contents: [u8]) -> Bool {
+  if io.exists(path) { return false }
+  io.save_new(path, contents) catch io.Error { reason: :exists, .. } { return false }
+  true
 }

@@ -1,8 +1,12 @@
 // These tests run the real main as a process, on a simulated machine with a disk and a terminal.
 import extra/tui
-import server/scenarios { HostProcess, becomes_true, read_file, start_command, write_file }
+import server/scenarios {
+  HostProcess, becomes_true, read_file, remove_file, start_command, write_file,
+}
 import ./main
-import ./samples { gull_file }
+import ./samples { gull_art, gull_file }
+
+const up = "\x1b[A"
 
 fn screen(toy: HostProcess) -> tui.Frame {
   var pane = tui.Pane.new(80, 24, 0)
@@ -104,5 +108,147 @@ test "a file that can't be read is refused, with no line number" with scenarios 
       == "fences: /dev/null: it's a pipe, a socket or a device that can't be used here"
     scenarios.main_host().edit_disk(disk => disk.denied = ["drives/gull.fences"])
     expect refusal("drives/gull.fences") == "fences: drives/gull.fences: access is denied"
+  })
+}
+
+fn quit(toy: HostProcess, keys: Str) {
+  toy.type_text(keys)
+  expect toy.wait_for_exit(1s) == 0
+}
+
+fn file_names() -> List<Text> {
+  scenarios.main_host().edit_disk(disk => disk.files.keys()).sorted()
+}
+
+test "w saves to FILE, on the road or at the easel, and again gives the same bytes" with scenarios {
+  scenarios.run(main.main, autostart: false, () => {
+    toy = start("gull.fences")
+    expect line_after(toy, " 05{each("", "d")}w") == "Saved to gull.fences."
+    quit(toy, "q")
+    expect read_file("gull.fences") == gull_file
+    expect line_after(start("gull.fences"), "w") == "Saved to gull.fences."
+    expect read_file("gull.fences") == gull_file and file_names() == ["gull.fences"]
+  })
+}
+
+test "a picture keeps its own frames, apart from the easel's" with scenarios {
+  scenarios.run(main.main, autostart: false, () => {
+    before = start("a.fences")
+    _ = press(before, " 05dxd...w")
+    seen = window(before)
+    quit(before, "q")
+
+    toy = start("a.fences")
+    expect press(toy, "").contains("parked at 0.03 m") and window(toy) == seen
+    expect line_after(toy, "") == "In tune: 3 frames at 12 m play through the slats at 6 m."
+    expect line_after(toy, "u") == "There's nothing to undo."
+    expect line_after(toy, "\r")
+      == "Sliced 2 frames onto the fence at 12 m, with slats every 12 cm at 6 m."
+  })
+}
+
+test "the gap is kept as its share of the spacing" with scenarios {
+  scenarios.run(main.main, autostart: false, () => {
+    quit(start("b.fences"), " 0[wq")
+    expect read_file("b.fences") is some(text)
+      and text.lines()[2] == "fence 8 spacing 32 gap 25/60 lean 0 height 170 paint white picked"
+
+    toy = start("b.fences")
+    expect press(toy, "").contains("spacing 32 cm   gap 13 cm")
+    expect press(toy, ">".repeat(10)).contains("spacing 132 cm   gap 55 cm")
+  })
+}
+
+test "the picked fence and the car's speed are kept" with scenarios {
+  scenarios.run(main.main, autostart: false, () => {
+    quit(start("a.fences"), "{up}-----wq")
+    screen = press(start("a.fences"), "")
+    expect screen.contains("Fences at 8 [16] m") and screen.contains("speed -3")
+  })
+}
+
+test "with no FILE, w takes the first unused name and keeps it" with scenarios {
+  scenarios.run(main.main, autostart: false, () => {
+    write_file("drive-1.fences", "one")
+    write_file("drive-3.fences", "three")
+    toy = start("")
+    expect line_after(toy, " 0w") == "Saved to drive-2.fences."
+    expect line_after(toy, "xxw") == "Saved to drive-2.fences."
+    expect read_file("drive-2.fences") == "fences 1\ncar at 0 speed 2 parked\neasel\n{gull_art}"
+    expect press(start("drive-2.fences"), "").contains("No fences")
+    expect read_file("drive-1.fences") == "one" and read_file("drive-3.fences") == "three"
+  })
+}
+
+test "a file that was touched up by hand is saved in the usual form" with scenarios {
+  scenarios.run(main.main, autostart: false, () => {
+    lines = gull_file.lines()
+    moved = [lines[..2], lines[3..12], lines[2..3], lines[12..]].map(part => part.join("\r\n"))
+    write_file("gull.fences", moved.join("\r\n") + "\r\n")
+    toy = start("gull.fences")
+    expect press(toy, "") == press(start(""), " 05")
+    expect line_after(toy, "w") == "Saved to gull.fences." and read_file("gull.fences") == gull_file
+  })
+}
+
+test "a file that something else has made or rewritten is left alone" with scenarios {
+  scenarios.run(main.main, autostart: false, () => {
+    (exists, keys) = each((true, ""), (true, "w"), (false, " 05"), (false, " 05w"))
+    if exists { write_file("gull.fences", gull_file) }
+    toy = start("gull.fences")
+    _ = press(toy, keys)
+    write_file("gull.fences", gull_file.replace("204", "214"))
+    expect line_after(toy, "ttw") == "Left gull.fences alone. Saved to drive-1.fences."
+    expect read_file("drive-1.fences") == gull_file.replace("204", "224")
+    expect line_after(toy, "w") == "Saved to drive-1.fences."
+
+    write_file("drive-1.fences", "")
+    expect line_after(toy, "w") == "Left drive-1.fences alone. Saved to drive-2.fences."
+    expect read_file("gull.fences") == gull_file.replace("204", "214")
+    expect read_file("drive-1.fences") == ""
+  })
+}
+
+test "a file that was deleted, or rewritten as it was, is still saved to" with scenarios {
+  scenarios.run(main.main, autostart: false, () => {
+    write_file("gull.fences", gull_file)
+    toy = start("gull.fences")
+    remove_file("gull.fences")
+    if each(false, true) { write_file("gull.fences", gull_file) }
+    expect line_after(toy, "tw") == "Saved to gull.fences."
+    expect read_file("gull.fences") == gull_file.replace("204", "214")
+  })
+}
+
+test "a FILE that can't be written is left alone" with scenarios {
+  scenarios.run(main.main, autostart: false, () => {
+    expect line_after(start("nowhere/c.fences"), " 0w")
+      == "Left nowhere/c.fences alone. Saved to drive-1.fences."
+
+    write_file("gull.fences", gull_file)
+    toy = start("gull.fences")
+    scenarios.main_host().edit_disk(disk => disk.denied = ["gull.fences"])
+    expect line_after(toy, "tw") == "Left gull.fences alone. Saved to drive-2.fences."
+    expect read_file("gull.fences") == gull_file
+  })
+}
+
+test "if nothing can be saved, it says why and carries on with the same FILE" with scenarios {
+  scenarios.run(main.main, autostart: false, () => {
+    write_file("gull.fences", gull_file)
+    toy = start("gull.fences")
+    scenarios.set_disk_fault(:full)
+    expect line_after(toy, "tw") == "Can't save: drive-1.fences: the disk is full."
+    expect read_file("gull.fences") == gull_file and file_names() == ["gull.fences"]
+    scenarios.set_disk_fault(:ok)
+    expect line_after(toy, "w") == "Saved to gull.fences."
+  })
+}
+
+test "undo goes back past a save, without touching the file" with scenarios {
+  scenarios.run(main.main, autostart: false, () => {
+    toy = start("gull.fences")
+    expect press(toy, " 05wu").contains("Fences at [8] 16 m")
+      and read_file("gull.fences") == gull_file
   })
 }

@@ -14,7 +14,8 @@ pub const road_keys = """
   [ ]    narrower, wider gaps      1-6    ready-made scenes
   \\ /    lean left, right          d      draw frames
   s t    shorter, taller           u      undo
-  p      next paint                q      quit
+  p      next paint                w      save to a file
+                                   q      quit
 
   Enter slices your frames onto the picked fence, and turns the one in
   front of it into slats. If the nearest is picked, it becomes the slats.
@@ -27,7 +28,8 @@ pub const easel_keys = """
   b      pen down or up            n      new frame, a copy of this one
   p      next ink (black erases)   x c    delete, clear this frame
   u      undo                      Esc d  back to the road
-  Enter  slice onto the fences     q      quit
+  Enter  slice onto the fences     w      save to a file
+                                   q      quit
 
   Small dots show where the frame before has ink.
   Bold shapes and two or three frames are the easiest to make out.

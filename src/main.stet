@@ -42,7 +42,7 @@ fn main() -> u8 {
   options = cli.read<Options>("fences") catch e { return cli.report(e) }
   var app = App.new(Scene.ripples.roadside())
   if options.file is some(file) {
-    drive = drive_file.open(file.path()) catch e {
+    (kept_in, drive) = drive_file.open(file.path(), file.text()) catch e {
       why = match e {
         WrongLine(line) => "{file.text()}: line {line.number}: {line.problem}"
         io.Error(error) => error.unquoted()
@@ -52,6 +52,7 @@ fn main() -> u8 {
     }
 
     if drive is some(opened) { app = App.of(opened) }
+    app.file = kept_in
   }
 
   ending = run_on_screen(edit app) catch e {

@@ -36,6 +36,7 @@ pub fn show(edit app: App, has_color: Bool = true) {
 
   if ui.is_pressed(:char('d')) { app.is_drawing = not app.is_drawing }
   if ui.is_pressed(:char('q')) { ui.quit() }
+  if ui.is_pressed(:char('w')) { app.save() }
   if ui.is_pressed(:char('u')) { app.undo() }
   if ui.is_pressed(:enter) { app.apply(:slice) }
   if ui.is_pressed(:char('?')) { app.is_showing_help = true }

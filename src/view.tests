@@ -1,4 +1,5 @@
 // A Session runs the view with no terminal.
+import system { FakeDisk }
 import ./fence { Fence }
 import ./flipbook { Drawing }
 import ./mural { Mural }
@@ -6,6 +7,8 @@ import ./paint { Paint }
 import ./plain_window
 import ./road { Distance }
 import ./roadside { Roadside }
+
+with Fs, Disk, FileInfo, FileControl = FakeDisk.new()
 
 const up = "\x1b[A"
 const down = "\x1b[B"
@@ -624,6 +627,7 @@ test "the help fits 80 by 24, and the key that closes it does nothing else" {
   easel_help = screen_after("d?")
   for line in help.road_keys.lines() { expect road_help.contains(line) }
   for line in help.easel_keys.lines() { expect easel_help.contains(line) }
+  expect road_help.contains("w      save") and easel_help.contains("w      save")
   expect road_help.contains(help.road_hints) and easel_help.contains(help.easel_hints)
   expect screen_after("?x") == screen_after("")
 }
