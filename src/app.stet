@@ -3,6 +3,7 @@ import ./car { Car }
 import ./drive { Drive }
 import ./drive_file { DriveFile }
 import ./fence { Adjustment, Fence }
+import ./flipbook { Flipbook }
 import ./road { Distance }
 import ./roadside { Direction, Roadside, is_beyond, without }
 import ./scene { Scene }
@@ -12,11 +13,14 @@ import ./slicer
 const first_distance = 8
 
 // What the user is told until the next key.
-pub type Notice = news(Text) | refusal(Text)
+pub type Notice = news(Text) | refusal(Text) | quit_question
 
 // How things were before a change, for undo.
 data Snapshot { roadside: Roadside, selected: Size, pad: Sketchpad }
   where selected < max(roadside.fences.size, 1)
+
+// What the user would mind losing.
+data Work { roadside: Roadside, frames: Flipbook }
 
 pub type App {
   pub car: Car = Car {},
@@ -26,9 +30,10 @@ pub type App {
   pub file: DriveFile? = none,
   pub readonly roadside: Roadside,
   pub readonly selected: Size = 0,  // an index into the fences
-  pub readonly pad: Sketchpad = Sketchpad.new(),
-  // The App is copied at every tick, and these are frozen so that the history isn't.
+  pub readonly pad: Sketchpad,
+  // The App is copied at every tick, and these are frozen so that they aren't.
   history: Frozen<List<Frozen<Snapshot>>> = Frozen.of([]),
+  saved: Frozen<Work>,  // as of the last save, or else the start
 }
   // If there are any fences, one of them is selected.
   claim @selected < max(@roadside.fences.size, 1)
@@ -43,13 +48,16 @@ pub type Change =
   | sketch(Stroke)
   | slice
 
-pub fn App.new(take roadside: Roadside) -> App { App { roadside } }
+pub fn App.new(take roadside: Roadside) -> App {
+  App.of(Drive { car: Car {}, roadside, selected: 0, frames: flipbook.gull })
+}
 
 pub fn App.of(take drive: Drive) -> App {
   claim result.drive() == old drive
 
   Drive { car, roadside, selected, frames } = take drive
-  App { car, roadside, selected, pad: Sketchpad.of(frames) }
+  saved = Frozen.of(Work { roadside, frames })
+  App { car, roadside, selected, pad: Sketchpad.of(frames), saved }
 }
 
 // All that a file keeps.
@@ -180,7 +188,21 @@ pub fn App.save(edit self) {
   }
 
   @file = file
+  @saved = Frozen.of(Work { roadside: @roadside, frames: @pad.frames })
   @notice = :news(news)
+}
+
+// Returns false if the user has to be asked first.
+pub fn App.ask_to_quit(edit self) -> Bool {
+  if @notice is some(:quit_question) or not @has_unsaved_work() { return true }
+  @notice = :quit_question
+  false
+}
+
+// A scene's fences can be had again with one key.
+fn App.has_unsaved_work(self) -> Bool {
+  is_scene = Scene.all.any(scene => scene.roadside() == @roadside)
+  @pad.frames != @saved.frames or (@roadside != @saved.roadside and not is_scene)
 }
 
 fn App.visit(edit self, scene: Scene) {

@@ -7,6 +7,8 @@ import ./fence { Fence }
 import ./ripple
 import ./slicer
 
+const warning = Style { color: :yellow, bold: true }
+
 // Its height is fixed, so that the window doesn't jump when a message comes or goes.
 pub fn show(app: App) {
   ui.row(gap: 1, () => {
@@ -17,7 +19,9 @@ pub fn show(app: App) {
   ui.label(if app.selected_fence() is some(fence) { describe_fence(fence) } else { " " })
   ui.column(height: :fixed(2), () => match app.notice {
     some(:news(news)) => ui.text(news, style: Style { color: :green })
-    some(:refusal(reason)) => ui.text(reason, style: Style { color: :yellow, bold: true })
+    some(:refusal(reason)) => ui.text(reason, style: warning)
+    some(:quit_question) =>
+      ui.text("Not saved. Press w to save, or q again to quit.", style: warning)
     none => ui.text(commentary(app), style: Style { color: :cyan })
   })
 }

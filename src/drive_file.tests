@@ -7,6 +7,7 @@ import ./main
 import ./samples { gull_art, gull_file }
 
 const up = "\x1b[A"
+const question = "Not saved. Press w to save, or q again to quit."
 
 fn screen(toy: HostProcess) -> tui.Frame {
   var pane = tui.Pane.new(80, 24, 0)
@@ -23,7 +24,7 @@ fn start(arguments: Str) -> HostProcess {
 // Returns the text on the screen after these keys are typed.
 fn press(toy: HostProcess, keys: Str) -> Text {
   toy.type_text(keys)
-  scenarios.wait(20ms)
+  scenarios.wait(200ms)  // A save takes about 15 ms on the simulated disk.
   screen(toy).text()
 }
 
@@ -240,6 +241,7 @@ test "if nothing can be saved, it says why and carries on with the same FILE" wi
     scenarios.set_disk_fault(:full)
     expect line_after(toy, "tw") == "Can't save: drive-1.fences: the disk is full."
     expect read_file("gull.fences") == gull_file and file_names() == ["gull.fences"]
+    expect line_after(toy, "q") == question
     scenarios.set_disk_fault(:ok)
     expect line_after(toy, "w") == "Saved to gull.fences."
   })
@@ -250,5 +252,58 @@ test "undo goes back past a save, without touching the file" with scenarios {
     toy = start("gull.fences")
     expect press(toy, " 05wu").contains("Fences at [8] 16 m")
       and read_file("gull.fences") == gull_file
+  })
+}
+
+test "q quits at once after driving, picking, a scene, a save or changes that cancel out"
+    with scenarios {
+  scenarios.run(main.main, autostart: false, () => {
+    keys = each("5{up}.", "nu", "nwu", "nw", "nw+{up}6", "ts", "d p\t{up}w", "d  ", "dp\t", "nqw")
+    quit(start(""), " 0{keys}q")
+  })
+}
+
+test "q asks if the frames or fences aren't those of the last save" with scenarios {
+  scenarios.run(main.main, autostart: false, () => {
+    toy = start("")
+    keys = each("n", "xx", "5t", "\r", "d ", "d d5", "d wu", "nwt", "twtwu")
+    expect line_after(toy, " 0{keys}q") == question
+    quit(toy, "q")
+  })
+}
+
+test "an opened file is the start that q compares with" with scenarios {
+  scenarios.run(main.main, autostart: false, () => {
+    write_file("a.fences", gull_file.replace("204", "214").replace("wow", "wrw"))
+    quit(start("a.fences"), each("q", "tuq", "1q"))
+    expect line_after(start("a.fences"), "tq") == question
+  })
+}
+
+test "any other key drops the question and does its usual job" with scenarios {
+  scenarios.run(main.main, autostart: false, () => {
+    toy = start("")
+    expect line_after(toy, " 0nq") == question
+    crept = press(toy, ".")
+    expect crept.contains("parked at 0.01 m") and not crept.contains(question)
+    expect line_after(toy, "q") == question
+
+    // The first is a key with no job, and the last q only closes the help.
+    for keys in ["z", "dd", "?q"] {
+      expect line_after(toy, keys) != question and line_after(toy, "q") == question
+    }
+
+    quit(toy, "q")
+    expect file_names().is_empty()
+  })
+}
+
+test "the question stays while the car drives, and Ctrl-C never asks" with scenarios {
+  scenarios.run(main.main, autostart: false, () => {
+    toy = start("")
+    asked = press(toy, "nq")
+    expect press(toy, "") != asked and line_after(toy, "") == question
+    toy.type_text(each("\x03", ".\x03"))
+    expect toy.wait_for_exit(1s) == 130 and file_names().is_empty()
   })
 }

@@ -2,7 +2,7 @@ import ./sketchpad { Stroke }
 
 // Draws these dots on the first frame, as the user would.
 fn pad_with(drawing: Drawing) -> Sketchpad {
-  var pad = Sketchpad.new()
+  var pad = Sketchpad.of(flipbook.gull)
   for _ in 0..flipbook.height {
     for _ in 0..flipbook.width {
       while pad.ink != drawing.dots[pad.y][pad.x] { pad.apply(:next_ink) }

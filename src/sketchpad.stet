@@ -7,7 +7,7 @@ pub type Row = Int where 0 <= it < flipbook.height
 pub type Step = Int where -1 <= it <= 1
 
 pub type Sketchpad {
-  pub readonly frames: Flipbook = flipbook.gull,
+  pub readonly frames: Flipbook,
   pub readonly page: Size = 0,
   pub readonly x: Column = flipbook.width / 2,
   pub readonly y: Row = 1,
@@ -28,8 +28,6 @@ pub type Stroke =
   | clear_frame
 
 pub type Refusal = too_many_frames | only_frame
-
-pub fn Sketchpad.new() -> Sketchpad { Sketchpad {} }
 
 pub fn Sketchpad.of(take frames: Flipbook) -> Sketchpad { Sketchpad { frames } }
 

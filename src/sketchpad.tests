@@ -1,5 +1,5 @@
 fn after(strokes: [Stroke]) -> Sketchpad {
-  var pad = Sketchpad.new()
+  var pad = Sketchpad.of(flipbook.gull)
   for stroke in strokes { pad.apply(stroke) }
   pad
 }

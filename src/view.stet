@@ -14,7 +14,8 @@ const tick = 40ms
 // This runs again after every key or timer, so it changes the state only inside a handler.
 pub fn show(edit app: App, has_color: Bool = true) {
   ui.intercept_keys(event => {
-    app.notice = none
+    is_answer = app.notice is some(:quit_question) and event is :key(:char('q'), :plain)
+    if not is_answer { app.notice = none }
 
     // The key that closes the help does nothing else, unless it's one such as Ctrl-C.
     was_showing_help = replace(edit app.is_showing_help, false)
@@ -35,7 +36,7 @@ pub fn show(edit app: App, has_color: Bool = true) {
   ui.label(hints, style: Style { dim: true })
 
   if ui.is_pressed(:char('d')) { app.is_drawing = not app.is_drawing }
-  if ui.is_pressed(:char('q')) { ui.quit() }
+  if ui.is_pressed(:char('q')) and app.ask_to_quit() { ui.quit() }
   if ui.is_pressed(:char('w')) { app.save() }
   if ui.is_pressed(:char('u')) { app.undo() }
   if ui.is_pressed(:enter) { app.apply(:slice) }

@@ -39,6 +39,8 @@ fn main() {
   terminal.add("n".repeat(13).bytes)
   wait_for(terminal, edit screen, "Every row has a fence")
   terminal.add("q".bytes)
+  wait_for(terminal, edit screen, "Not saved.")
+  terminal.add("q".bytes)
 
   // Read to the end, since it can't end while the terminal's buffer is full.
   while tasks.limit_waits(10s, () => terminal.next()) is not none {}
