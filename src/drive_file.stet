@@ -42,11 +42,13 @@ pub fn save(file: DriveFile?, drive: Drive) -> (DriveFile, Text) {
 
 // Returns false if the file holds something that this run doesn't know, or can't be written.
 fn DriveFile.write(self, contents: [u8]) -> Bool {
-  was_missing = write_if_unused(@path, contents) catch _ { return false }
-  if not was_missing {
-    @known.replace_if_unchanged(@path, contents) catch _ { return false }
-  }
+  was_unused = write_if_unused(@path, contents) catch _ { return false }
+  if was_unused { return true }
 
+  // The name may be that of a link to a file that's missing, which there's no harm in making.
+  stat = io.stat(@path) catch _ { return false }
+  expected: Snapshot = if stat is none { Snapshot { bytes: none } } else { @known }
+  expected.replace_if_unchanged(@path, contents) catch _ { return false }
   true
 }
 

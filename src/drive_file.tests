@@ -1,4 +1,6 @@
 // These tests run the real main as a process, on a simulated machine with a disk and a terminal.
+import file_details
+import sim
 import extra/tui
 import server/scenarios {
   HostProcess, becomes_true, read_file, remove_file, start_command, write_file,
@@ -305,5 +307,124 @@ test "the question stays while the car drives, and Ctrl-C never asks" with scena
     expect press(toy, "") != asked and line_after(toy, "") == question
     toy.type_text(each("\x03", ".\x03"))
     expect toy.wait_for_exit(1s) == 130 and file_names().is_empty()
+  })
+}
+
+// These are more than a save makes, as each test that uses them checks.
+const operations = 30
+
+// Presses w, and pauses the toy just before one of its file operations to run `interfere`. Returns
+// the line that it then shows, or none if the save had fewer operations.
+fn save_around(toy: HostProcess, operation: Int, interfere: concurrent fn()) -> Text? {
+  (_, paused) = sim.pause_at_file_operation(operation, 1m, () => press(toy, "w"), _ => interfere())
+  if operation == operations { expect paused is none }
+  if paused is none { none } else { line_after(toy, "") }
+}
+
+const taller: Text = gull_file.replace("204", "214")
+
+test "a kill or a power cut during a save leaves the old file or the new" with scenarios {
+  scenarios.run(main.main, autostart: false, () => {
+    before: Text? = each(none, gull_file)
+    if before is some(text) { write_file("gull.fences", text) }
+    toy = start("gull.fences")
+    _ = press(toy, if before is none { " 05t" } else { "t" })
+    cuts_power = each(false, true)
+    _ = save_around(toy, each(1..=operations), () => {
+      if cuts_power { scenarios.power_loss() } else { toy.signal(:kill) }
+    })
+
+    expect read_file("gull.fences") == before or read_file("gull.fences") == taller
+
+    // Nothing that it left behind is in the way of the next run.
+    expect line_after(start("gull.fences"), "w") == "Saved to gull.fences."
+  })
+}
+
+test "when the disk fails during a save, every file is whole and what's called saved lasts"
+    with scenarios {
+  scenarios.run(main.main, autostart: false, () => {
+    write_file("gull.fences", gull_file)
+    toy = start("gull.fences")
+    failures: List<Int> = [each(0..12), each(0..12)]
+    scenarios.main_host().edit_disk(disk => disk.failing_changes = failures)
+    line = line_after(toy, "tw")
+    expect read_file("gull.fences") == gull_file or read_file("gull.fences") == taller
+    expect read_file("drive-1.fences") is none or read_file("drive-1.fences") == taller
+
+    scenarios.power_loss()
+    match line {
+      "Saved to gull.fences." => expect read_file("gull.fences") == taller
+      "Left gull.fences alone. Saved to drive-1.fences." =>
+        expect read_file("drive-1.fences") == taller
+      else => expect line.starts_with("Can't save: ")
+    }
+  })
+}
+
+test "a file that another program makes during a save is never replaced" with scenarios {
+  scenarios.run(main.main, autostart: false, () => {
+    (arguments, name) = each(("gull.fences", "gull.fences"), ("", "drive-1.fences"))
+    toy = start(arguments)
+    _ = press(toy, " 05")
+    line = save_around(toy, each(1..=operations), () => write_file(name, "theirs")) else return
+    expect read_file(name) == "theirs" and line.contains("Saved to ")
+  })
+}
+
+// The library looks at the file once more when the new contents are on the disk, just before it
+// renames them into place. It can't notice a change in that last instant.
+test "a file that's rewritten while a save is being written is left alone" with scenarios {
+  scenarios.run(main.main, autostart: false, () => {
+    write_file("gull.fences", gull_file)
+    toy = start("gull.fences")
+    _ = press(toy, "t")
+    line = save_around(toy, each(1..=operations), () => {
+      is_written =
+        scenarios.main_host().edit_disk(disk => disk.files.values().has(copy taller.bytes))
+      write_file(if is_written { "too late" } else { "gull.fences" }, "theirs")
+    }) else return
+
+    if read_file("too late") is none {
+      expect line == "Left gull.fences alone. Saved to drive-1.fences."
+      expect read_file("gull.fences") == "theirs" and read_file("drive-1.fences") == taller
+    }
+  })
+}
+
+test "two toys that save at once never replace each other's work" with scenarios {
+  scenarios.run(main.main, autostart: false, () => {
+    (arguments, exists) = each(("gull.fences", true), ("gull.fences", false), ("", false))
+    if exists { write_file("gull.fences", gull_file) }
+    (first, second) = (start(arguments), start(arguments))
+    _ = (press(first, "0.5t"), press(second, "0.5tt"))
+    _ = save_around(first, each(1..=operations), () => { _ = press(second, "w") }) else return
+
+    scenarios.wait(1s)
+    for (toy, height) in [(first, "214"), (second, "224")] {
+      (_, some(name)) = line_after(toy, "").cut_text("Saved to ") else panic("it didn't save")
+      expect read_file(name.trim_suffix(".")) is some(text) and text.contains("height {height}")
+    }
+  })
+}
+
+test "a read-only FILE is left alone" with scenarios {
+  scenarios.run(main.main, autostart: false, () => {
+    write_file("gull.fences", gull_file)
+    scenarios.main_host().run_function(() => file_details.chmod("gull.fences", 0o444))
+    expect line_after(start("gull.fences"), each("w", "tw"))
+      == "Left gull.fences alone. Saved to drive-1.fences."
+    expect read_file("gull.fences") == gull_file
+  })
+}
+
+test "a FILE that's a link stays one, even if the file that it leads to is deleted" with scenarios {
+  scenarios.run(main.main, autostart: false, () => {
+    write_file("real.fences", gull_file)
+    scenarios.main_host()
+      .run_function(() => file_details.make_symlink("real.fences", "link.fences"))
+    toy = start("link.fences")
+    if each(false, true) { remove_file("real.fences") }
+    expect line_after(toy, "tw") == "Saved to link.fences." and read_file("real.fences") == taller
   })
 }
