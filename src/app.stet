@@ -13,7 +13,7 @@ import ./slicer
 const first_distance = 8
 
 // What the user is told until the next key.
-pub type Notice = news(Text) | refusal(Text) | quit_question
+pub type Notice = news(Text) | saved(Text) | refusal(Text) | quit_question
 
 // How things were before a change, for undo.
 data Snapshot { roadside: Roadside, selected: Size, pad: Sketchpad }
@@ -189,7 +189,7 @@ pub fn App.save(edit self) {
 
   @file = file
   @saved = Frozen.of(Work { roadside: @roadside, frames: @pad.frames })
-  @notice = :news(news)
+  @notice = :saved(news)
 }
 
 // Returns false if the user has to be asked first.

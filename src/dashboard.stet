@@ -9,7 +9,8 @@ import ./slicer
 
 const warning = Style { color: :yellow, bold: true }
 
-// Its height is fixed, so that the window doesn't jump when a message comes or goes.
+// Its height is fixed, so that the window doesn't jump when a message comes or goes. But a file's
+// name may be of any length, and the user has to see where their work went.
 pub fn show(app: App) {
   ui.row(gap: 1, () => {
     ui.styled_text(fence_tabs(app), wraps: false, width: :fill)
@@ -17,13 +18,22 @@ pub fn show(app: App) {
   })
 
   ui.label(if app.selected_fence() is some(fence) { describe_fence(fence) } else { " " })
-  ui.column(height: :fixed(2), () => match app.notice {
-    some(:news(news)) => ui.text(news, style: Style { color: :green })
+  ui.row(() => {
+    // This keeps two rows for a message that needs only one.
+    ui.column(width: :fixed(0), height: :fixed(2), () => {})
+    height: ui.Length = if app.notice is some(:saved(_)) { :fit } else { :fixed(2) }
+    ui.column(width: :fill, height: height, () => show_line(app))
+  })
+}
+
+fn show_line(app: App) {
+  match app.notice {
+    some(:news(news) | :saved(news)) => ui.text(news, style: Style { color: :green })
     some(:refusal(reason)) => ui.text(reason, style: warning)
     some(:quit_question) =>
       ui.text("Not saved. Press w to save, or q again to quit.", style: warning)
     none => ui.text(commentary(app), style: Style { color: :cyan })
-  })
+  }
 }
 
 fn fence_tabs(app: App) -> List<Run> {

@@ -39,7 +39,7 @@ test "of a picture that's out of tune, the line offers Enter or gives the refusa
         some(:news(_)) =>
           "The picture at {far} m is out of tune. Enter slices your frames onto it afresh."
         some(:refusal(reason)) => reason
-        none | some(:quit_question) => panic("Enter neither sliced nor refused")
+        else => panic("Enter neither sliced nor refused")
       }
     }
   }

@@ -428,3 +428,15 @@ test "a FILE that's a link stays one, even if the file that it leads to is delet
     expect line_after(toy, "tw") == "Saved to link.fences." and read_file("real.fences") == taller
   })
 }
+
+test "the new name shows however long FILE's is, and only a long one moves the window"
+    with scenarios {
+  scenarios.run(main.main, autostart: false, () => {
+    short = start("a.fences")
+    expect press(short, " ").lines()[..21] == press(short, "w").lines()[..21]
+
+    name = "nowhere/".repeat(25) + "c.fences"
+    shown = press(start(name), " w").words().list().join("")
+    expect shown.contains("Left{name}alone.Savedtodrive-1.fences.")
+  })
+}
