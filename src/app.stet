@@ -54,6 +54,7 @@ pub fn App.new(take roadside: Roadside) -> App {
 
 pub fn App.of(take drive: Drive) -> App {
   claim result.drive() == old drive
+  claim result.saved.roadside == result.roadside and result.saved.frames == result.pad.frames
 
   Drive { car, roadside, selected, frames } = take drive
   saved = Frozen.of(Work { roadside, frames })
@@ -83,6 +84,7 @@ pub fn App.apply(edit self, change: Change) {
   // No change moves the car, and only drawing touches the user's frames.
   claim @car == old @car and (change is :sketch(_) or @pad == old @pad)
 
+  claim @saved == old @saved
   claim never panics
 
   before = Frozen.of(Snapshot { roadside: @roadside, selected: @selected, pad: @pad })
@@ -166,8 +168,8 @@ spec fn unselected(app: App) -> [Fence] {
 }
 
 pub fn App.undo(edit self) {
-  // Driving isn't undone.
-  claim @car == old @car
+  // Driving isn't undone, and nor is saving.
+  claim @car == old @car and @saved == old @saved
 
   // It never sets the user up to draw what they didn't choose, or changes the easel unseen.
   claim @pad.ink == old @pad.ink and (old @pad.is_pen_down or not @pad.is_pen_down)
@@ -183,6 +185,16 @@ pub fn App.undo(edit self) {
 }
 
 pub fn App.save(edit self) {
+  claim @drive() == (old self).drive() and @history == old @history
+
+  // The work counts as saved only if this very drive was written.
+  claim before drive_file.save(_, drive) { drive == (old self).drive() }
+  claim if drive_file.save returned _ {
+    @notice is some(:saved(_)) and @saved.roadside == @roadside and @saved.frames == @pad.frames
+  } else {
+    @notice is some(:refusal(_)) and @saved == old @saved
+  }
+
   (file, news) = drive_file.save(@file, @drive()) catch e {
     return @refuse("Can't save: {e.unquoted().trim_prefix("./")}.")
   }
@@ -194,12 +206,20 @@ pub fn App.save(edit self) {
 
 // Returns false if the user has to be asked first.
 pub fn App.ask_to_quit(edit self) -> Bool {
+  claim result == (old @notice is some(:quit_question) or is_safe(old self))
+  claim result or @notice is some(:quit_question)
+
   if @notice is some(:quit_question) or not @has_unsaved_work() { return true }
   @notice = :quit_question
   false
 }
 
-// A scene's fences can be had again with one key.
+// Whether all that quitting would lose can be had again, from the file or with a scene's key.
+spec fn is_safe(app: App) -> Bool {
+  is_scene = any scene: Scene { app.roadside == scene.roadside() }
+  app.pad.frames == app.saved.frames and (app.roadside == app.saved.roadside or is_scene)
+}
+
 fn App.has_unsaved_work(self) -> Bool {
   is_scene = Scene.all.any(scene => scene.roadside() == @roadside)
   @pad.frames != @saved.frames or (@roadside != @saved.roadside and not is_scene)

@@ -14,6 +14,13 @@ pub type DriveFile {
 
 // There's no drive if the file doesn't exist yet.
 pub fn open(take path: Path, take name: Text) -> (DriveFile, Drive?) {
+  claim never uses files except [files.read]
+
+  // All that this run knows of the file is what it read there.
+  claim if succeeds and result.0.known.bytes is some(known) {
+    any io.read(_, _) returned contents { contents == known }
+  }
+
   stat = io.stat(path) else return (DriveFile { path, name }, none)
 
   // A pipe or a device might never end.
@@ -26,6 +33,22 @@ pub fn open(take path: Path, take name: Text) -> (DriveFile, Drive?) {
 // Saves to `file` if it can, and otherwise to a new one. Returns the one that it saved to, and what
 // to tell the user.
 pub fn save(file: DriveFile?, drive: Drive) -> (DriveFile, Text) {
+  // It only writes in two ways, each of which writes a whole file or nothing.
+  claim never uses files except [files.read, io.save_new, Snapshot.replace_if_unchanged]
+
+  // The only contents that it offers to replace are those that this run last opened or saved.
+  claim before Snapshot.replace_if_unchanged(expected, _, _, _) {
+    expected.bytes is none or (file is some(own) and expected.bytes == own.known.bytes)
+  }
+
+  // It succeeds only if the drive's text was written, and that's then what this run knows.
+  claim if succeeds {
+    result.0.known.bytes is some(text)
+      and text == drive.to_text().bytes
+      and ((any io.save_new(_, written, _) returned _ { written == text })
+        or any Snapshot.replace_if_unchanged(_, _, written, _) returned _ { written == text })
+  }
+
   contents = drive.to_text().into_bytes()
   known = Frozen.of(Snapshot { bytes: contents })
   var news = ""

@@ -13,6 +13,10 @@ const tick = 40ms
 
 // This runs again after every key or timer, so it changes the state only inside a handler.
 pub fn show(edit app: App, has_color: Bool = true) {
+  // Only w touches a file.
+  claim never uses files except [App.save]
+  claim before App.save(_) { last ui.is_pressed(:char('w'), :plain, _) returned true }
+
   ui.intercept_keys(event => {
     is_answer = app.notice is some(:quit_question) and event is :key(:char('q'), :plain)
     if not is_answer { app.notice = none }
