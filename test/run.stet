@@ -1,5 +1,6 @@
 // Types into the built program, PROGRAM, on a terminal of its own, and checks what it draws.
 import exec
+import io
 import net
 import settings
 import tasks
@@ -17,18 +18,30 @@ fn wait_for(terminal: net.Conn, edit screen: tui.Pane, text: Str) {
   }
 }
 
-fn main() {
+// Starts it in `folder`, on a file that's there or isn't yet.
+fn start(folder: Path) -> exec.Child {
   program = settings.program("PROGRAM") else panic("PROGRAM isn't set")
   options = exec.Start {
     input: :terminal,
     output: :terminal,
     rows,
     columns,
+    folder,
     input_permit: exec.any_input(),
   }
 
-  // To pass arguments, write "{program} ARG" in place of `program`.
-  :started(child) = exec.start(program, options) else panic("it didn't start")
+  :started(child) = exec.start("{program} a.fences", options) else panic("it didn't start")
+  child
+}
+
+fn wait_for_end(child: exec.Child, terminal: net.Conn) {
+  // Read to the end, since it can't end while the terminal's buffer is full.
+  while tasks.limit_waits(10s, () => terminal.next()) is not none {}
+  if not exec.wait_for_end(child) is :exited(0) { panic("it didn't end cleanly") }
+}
+
+fn play(folder: Path) {
+  child = start(folder)
   terminal = Exec.stream(child, :input) else panic("it has no terminal")
   var screen = tui.Pane.new(columns, rows, 0)
   wait_for(terminal, edit screen, "speed 2")
@@ -41,8 +54,47 @@ fn main() {
   terminal.add("q".bytes)
   wait_for(terminal, edit screen, "Not saved.")
   terminal.add("q".bytes)
+  wait_for_end(child, terminal)
+}
 
-  // Read to the end, since it can't end while the terminal's buffer is full.
-  while tasks.limit_waits(10s, () => terminal.next()) is not none {}
-  if not exec.wait_for_end(child) is :exited(0) { panic("it didn't end cleanly") }
+// A picture of six frames in every row, and six more on the easel.
+fn largest_drive(position: Int) -> Text {
+  art = ("wyorpbg.wyo ".repeat(5) + "...........\n").repeat(8)
+  var text = "fences 1\ncar at {position} speed -12 parked\n"
+  for distance in [3, 4, 5, 6, 8, 9, 10, 12, 15, 16, 18, 20, 24, 30] {
+    picked = if distance == 30 { " picked" } else { "" }
+    text.add(
+      "fence {distance} spacing 400 gap 50/60 lean -100 height 500 paint picture 60{picked}\n"
+    )
+    text.add(art)
+  }
+
+  "{text}easel\n{art}"
+}
+
+fn open_and_save(folder: Path) {
+  file: Path = "{folder}/a.fences"
+
+  // Blank lines have no limit.
+  io.save(file, largest_drive(0).replace("\n", " \r\n".repeat(10_000)))
+
+  child = start(folder)
+  terminal = Exec.stream(child, :input) else panic("it has no terminal")
+  var screen = tui.Pane.new(columns, rows, 0)
+  wait_for(terminal, edit screen, "parked at 0.00 m")
+  terminal.add("w".bytes)
+  wait_for(terminal, edit screen, "Saved to a.fences.")
+  if io.read_text(file) != largest_drive(0) { panic("it didn't save what it opened") }
+
+  io.save(file, "theirs")
+  terminal.add(".wq".bytes)
+  wait_for_end(child, terminal)
+  if io.read_text(file) != "theirs" { panic("it replaced someone else's contents") }
+  if io.read_text("{folder}/drive-1.fences") != largest_drive(1) { panic("it lost the drive") }
+  if io.list_names(folder).size != 2 { panic("it left another file behind") }
+}
+
+fn main() {
+  io.with_temp_folder(folder => play(folder))
+  io.with_temp_folder(folder => open_and_save(folder))
 }
