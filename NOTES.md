@@ -1,7 +1,9 @@
 # Notes
 
 ## Open questions
-None.
+- Is rule 13 kept closely enough? A save looks at FILE once the new contents are on the disk, and then
+  renames them over it. Another program's write between those two steps, which follow with no wait, is
+  lost. New files, and saves by other copies of the toy, have no such gap.
 
 ## Rules that must always hold
 1. Wherever I look, I see the nearest picket that's in the way, and the country only if none is.
@@ -81,6 +83,7 @@ None.
 - Only `w` writes a file. It goes to FILE, unless there's none, it can't be written, or it holds anything
   but the bytes that this run last opened or saved. It then takes the first unused drive-N.fences in the
   working folder, which is FILE from then on. A FILE that has been deleted is written again.
+- The message after a save takes more than two rows if it needs them to show the names whole.
 - A save that fails changes nothing: FILE is the same, and the work still counts as not saved. Undo goes
   back past a save, without touching the file.
 - `q` asks first if the frames or fences differ from those of the last save, or of the start if there's

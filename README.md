@@ -5,12 +5,12 @@ ripple through, swell or run backward. Or draw a few tiny frames, which the prog
 fence, to play through the slats of a nearer one.
 
     stet build
-    tmp/main
+    tmp/main [FILE]
 
 It looks best at 80 by 24 or larger, in 24-bit color. With `NO_COLOR=1` it draws in characters.
 
 ## Things to try
-Press `?` for all of the keys, `u` to undo and `q` to quit.
+Press `?` for all of the keys, `u` to undo, `w` to save and `q` to quit.
 
 - **Ripples.** Press `→` four times, and the bands widen until the whole fence swells at once. Press
   it again, and they run backward. `/` leans the pickets, `p` paints them and `n` plants another row.
@@ -18,6 +18,53 @@ Press `?` for all of the keys, `u` to undo and `q` to quit.
 - **Your own animation.** Press `1` and then `d`. The arrows and Space draw, `c` clears a frame and
   Tab goes to the next. Enter slices the frames onto the fences, or says why they won't fit. Then
   `x` pulls up the slats, to show what's really painted behind them.
+
+## Keeping a drive
+`w` saves the car, the fences and your frames to FILE, and starting with that FILE brings them back.
+With no FILE, it takes the first unused of drive-1.fences, drive-2.fences and so on, in the working
+folder. It also does that if FILE can't be written, or something else has put other contents there.
+`q` asks before it loses anything that isn't saved, and Ctrl-C doesn't.
+
+The file is text, which you can touch up in an editor. This is scene 5, with one frame on the easel:
+
+    fences 1
+    car at 0 speed 2 parked
+    fence 6 spacing 18 gap 20/60 lean 0 height 204 paint black picked
+    fence 12 spacing 12 gap 0/60 lean 0 height 288 paint picture 36
+    .ww.....ww. ........... ...........
+    .www...www. ........... ...........
+    ..www.www.. www.....www ...........
+    ...wwwww... wwwwwwwwwww ....www....
+    ....wow.... ..wwwowww.. ..wwwowww..
+    .....o..... .....o..... .www.o.www.
+    ........... ........... .ww.....ww.
+    ........... ........... ..w.....w..
+    easel
+    ...........
+    ...rr.rr...
+    ..rrrrrrr..
+    ..rrrrrrr..
+    ...rrrrr...
+    ....rrr....
+    .....r.....
+    ...........
+
+- The first line is `fences 1`.
+- The car has its position in cm (0 to 43199), its speed (-12 to 12), and `parked` or `driving`.
+- Each fence, if there are any, has a line with these, in this order:
+  - Its distance: 3, 4, 5, 6, 8, 9, 10, 12, 15, 16, 18, 20, 24 or 30 m, with one fence at each at most.
+  - `spacing` from 2 to 400 cm, and `gap` as its share of that, from 0/60 to 50/60.
+  - `lean` from -100 to 100, and `height` from 20 to 500 cm.
+  - `paint`, and then white, yellow, orange, red, pink, blue, green, black or `rainbow`. Or `picture`
+    and its dots' height (12 to 60 cm), with its two to six frames below the line.
+  - `picked`, on one fence at most. If none has it, the nearest is picked.
+- Last come `easel` and its one to six frames.
+- Frames stand side by side, a space apart, in eight rows of 11 dots each. A dot is its ink's initial
+  (`b` is blue), or `.` for black.
+
+Fences are saved nearest first, but may come in any order. Blank lines, extra spaces, CRLF and a
+missing last newline are fine. Anything else is refused with exit code 1, and standard error names the
+first wrong line.
 
 ## What's proved
 The numbers are those of the rules in NOTES.md.
@@ -63,7 +110,20 @@ The numbers are those of the rules in NOTES.md.
   bands, the spacing that's worked out for one of them looks like the other's, rounded down to a
   centimeter. It's one that a fence can have, and with it they're neither too unlike nor too fine.
   That the line prints that number, for that fence, is only tested.
-- **Panics.** Making one of those changes, or wording the line, can't panic. Elsewhere, ranges and
+- **Saving (13).** No key but `w` touches a file, and opening one only reads. A save writes
+  only by two library calls: one makes a file whose name is free, and the other replaces a file that
+  holds given contents. Those are always the contents that the toy has on record as last opened or
+  saved, or no file at all. A save counts as made only if one of those calls wrote the present drive's
+  text, and it changes neither the drive nor what there is to undo. Which file it goes to is only
+  tested, and so is that those calls leave no half file after a kill, a power cut or a failing disk,
+  and keep two toys apart. Another program's write to FILE can still be lost if it falls between the
+  last look at the file and the rename that follows at once.
+- **Quitting.** The toy decides to ask exactly when it isn't asking already, and the frames differ
+  from those on record as saved, or the fences do and aren't a scene's. That record starts as what was
+  opened and follows each save. No change, undo or failed save alters it. That `q` does as decided,
+  and that other keys drop the question, are only tested.
+- **Panics (14).** Making a change to the fences or frames, wording the line, or parsing any bytes as a
+  drive can't panic. A file is read whole, so it has to fit in memory. Elsewhere, ranges and
   indexes that the compiler doesn't prove are checked at run time.
 
 ## What's only tested
@@ -78,5 +138,9 @@ and that no ink has its paper's color on a terminal with 16 or 256. Two inks may
 For rule 2, the compiler checks that drawing the window reads no clock or anything but the fences, the
 road position and the terminal's size and colors. That it's given the present ones, however you got
 there, is tested against the same model, after random keys.
+
+For rule 12, generated drives and every value of every fence setting are written and read back, and
+have to be equal. For rule 14, files are cut off at every byte, and a sample has each of its bytes
+changed in turn.
 
 The rest of the ripples' description, the drawing tools and the keys are only tested.
