@@ -1,9 +1,10 @@
 # Notes
 
 ## Open questions
-- Is rule 13 kept closely enough? A save looks at FILE once the new contents are on the disk, and then
-  renames them over it. Another program's write between those two steps, which follow with no wait, is
-  lost. New files, and saves by other copies of the toy, have no such gap.
+- May Enter raise a fence of a pair that's in tune? It was asked to keep both heights, but that can break
+  rule 8: the new picture may be taller (`1`, `d`, `x`, Enter, `d`, `n`, Enter), or show between wider
+  slats' points (`5`, `s`, `d`, `n`, Enter). Rule 8 wins, and a fence that's too low is raised just far
+  enough. It could go to its standard height instead.
 
 ## Rules that must always hold
 1. Wherever I look, I see the nearest picket that's in the way, and the country only if none is.
@@ -26,6 +27,8 @@
 12. What I save opens exactly as it was, with the same picture at every road position.
 13. A save never leaves half a file, or replaces contents that this run didn't open or save.
 14. A damaged or cut-off file never crashes the toy, or opens in part.
+15. Slicing onto a pair that's in tune never repaints its slats, or lowers either fence.
+16. One `u` takes back all that a slice changed.
 
 ## Other rules
 - Each half of a cell has its own line of sight, which keeps drawings square. With no colors, a cell
@@ -51,6 +54,10 @@
 - With n frames, a freshly sliced dot is n pixels wide, and as tall, up to three pixels.
 - Slicing rebuilds both fences where they stand. The picture is a copy, so later drawing doesn't
   change it until it's sliced again. Repainting the fence covers it.
+- If the pair is already a picture in tune, wherever it came from, slicing keeps the slats' paint, even
+  if that's a picture. Each fence keeps its height too, unless that's too low for the new picture to be
+  in tune, when it gets the least that isn't. Any other pair gets black slats and the standard heights.
+- A slice that changes no fence leaves nothing to undo.
 - A moved picture keeps its size, so it can be in tune where it would be too tall to slice afresh.
 - Of a picture that's out of tune, the line offers Enter if that would slice the frames on the easel,
   and otherwise gives the very refusal that Enter would. "In tune", "hiding", "cut short" and "too
