@@ -291,9 +291,10 @@ fn App.slice(edit self) -> Bool {
     return false
   }
 
-  (near, far) = (@roadside.fences[index].distance, @roadside.fences[index + 1].distance)
+  (slats, picture) = (@roadside.fences[index], @roadside.fences[index + 1])
+  (near, far) = (slats.distance, picture.distance)
   frames = @pad.frames
-  fit = slicer.fit(near, far, frames) catch reason {
+  fit = slicer.refit(slats, picture, frames) catch reason {
     @refuse(slicer.explain(reason, near, far, frames.size, @roadside))
     return false
   }

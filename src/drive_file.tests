@@ -150,6 +150,23 @@ test "a picture keeps its own frames, apart from the easel's" with scenarios {
   })
 }
 
+test "a smaller picture is saved on fences that have kept their heights" with scenarios {
+  scenarios.run(main.main, autostart: false, () => {
+    quit(start(""), " 05dx\rwq")
+    text = read_file("drive-1.fences") else panic("it wasn't saved")
+    expect text.lines()[2] == "fence 6 spacing 12 gap 30/60 lean 0 height 204 paint black picked"
+    expect text.lines()[3] == "fence 12 spacing 12 gap 0/60 lean 0 height 288 paint picture 24"
+  })
+}
+
+test "slicing keeps the paint and height of slats that came from a file" with scenarios {
+  scenarios.run(main.main, autostart: false, () => {
+    quit(start(""), " 05ptwq")
+    screen = press(start("drive-1.fences"), "d \r")
+    expect screen.contains("Sliced 3 frames") and screen.contains("height 214 cm   paint rainbow")
+  })
+}
+
 test "the gap is kept as its share of the spacing" with scenarios {
   scenarios.run(main.main, autostart: false, () => {
     quit(start("b.fences"), " 0[wq")

@@ -58,6 +58,12 @@ pub fn Fence.is_full_width_at(self, row: Pixels) -> Bool {
   road.height_of_row(row, @distance) < @top(0)
 }
 
+// How tall the fence has to be for its pickets to have their full width at this row.
+pub fn Fence.least_height_to_fill(self, row: Pixels) -> Int {
+  point_height = @height - @top(0)
+  road.height_of_row(row, @distance) + 1 + point_height
+}
+
 // How tall a picket is, this far across it. Pickets are pointed, unless they're boards that touch.
 fn Fence.top(self, across: Int) -> Int {
   require 0 <= across < max_spacing

@@ -66,6 +66,24 @@ fn height_to_hide(near: Distance, far: Distance, mural_height: Height) -> Int {
   road.eye_height + ((mural_height - road.eye_height).floor_div(far) + 3) * near
 }
 
+// Rebuilds two fences to play the frames. A picture that's in tune keeps its slats' paint and both
+// heights, except that a fence grows if the new mural would otherwise be cut short or uncovered.
+pub fn refit(near: Fence, far: Fence, frames: Flipbook) -> Fit {
+  require near.distance < far.distance
+
+  fresh = fit(near.distance, far.distance, frames)
+  is_in_tune = far.paint is :mural(mural) and tuning(near, far, mural) is :in_tune
+  if not is_in_tune { return fresh }
+
+  // A fresh picture's fence is exactly as tall as its mural, but fresh slats have height to spare.
+  top_row = road.row_below(fresh.picture.height, far.distance)
+  slats_height = max(near.height, fresh.slats.least_height_to_fill(top_row))
+  Fit {
+    slats: Fence { ..fresh.slats, height: slats_height, paint: near.paint },
+    picture: Fence { ..fresh.picture, height: max(far.height, fresh.picture.height) },
+  }
+}
+
 // Whether a mural plays through the fence in front of it.
 pub type Tuning =
   | in_tune

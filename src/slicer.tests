@@ -1,4 +1,5 @@
 import ./flipbook { Drawing }
+import ./paint { Paint }
 import ./pigment { Pigment }
 import ./road { Position, Sight }
 import ./roadside { Roadside }
@@ -107,6 +108,11 @@ test "the frames keep playing in order for a whole lap" {
   }
 
   expect changes == changes_wanted
+}
+
+test "slats keep any paint, even a picture of their own" (paint: Paint) {
+  was = fit(6, 12, flipbook.gull)
+  expect refit(Fence { ..was.slats, paint }, was.picture, flipbook.heart).slats.paint == paint
 }
 
 test "distances that are refused as stuttering really would stutter" {

@@ -242,6 +242,97 @@ test "slicing rebuilds the selected pair alone, with a copy of the frames as the
   expect toy.line_after("") == "In tune: 3 frames at 8 m play through the slats at 4 m."
 }
 
+// The slats and the picture's fence after these keys are typed.
+fn Toy.pair_after(edit self, keys: Str) -> (Fence, Fence) {
+  _ = @press(keys)
+  [slats, painted] = @app.roadside.fences else panic("there should be two fences")
+  (slats, painted)
+}
+
+fn pair_after(keys: Str) -> (Fence, Fence) {
+  var toy = Toy {}
+  toy.pair_after(keys)
+}
+
+test "slicing again keeps the slats' paint and height, and one u takes the slice back" {
+  var toy = Toy {}, dotted = flipbook.gull
+  dotted[0].dots[1][5] = :white
+  (slats, painted) = toy.pair_after(" 05ptt")
+  expect slats.height == 224 and slats.paint == :rainbow
+
+  back_to_road = each("", "d")
+  expect toy.line_after("d {back_to_road}\r")
+    == "Sliced 3 frames onto the fence at 12 m, with slats every 18 cm at 6 m."
+  paint = Paint.mural(Mural { frames: dotted, dot_height: 36 })
+  expect toy.pair_after("") == (slats, Fence { ..painted, paint })
+  expect toy.pair_after("u") == (slats, painted) and toy.app.pad.frames == dotted
+}
+
+test "slicing again keeps heights that are below or above the standard ones" {
+  (slats, painted) = pair_after(" 05s{up}tttd \r")
+  expect slats.height == 194 and painted.height == 318
+}
+
+test "slats that are kept still get the spacing and gap for the number of frames" {
+  var toy = Toy {}
+  expect toy.line_after(" 05pptdn\r").starts_with("Sliced 4 frames")
+  expect toy.press("").contains("spacing 24 cm   gap 6 cm   lean 0%   height 214 cm   paint white")
+}
+
+test "a picture that isn't in tune is rebuilt afresh" {
+  // It's hiding, leaning, uncovered, cut short or painted over.
+  keys = each("6pt", "5pt/{up}t", "5pss{up}t", "5pt{up}s", "5pt{up}tp")
+  (slats, painted) = pair_after(" 0{keys}\r")
+  expect slats.paint == :plain(:black) and slats.height == 204 and painted.height == 288
+}
+
+test "a hidden picture that has been tuned in keeps its slats" {
+  (slats, painted) = pair_after(" 06pt{left.repeat(5)}\r")
+  expect slats.paint == :rainbow and slats.height == 214
+  expect painted.paint is :mural(mural) and mural.frames == flipbook.gull
+}
+
+test "plain fences are rebuilt afresh, even if their ripples are in tune" {
+  (slats, painted) = pair_after(" 01pt{right.repeat(each(0, 4))}\r")
+  expect slats.paint == :plain(:black) and slats.height == 258 and painted.height == 384
+}
+
+test "a slice that changes no fence leaves nothing to undo" {
+  var toy = Toy {}
+  repainted = toy.pair_after(" 05p")
+  expect toy.pair_after("\r") == repainted
+  expect toy.pair_after("u").0.paint == :plain(:black)
+}
+
+test "a fence that's too low for the new picture is raised just enough, until u" {
+  (tuning, strokes, heights) = each(
+    ("1dx\rp", "n", (242, 384)),  // A third frame makes the dots taller.
+    ("1dx\rp{"t".repeat(7)}", "n", (264, 384)),
+    ("1dx\rp{up}{"t".repeat(14)}", "n", (242, 396)),
+    ("5ps", "n", (195, 288)),                        // Wider slats have longer points.
+    ("5p{up}fff{right.repeat(6)}", "", (204, 432)),  // The dots are taller farther off.
+  )
+
+  var toy = Toy {}
+  before = toy.pair_after(" 0{tuning}")
+  (slats, painted) = toy.pair_after("d{strokes}\r")
+  expect (slats.height, painted.height) == heights and slats.paint == :rainbow
+  expect toy.line_after("0").starts_with("In tune")
+  expect toy.pair_after("u") == before
+}
+
+test "a pair that's in tune is refused like any other" {
+  (keys, reason) = each(
+    ("5ptdxxd", "One frame can't move."),
+    ("5pt{up}fffff>{right}{right}", "Won't fit: at 24 m, 3 frames need a fence 576 cm tall"),
+  )
+
+  var toy = Toy {}
+  expect toy.line_after(" 0{keys}").starts_with("In tune")
+  planted = toy.app.roadside
+  expect toy.line_after("\r").starts_with(reason) and toy.app.roadside == planted
+}
+
 test "frames that won't fit are explained, and the fences are left alone" {
   var toy = Toy {}
   expect toy.press("\r").contains("Won't fit: 10 m isn't a multiple of 8 m")
