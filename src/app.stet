@@ -150,7 +150,9 @@ spec fn has_sliced(before: App, after: App) -> Bool {
   if slicer.fit(was[near].distance, was[far].distance, before.pad.frames) returns fit {
     after.notice is some(:news(_))
       and after.selected == before.selected
-      and now == was[..near] + [fit.slats, fit.picture] + was[far + 1..]
+      and now.size == was.size
+      and now == was[..near] + [now[near], now[far]] + was[far + 1..]
+      and slicer.is_rebuilt(was[near], was[far], now[near], now[far], fit)
       and now[far].paint is :mural(painted)
       and painted.frames == before.pad.frames
       and slicer.tuning(now[near], now[far], painted) is :in_tune

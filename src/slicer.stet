@@ -71,6 +71,23 @@ fn height_to_hide(near: Distance, far: Distance, mural_height: Height) -> Int {
 pub fn refit(near: Fence, far: Fence, frames: Flipbook) -> Fit {
   require near.distance < far.distance
 
+  // Work on a picture in tune is never lost.
+  claim if succeeds and plays(near, far) {
+    result.slats.paint == near.paint
+      and result.slats.height >= near.height
+      and result.picture.height >= far.height
+  }
+
+  // It refuses just what a fresh fit does, and for the same reason.
+  claim if fit(near.distance, far.distance, frames) returns standard {
+    succeeds and is_rebuilt(near, far, result.slats, result.picture, standard)
+  } else {
+    fails
+  }
+
+  claim if fails Misfit(reason) { misfit(near.distance, far.distance, frames.size) == reason }
+  claim never panics
+
   fresh = fit(near.distance, far.distance, frames)
   is_in_tune = far.paint is :mural(mural) and tuning(near, far, mural) is :in_tune
   if not is_in_tune { return fresh }
@@ -82,6 +99,41 @@ pub fn refit(near: Fence, far: Fence, frames: Flipbook) -> Fit {
     slats: Fence { ..fresh.slats, height: slats_height, paint: near.paint },
     picture: Fence { ..fresh.picture, height: max(far.height, fresh.picture.height) },
   }
+}
+
+// Whether `slats` and `picture` are what slicing should make of `near` and `far`.
+pub spec fn is_rebuilt(
+  near: Fence,
+  far: Fence,
+  slats: Fence,
+  picture: Fence,
+  standard: Fit,
+) -> Bool {
+  if not plays(near, far) {
+    return slats == standard.slats and picture == standard.picture
+  }
+
+  // A height changes only by going up, and only if a centimeter less would be out of tune.
+  has_least_slats = slats.height == near.height
+    or (slats.height > near.height
+      and not plays(Fence { ..slats, height: slats.height - 1 }, picture))
+
+  has_least_picture = picture.height == far.height
+    or (picture.height > far.height
+      and not plays(slats, Fence { ..picture, height: picture.height - 1 }))
+
+  slats == Fence { ..standard.slats, height: slats.height, paint: near.paint }
+    and picture == Fence { ..standard.picture, height: picture.height }
+    and plays(slats, picture)
+    and has_least_slats
+    and has_least_picture
+}
+
+// Whether the two are a picture and its slats, in tune.
+spec fn plays(near: Fence, far: Fence) -> Bool {
+  near.distance < far.distance
+    and far.paint is :mural(mural)
+    and tuning(near, far, mural) is :in_tune
 }
 
 // Whether a mural plays through the fence in front of it.
