@@ -186,6 +186,16 @@ pub fn App.undo(edit self) {
   if @is_drawing { @pad.go_back_to(before.pad) }
 }
 
+// Nothing calls this. It's here for its claim, which can't itself make calls that edit the App.
+pub fn one_undo_takes_back_a_slice(before: App) -> Bool {
+  claim result
+
+  var app = copy before
+  app.apply(:slice)
+  if app.drive() != before.drive() { app.undo() }
+  app.drive() == before.drive() and app.history == before.history
+}
+
 pub fn App.save(edit self) {
   claim @drive() == (old self).drive() and @history == old @history
 
