@@ -18,6 +18,10 @@ Press `?` for all of the keys, `u` to undo, `w` to save and `q` to quit.
 - **Your own animation.** Press `1` and then `d`. The arrows and Space draw, `c` clears a frame and
   Tab goes to the next. Enter slices the frames onto the fences, or says why they won't fit. Then
   `x` pulls up the slats, to show what's really painted behind them.
+- **Another round.** If the pair is already a picture in tune, Enter keeps the slats' paint and both
+  fences' heights, so you can draw some more and slice again. A fence that's too low for the new
+  picture, as it may be when you add a frame, is raised just enough to stay in tune. Any other pair is
+  rebuilt with black slats and the standard heights.
 
 ## Keeping a drive
 `w` saves the car, the fences and your frames to FILE, and starting with that FILE brings them back.
@@ -77,6 +81,11 @@ The numbers are those of the rules in NOTES.md.
   frame, a far distance that isn't a multiple of the near one, and three or more frames beyond 20 m.
   You then get a refusal, and no fence changes. The reason that the slicer finds is a true one.
   Putting it into words is only tested.
+- **Slicing again (15, 16).** Slicing onto a picture in tune never repaints its slats or lowers either
+  fence. It raises one only to a height where a centimeter less wouldn't be in tune. All else is as in a
+  fresh slice, which is what any other pair gets. That fresh slats are black, and what the standard
+  heights are, is only tested. One undo after a slice that changed something puts the whole drive back,
+  and a slice that changed nothing adds nothing to undo.
 - **Suggested distances (10).** The frames fit at the distances that are worked out, no other fence is
   at either one or between them, and no such distances take less moving. Some are found whenever there
   are any. How a tie is settled, that the message names those for your fences and frames, and that the
@@ -104,7 +113,7 @@ The numbers are those of the rules in NOTES.md.
   go to, and a move changes only the fence's distance. Drawing changes no fence. None of these, nor a
   scene or a slice, moves the car, and only drawing touches your frames. Undo doesn't move the car
   either, or put the pen down, or change the ink. Which key makes which change, what an adjustment does
-  and what undo restores are only tested.
+  and what undo restores after anything but a slice are only tested.
 - **Ripples (11).** Two fences are judged not to overlap, and so to have no ripples, exactly when no line
   of sight passes between the foot and the full height of both. If they're too unlike for broad
   bands, the spacing that's worked out for one of them looks like the other's, rounded down to a
