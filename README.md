@@ -71,69 +71,70 @@ missing last newline are fine. Anything else is refused with exit code 1, and st
 first wrong line.
 
 ## What's proved
-The numbers are those of the rules in NOTES.md.
+The numbers are those of the rules in NOTES.md. "The pair" is the picked fence and the one in front of it,
+or the one behind it if the nearest is picked. "The line" is the description under the window.
+
+These rules are about what the toy works out. Unless one says otherwise, it's only tested which key does
+what, and that a message puts the answer into the right words and numbers.
 
 - **What you see (1).** A line of sight gets the color of the nearest picket that it meets, and the
   country's only if it meets none. The pickets' shapes, plain and rainbow paint, and turning lines of
   sight into screen cells are only tested.
-- **Slicing (3, 5, 8).** Slicing puts your frames on the selected pair, which is then in tune, and
-  leaves every other fence as it was. It refuses exactly these: fewer than two fences, a single
-  frame, a far distance that isn't a multiple of the near one, and three or more frames beyond 20 m.
-  You then get a refusal, and no fence changes. The reason that the slicer finds is a true one.
-  Putting it into words is only tested.
-- **Slicing again (15, 16).** Slicing onto a picture in tune never repaints its slats or lowers either
-  fence. It raises one only to a height where a centimeter less wouldn't be in tune. All else is as in a
-  fresh slice, which is what any other pair gets. That fresh slats are black, and what the standard
-  heights are, is only tested. One undo after a slice that changed something puts the whole drive back,
-  and a slice that changed nothing adds nothing to undo.
-- **Suggested distances (10).** The frames fit at the distances that are worked out, no other fence is
-  at either one or between them, and no such distances take less moving. Some are found whenever there
-  are any. How a tie is settled, that the message names those for your fences and frames, and that the
-  keys can move the pair there are only tested. So is that the message says to pick the far one exactly
-  when another fence would stand in front.
-- **The line (7, 10).** The description of the selected pair begins "In tune" exactly when that pair is
-  a picture and its slats, and is judged to be in tune. A pair whose distances, spacings, gaps and
-  leans are right, and that shows its whole picture and nothing that should be hidden, is always judged
-  so. A picture is only judged to be cut short, or its slats too short, if that's really so. The line
-  offers to slice afresh exactly when the picture is judged out of tune and Enter would slice the frames
-  on the easel. It's only tested that it otherwise gives Enter's own refusal, that no row of dots is
-  wrongly judged lost, which advice comes first, and how it's worded.
-- **A picture in tune (3, 7, 9).** However the pair was moved or adjusted, with n frames, at every road
-  position, exactly every nth column of the picture is uncovered, and all of those show the same
-  frame. Every dot of every copy can be seen, in its own place, so the drawing is whole, upright and
-  the right way round. This is of the pair alone. Another fence may be in the way, and a small
-  terminal crops the view.
-- **Whole copies (9).** At any distance and spacing, in tune or not, a copy of a picture is painted
-  with all of its dots if they fit before the start line, and is blank paper if they don't.
-- **Playing (4).** A centimeter further on, such a pair shows the same frame or the next. It never
+- **Slicing (3, 5, 8).** Slicing puts your frames on the pair, which is then in tune, and leaves every
+  other fence as it was. It refuses exactly these: fewer than two fences, a single frame, a far distance
+  that isn't a multiple of the near one, and three or more frames beyond 20 m. The reason that it finds
+  is a true one, and no fence changes.
+- **Slicing again (15).** If the pair is already a picture in tune, slicing never repaints its slats or
+  lowers either fence. If it raises one, a centimeter less would be out of tune. All else is as in a
+  fresh slice, which is what any other pair gets. The slats are only kept as part of the pair: if they're
+  picked and another fence stands in front, the picture goes on them. A fresh slice's black slats,
+  standard heights and height of dots are only tested.
+- **Undo (16).** One undo straight after a slice takes back all that it changed, and a slice that changed
+  nothing adds nothing to undo. Undo never moves the car, puts the pen down or changes the ink. What it
+  restores after any other change is only tested.
+- **Suggested distances (10).** When a refusal suggests two distances, the frames fit there, no other fence
+  is at either one or between them, and no such distances take less moving. Some are found whenever there
+  are any. It's only tested that the search is given your fences and frames, how it settles a tie, that
+  you can move the pair there, and when you're told to pick the far one.
+- **The line (7, 10).** It begins "In tune" exactly when the pair is a picture and its slats, and is
+  judged to be in tune. A pair is always judged so if its distances, spacings, gaps and leans are right,
+  and it shows its whole picture and nothing that should be hidden. A picture is only judged to be cut
+  short, or its slats too short, if that's really so. The line offers to slice afresh exactly when the
+  picture is judged out of tune and Enter would slice the frames on the easel. It's only tested that it
+  otherwise gives Enter's own refusal, that no row of dots is wrongly judged lost, and which advice
+  comes first.
+- **A picture in tune (3, 7, 9).** With n frames, exactly every nth column of the picture is uncovered, and
+  all of those show the same frame. Every dot of every copy can be seen, in its own place, so the drawing
+  is whole, upright and the right way round. That holds at every road position, however the fences were
+  moved or adjusted. But another fence may be in the way, and a small terminal crops the view.
+- **Playing (4).** A centimeter further on, a picture in tune shows the same frame or the next. It never
   stalls: with slats at d m, the next frame comes within 2d cm, anywhere on the road. But a fast
   car goes several centimeters between screens, so what you see may skip, stop or run backward.
+- **Whole copies (9).** At any distance and spacing, in tune or not, a copy of a picture is painted
+  with all of its dots if they fit before the start line, and is blank paper if they don't.
 - **Changing fences (6).** Planting, moving, adjusting or pulling up a fence leaves every other as it
   was, and no two stand in the same place. Planting and moving always work if there's a free row to
   go to, and a move changes only the fence's distance. Drawing changes no fence. None of these, nor a
-  scene or a slice, moves the car, and only drawing touches your frames. Undo doesn't move the car
-  either, or put the pen down, or change the ink. Which key makes which change, what an adjustment does
-  and what undo restores after anything but a slice are only tested.
+  scene or a slice, moves the car, and only drawing touches your frames. What an adjustment does to its
+  own fence is only tested.
 - **Ripples (11).** Two fences are judged not to overlap, and so to have no ripples, exactly when no line
   of sight passes between the foot and the full height of both. If they're too unlike for broad
   bands, the spacing that's worked out for one of them looks like the other's, rounded down to a
   centimeter. It's one that a fence can have, and with it they're neither too unlike nor too fine.
-  That the line prints that number, for that fence, is only tested.
-- **Saving (13).** No key but `w` touches a file, and opening one only reads. A save writes
-  only by two library calls: one makes a file whose name is free, and the other replaces a file that
-  holds given contents. Those are always the contents that the toy has on record as last opened or
-  saved, or no file at all. A save counts as made only if one of those calls wrote the present drive's
-  text, and it changes neither the drive nor what there is to undo. Which file it goes to is only
-  tested, and so is that those calls leave no half file after a kill, a power cut or a failing disk,
-  and keep two toys apart. Another program's write to FILE can still be lost if it falls between the
-  last look at the file and the rename that follows at once.
-- **Quitting.** The toy decides to ask exactly when it isn't asking already, and the frames differ
-  from those on record as saved, or the fences do and aren't a scene's. That record starts as what was
-  opened and follows each save. No change, undo or failed save alters it. That `q` does as decided,
-  and that other keys drop the question, are only tested.
-- **Panics (14).** Making a change to the fences or frames, wording the line, or parsing any bytes as a
-  drive can't panic. A file is read whole, so it has to fit in memory. Elsewhere, ranges and
-  indexes that the compiler doesn't prove are checked at run time.
+- **Saving (13).** No key but `w` touches a file, and opening one only reads. A save asks Stet's library
+  either to make a file whose name is free, or to replace one that holds just what the toy has on record
+  as last opened or saved. It counts as made only if that wrote the present drive's text, and it changes
+  neither the drive nor what there is to undo. Which file it goes to is only tested. So is that a kill, a
+  power cut or a failing disk leaves no half file, and that two toys don't replace each other's work.
+  Another program's write to FILE can still be lost if it falls between the last look at the file and the
+  rename that follows at once.
+- **Quitting.** The toy decides to ask first exactly when you have unsaved work and it isn't asking
+  already. Work is unsaved if the frames differ from those last opened or saved, or if the fences do and
+  aren't a scene's. So it doesn't ask about fences that you've replaced with a scene. That `q` does as
+  decided, and that other keys drop the question, are only tested.
+- **Panics (14).** Changing the fences or frames, wording the line, and parsing any bytes as a drive can't
+  panic. That isn't proved of the rest, such as undo, saving and drawing the screen. A file is read whole,
+  so it has to fit in memory.
 
 ## What's only tested
 Whole screens are compared, cell by cell, with a plain model that paints the fences from back to front
