@@ -32,3 +32,37 @@ Each of these is as NOTES.md or the help says, but could cost a user something. 
 
 One more was seen, which the owner has already accepted. Another program's write to FILE, timed to race
 `w`, was lost in 2 of 150 tries.
+
+## 2027-01-08, a second look, where the review above didn't
+**No bug found.** All of this was tried on the built program, in a terminal.
+
+- **Ripples.** For 200 random upright pairs with half-open gaps, the bands on the screen had the width and
+  direction that the line gave. Those that "stand still" wobble by a few columns, but don't drift.
+- **Drawing, changing fences and undo.** 100 runs of 400 random keys agreed with a separate model, checked
+  by a save after every 40. Each drive opened again with the same window, and was undone to its start.
+- **Advice and playing.** Among 200 random sets of fences, all 128 suggestions of distances were followed by
+  keys, and Enter then sliced. At all 27 pairs of distances that fit, the screen showed one frame at a
+  time, in order, over the start line.
+- **Time and the terminal.** A whole lap at top speed (4 MB throughout), a held key, a terminal that stalls
+  or closes, signals, control and keypad keys, 16, 256 and no colors, and odd arguments.
+- **Saving.** A private, locked or hard-linked FILE, a working folder that's renamed or deleted, and 20,000
+  names already taken. A read-only FILE is still untried, since this review ran as root too.
+
+### For the owner to decide
+None of these breaks a written rule. The likeliest harm is first. Keys are from a fresh start at 80 by 24.
+
+1. **A whole fence can flash six times a second.** Press `[` four or five times. The gaps are narrower than
+   a column and all close at once, so half of the window flips between bands and a solid white wall. That
+   could trouble someone who's sensitive to flashing. `<`, `<` and `←` four times is stronger: the fence flips
+   between a wall and nothing, which the line calls "only shimmer". And after `[` five times, `0`, `.` three
+   times and `+` six times, it stays a wall, while the line says "bands 36 columns apart run along with the
+   pickets". All of this follows from one line of sight for each half cell. Should the line or README.md warn?
+2. **Closing the terminal loses unsaved frames.** Press `d`, Space, and close it. Nothing is kept, as only `w`
+   writes a file. SIGTERM loses unsaved work too. README.md warns only of Ctrl-C.
+3. **`q` doesn't ask if the saved file has since been replaced.** With a FILE, press `d`, Space, `w`, overwrite
+   FILE from outside, and press `q`. It quits at once, though it held the only copy of the drawing.
+4. **The line can deny bands that are on the screen.** Press `3`, `→`, `[` four times, `↑`, `[` six times and `<`
+   six times. The far fence is rainbow boards, and bands of color about 37 columns wide run through the
+   slits. The line says "no ripples, since one has no gaps". Should bands of paint count as ripples?
+5. **A narrow terminal cuts off a refusal's advice.** Press `2`, `n`, `c` four times, `↑`, `↑`, Enter. At 60 columns
+   "with the far one picked" gives way to "…", and at 40 so do the distances. It's whole at 80.
