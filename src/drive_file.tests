@@ -10,6 +10,7 @@ import ./samples { gull_art, gull_file }
 
 const up = "\x1b[A"
 const question = "Not saved. Press w to save, or q again to quit."
+const scene_question = "A scene replaced unsaved fences. Press u to go back, or q again to quit."
 
 fn screen(toy: HostProcess) -> tui.Frame {
   var pane = tui.Pane.new(80, 24, 0)
@@ -296,6 +297,27 @@ test "an opened file is the start that q compares with" with scenarios {
     write_file("a.fences", gull_file.replace("204", "214").replace("wow", "wrw"))
     quit(start("a.fences"), each("q", "tuq", "1q"))
     expect line_after(start("a.fences"), "tq") == question
+  })
+}
+
+test "q asks after a scene has replaced unsaved fences, and u brings them back" with scenarios {
+  scenarios.run(main.main, autostart: false, () => {
+    toy = start("")
+    expect line_after(toy, " 0nnt2q") == scene_question
+    expect press(toy, "u").contains("Fences at 8 9 [10] 16 m")
+    expect line_after(toy, "q") == question
+
+    two_scenes = start("")
+    expect line_after(two_scenes, " 0n23uq") == scene_question
+    quit(two_scenes, "q")
+
+    expect line_after(start(""), " 0n2d q") == question
+  })
+}
+
+test "q doesn't ask about a scene that lost nothing, or was saved or undone" with scenarios {
+  scenarios.run(main.main, autostart: false, () => {
+    quit(start(""), " 0{each("23", "nw2", "n2w", "n2uu", "n23wu", "d d2d ")}q")
   })
 }
 
