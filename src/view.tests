@@ -758,3 +758,68 @@ test "whatever keys came before, the window shows the present fences from the pr
     expect plain_window.read_off(toy.window()) == wanted
   }
 }
+
+// The question that q would ask now, or none if it would quit. This toy is left as it is.
+fn Toy.question(self) -> Text? {
+  var twin = Toy { app: @app, session: ui.Session.new((80, 5)) }
+  line = twin.line_after("q")
+  if twin.session.has_quit() { return none }
+  _ = twin.press("q")
+  expect twin.session.has_quit()
+  line
+}
+
+table Deed  | keys: Str {
+  plant     | "n"
+  raise     | "t"
+  lower     | "s"
+  draw      | "d d"
+  visit_2   | "2"
+  visit_3   | "3"
+  undo      | "u\x1b"
+  save      | "w"
+  fail_save | "w"
+}
+
+// A change that hasn't been undone.
+data Done { was_scene_key: Bool, earlier_fences: Roadside, is_since_save: Bool = true }
+
+test "whatever came before, q asks the first question that applies, or else quits" (
+  deeds: List<Deed>,
+) {
+  var toy = Toy { session: ui.Session.new((80, 5)) }, done = List<Done>()
+  var saved = toy.app.drive()
+  scenes = Scene.all.map(scene => scene.roadside())
+
+  // Random deeds alone seldom start with one scene over unsaved fences, or two.
+  opening: List<Deed> = [:plant, :visit_2, :raise, :visit_3]
+  for deed in opening.first_items(each(0, 2, 4)) + deeds.first_items(20) {
+    was = toy.app.drive()
+    Fs.free_bytes = if deed is :fail_save { 0 } else { 1_000_000 }
+    line = toy.line_after(deed.keys)
+    now = toy.app.drive()
+    match deed {
+      :undo => _ = done.pop()
+      :save => {
+        saved = now
+        for edit change in done { change.is_since_save = false }
+      }
+      :fail_save => expect line.starts_with("Can't save")
+      else => if now != was {
+        done.push(Done { was_scene_key: deed is :visit_2 | :visit_3, earlier_fences: was.roadside })
+      }
+    }
+
+    kept = scenes + [saved.roadside]
+    replaced = done.filter(change => change.was_scene_key and change.is_since_save)
+    wanted: Text? = if now.frames != saved.frames or not kept.has(now.roadside) {
+      "Not saved. Press w to save, or q again to quit."
+    } else if replaced.any(change => not kept.has(change.earlier_fences)) {
+      "A scene replaced unsaved fences. Press u to go back, or q again to quit."
+    } else {
+      none
+    }
+
+    expect toy.question() == wanted
+  }
+}
