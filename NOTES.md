@@ -29,6 +29,7 @@
 14. A damaged or cut-off file never crashes the toy, or opens in part.
 15. Slicing onto a pair that's in tune never repaints its slats, or lowers either fence.
 16. One `u` takes back all that a slice changed.
+17. `q` asks first if a scene replaced my unsaved fences.
 
 ## Other rules
 - Each half of a cell has its own line of sight, which keeps drawings square. With no colors, a cell
@@ -94,5 +95,8 @@
 - A save that fails changes nothing: FILE is the same, and the work still counts as not saved. Undo goes
   back past a save, without touching the file.
 - `q` asks first if the frames or fences differ from those of the last save, or of the start if there's
-  been none. Driving, picking, and fences that are exactly a scene's don't count. A second `q` quits, and
-  any other key drops the question and does its usual job. Ctrl-C never asks.
+  been none. Driving, picking, and fences that are exactly a scene's don't count.
+- Otherwise it asks if a scene's key has replaced fences that it would have asked about, until the next
+  save that works, or until that very key is undone. Undoing past a save doesn't bring that back.
+- `q` asks one question at most. A second `q` quits, and any other key drops the question and does its
+  usual job. Ctrl-C never asks.

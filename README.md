@@ -128,10 +128,10 @@ what, and that a message puts the answer into the right words and numbers.
   power cut or a failing disk leaves no half file, and that two toys don't replace each other's work.
   Another program's write to FILE can still be lost if it falls between the last look at the file and the
   rename that follows at once.
-- **Quitting.** The toy decides to ask first exactly when you have unsaved work and it isn't asking
-  already. Work is unsaved if the frames differ from those last opened or saved, or if the fences do and
-  aren't a scene's. So it doesn't ask about fences that you've replaced with a scene. That `q` does as
-  decided, and that other keys drop the question, are only tested.
+- **Quitting (17).** Unless it's asking already, the toy decides to ask "Not saved" exactly when the frames
+  differ from those last opened or saved, or the fences do and aren't a scene's. Otherwise it asks about a
+  scene exactly when one has replaced such fences, and you haven't since saved or undone that key. That
+  `q` does as decided, and that other keys drop the question, are only tested.
 - **Panics (14).** Changing the fences or frames, wording the line, and parsing any bytes as a drive can't
   panic. That isn't proved of the rest, such as undo, saving and drawing the screen. A file is read whole,
   so it has to fit in memory.

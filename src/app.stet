@@ -13,7 +13,13 @@ import ./slicer
 const first_distance = 8
 
 // What the user is told until the next key.
-pub type Notice = news(Text) | saved(Text) | refusal(Text) | quit_question
+pub type Notice = news(Text) | saved(Text) | refusal(Text) | question(Question)
+
+// What q may ask before it quits.
+pub table Question | words: Str {
+  not_saved        | "Not saved. Press w to save, or q again to quit."
+  scene            | "A scene replaced unsaved fences. Press u to go back, or q again to quit."
+}
 
 // How things were before a change, for undo.
 data Snapshot { roadside: Roadside, selected: Size, pad: Sketchpad }
@@ -34,9 +40,16 @@ pub type App {
   // The App is copied at every tick, and these are frozen so that they aren't.
   history: Frozen<List<Frozen<Snapshot>>> = Frozen.of([]),
   saved: Frozen<Work>,  // as of the last save, or else the start
+  // The first unsaved fences that a scene has replaced since then, as an index into the history.
+  replaced_at: Size? = none,
 }
   // If there are any fences, one of them is selected.
   claim @selected < max(@roadside.fences.size, 1)
+
+  // The fences that a scene replaced are still unsaved, and undo can still bring them back.
+  claim if @replaced_at is some(at) {
+    at < @history.size and not is_kept(@history[at].roadside, @saved)
+  }
 
 // What the user can do that undo takes back.
 pub type Change =
@@ -55,6 +68,7 @@ pub fn App.new(take roadside: Roadside) -> App {
 pub fn App.of(take drive: Drive) -> App {
   claim result.drive() == old drive
   claim result.saved.roadside == result.roadside and result.saved.frames == result.pad.frames
+  claim result.replaced_at is none
 
   Drive { car, roadside, selected, frames } = take drive
   saved = Frozen.of(Work { roadside, frames })
@@ -84,6 +98,13 @@ pub fn App.apply(edit self, change: Change) {
   // No change moves the car, and only drawing touches the user's frames.
   claim @car == old @car and (change is :sketch(_) or @pad == old @pad)
 
+  // A scene that replaces unsaved fences is remembered, and no later change forgets it.
+  claim if old @replaced_at is none {
+    (@replaced_at is not none) == (change is :visit(_) and not is_kept(old @roadside, @saved))
+  } else {
+    @replaced_at == old @replaced_at
+  }
+
   claim @saved == old @saved
   claim never panics
 
@@ -101,6 +122,9 @@ pub fn App.apply(edit self, change: Change) {
 
   if @roadside != before.roadside or @pad.frames != before.pad.frames {
     @history.edit_value(history => history.push(before))
+    if change is :visit(_) and @replaced_at is none and @are_unsaved(before.roadside) {
+      @replaced_at = @history.size - 1
+    }
   }
 }
 
@@ -177,8 +201,12 @@ pub fn App.undo(edit self) {
   claim @pad.ink == old @pad.ink and (old @pad.is_pen_down or not @pad.is_pen_down)
   claim @is_drawing or @pad == old @pad
 
+  // A scene that replaced unsaved fences is remembered until that very key is undone.
+  claim @replaced_at == if old @replaced_at == @history.size { none } else { old @replaced_at }
+
   before =
     @history.edit_value(history => history.pop()) else return @refuse("There's nothing to undo.")
+  if @replaced_at == @history.size { @replaced_at = none }
 
   // Go to the screen that shows the change, so that nothing is undone unseen.
   @is_drawing = @pad.frames != before.pad.frames
@@ -202,9 +230,12 @@ pub fn App.save(edit self) {
   // The work counts as saved only if this very drive was written.
   claim before drive_file.save(_, drive) { drive == (old self).drive() }
   claim if drive_file.save returned _ {
-    @notice is some(:saved(_)) and @saved.roadside == @roadside and @saved.frames == @pad.frames
+    @notice is some(:saved(_))
+      and @saved.roadside == @roadside
+      and @saved.frames == @pad.frames
+      and @replaced_at is none
   } else {
-    @notice is some(:refusal(_)) and @saved == old @saved
+    @notice is some(:refusal(_)) and @saved == old @saved and @replaced_at == old @replaced_at
   }
 
   (file, news) = drive_file.save(@file, @drive()) catch e {
@@ -213,28 +244,42 @@ pub fn App.save(edit self) {
 
   @file = file
   @saved = Frozen.of(Work { roadside: @roadside, frames: @pad.frames })
+  @replaced_at = none
   @notice = :saved(news)
 }
 
 // Returns false if the user has to be asked first.
 pub fn App.ask_to_quit(edit self) -> Bool {
-  claim result == (old @notice is some(:quit_question) or is_safe(old self))
-  claim result or @notice is some(:quit_question)
+  // It asks one question at most, which is the first that applies.
+  claim if old @notice is some(:question(_)) {
+    result
+  } else if @pad.frames != @saved.frames or not is_kept(@roadside, @saved) {
+    not result and @notice == :question(:not_saved)
+  } else if @replaced_at is not none {
+    not result and @notice == :question(:scene)
+  } else {
+    result
+  }
 
-  if @notice is some(:quit_question) or not @has_unsaved_work() { return true }
-  @notice = :quit_question
+  if @notice is some(:question(_)) { return true }
+  question = @question() else return true
+  @notice = :question(question)
   false
 }
 
-// Whether all that quitting would lose can be had again, from the file or with a scene's key.
-spec fn is_safe(app: App) -> Bool {
-  is_scene = any scene: Scene { app.roadside == scene.roadside() }
-  app.pad.frames == app.saved.frames and (app.roadside == app.saved.roadside or is_scene)
+// Whether these fences can be had again, from the file or with a scene's key.
+spec fn is_kept(roadside: Roadside, saved: Work) -> Bool {
+  roadside == saved.roadside or any scene: Scene { roadside == scene.roadside() }
 }
 
-fn App.has_unsaved_work(self) -> Bool {
-  is_scene = Scene.all.any(scene => scene.roadside() == @roadside)
-  @pad.frames != @saved.frames or (@roadside != @saved.roadside and not is_scene)
+fn App.question(self) -> Question? {
+  if @pad.frames != @saved.frames or @are_unsaved(@roadside) { return :not_saved }
+  if @replaced_at is not none { return :scene }
+  none
+}
+
+fn App.are_unsaved(self, fences: Roadside) -> Bool {
+  fences != @saved.roadside and not Scene.all.any(scene => scene.roadside() == fences)
 }
 
 fn App.visit(edit self, scene: Scene) {

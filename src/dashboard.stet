@@ -30,8 +30,7 @@ fn show_line(app: App) {
   match app.notice {
     some(:news(news) | :saved(news)) => ui.text(news, style: Style { color: :green })
     some(:refusal(reason)) => ui.text(reason, style: warning)
-    some(:quit_question) =>
-      ui.text("Not saved. Press w to save, or q again to quit.", style: warning)
+    some(:question(question)) => ui.text(question.words, style: warning)
     none => ui.text(commentary(app), style: Style { color: :cyan })
   }
 }

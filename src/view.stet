@@ -18,7 +18,7 @@ pub fn show(edit app: App, has_color: Bool = true) {
   claim before App.save(_) { last ui.is_pressed(:char('w'), :plain, _) returned true }
 
   ui.intercept_keys(event => {
-    is_answer = app.notice is some(:quit_question) and event is :key(:char('q'), :plain)
+    is_answer = app.notice is some(:question(_)) and event is :key(:char('q'), :plain)
     if not is_answer { app.notice = none }
 
     // The key that closes the help does nothing else, unless it's one such as Ctrl-C.
