@@ -11,6 +11,7 @@ import ./samples { gull_art, gull_file }
 const up = "\x1b[A"
 const question = "Not saved. Press w to save, or q again to quit."
 const scene_question = "A scene replaced unsaved fences. Press u to go back, or q again to quit."
+const file_question = "Your file has changed. Press w to save, or q again to quit."
 
 fn screen(toy: HostProcess) -> tui.Frame {
   var pane = tui.Pane.new(80, 24, 0)
@@ -318,6 +319,30 @@ test "q asks after a scene has replaced unsaved fences, and u brings them back" 
 test "q doesn't ask about a scene that lost nothing, or was saved or undone" with scenarios {
   scenarios.run(main.main, autostart: false, () => {
     quit(start(""), " 0{each("23", "nw2", "n2w", "n2uu", "n23wu", "d d2d ")}q")
+  })
+}
+
+test "q asks if the saved file has been overwritten, and w then saves to another" with scenarios {
+  scenarios.run(main.main, autostart: false, () => {
+    toy = start("a.fences")
+    _ = press(toy, " 0d w")
+    write_file("a.fences", "theirs")
+    expect line_after(toy, "q") == file_question
+    expect line_after(toy, "w") == "Left a.fences alone. Saved to drive-1.fences."
+    quit(toy, "q")
+  })
+}
+
+test "q asks if the saved file has been deleted, but not if it's rewritten as it was"
+    with scenarios {
+  scenarios.run(main.main, autostart: false, () => {
+    toy = start("a.fences")
+    _ = press(toy, " 0d w")
+    saved = read_file("a.fences") else panic("it wasn't saved")
+    remove_file("a.fences")
+    expect line_after(toy, "q") == file_question and file_names().is_empty()
+    write_file("a.fences", saved)
+    quit(toy, "zq")
   })
 }
 

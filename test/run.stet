@@ -1,5 +1,6 @@
 // Types into the built program, PROGRAM, on a terminal of its own, and checks what it draws.
 import exec
+import file_details
 import io
 import net
 import settings
@@ -94,7 +95,28 @@ fn open_and_save(folder: Path) {
   if io.list_names(folder).size != 2 { panic("it left another file behind") }
 }
 
+// Nothing writes to the pipe, so a read would wait forever.
+fn quit_past_a_pipe(folder: Path) {
+  file: Path = "{folder}/a.fences"
+  child = start(folder)
+  terminal = Exec.stream(child, :input) else panic("it has no terminal")
+  var screen = tui.Pane.new(columns, rows, 0)
+  wait_for(terminal, edit screen, "speed 2")
+  terminal.add(" 0d w".bytes)
+  wait_for(terminal, edit screen, "Saved to a.fences.")
+
+  io.remove(file)
+  file_details.make_pipe(file, 0o600)
+  terminal.add("q".bytes)
+  wait_for(terminal, edit screen, "Your file has changed.")
+  terminal.add("w".bytes)
+  wait_for(terminal, edit screen, "Left a.fences alone. Saved to drive-1.fences.")
+  terminal.add("q".bytes)
+  wait_for_end(child, terminal)
+}
+
 fn main() {
   io.with_temp_folder(folder => play(folder))
   io.with_temp_folder(folder => open_and_save(folder))
+  io.with_temp_folder(folder => quit_past_a_pipe(folder))
 }
