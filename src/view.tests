@@ -1,5 +1,6 @@
 // A Session runs the view with no terminal.
 import system { FakeDisk }
+import ./drive_file
 import ./fence { Fence }
 import ./flipbook { Drawing }
 import ./mural { Mural }
@@ -7,6 +8,7 @@ import ./paint { Paint }
 import ./plain_window
 import ./road { Distance }
 import ./roadside { Roadside }
+import ./samples { gull_file }
 
 with Fs, Disk, FileInfo, FileControl = FakeDisk.new()
 
@@ -781,19 +783,48 @@ table Deed  | keys: Str {
   fail_save | "w"
 }
 
+// What something else may do to the file.
+type Meddling = overwrite | lengthen | cut_off | delete | put_back
+
+fn Meddling.apply(self, name: Str, contents: [u8]) {
+  match self {
+    :overwrite => Fs.files[name] = contents.upper_ascii()
+    :lengthen => Fs.files[name] = concat([contents, "\n"])
+    :cut_off => Fs.files[name] = contents.trim_end()
+    :delete => _ = Fs.files.swap_remove(name)
+    :put_back => Fs.files[name] = contents
+  }
+}
+
 // A change that hasn't been undone.
 data Done { was_scene_key: Bool, earlier_fences: Roadside, is_since_save: Bool = true }
 
 test "whatever came before, q asks the first question that applies, or else quits" (
-  deeds: List<Deed>,
+  steps: List<(Deed, Meddling?)>,
 ) {
   var toy = Toy { session: ui.Session.new((80, 5)) }, done = List<Done>()
-  var saved = toy.app.drive()
+  var name = "a.fences"
+
+  // A file that's opened needn't have the bytes that the toy would write.
+  (has_file, exists) = each((false, false), (true, false), (true, true))
+  if exists { Fs.files[name] = concat([gull_file, "\n"]) }
+  if has_file {
+    (file, opened) = drive_file.open("a.fences", name)
+    if opened is some(kept_drive) { toy.app = App.of(kept_drive) }
+    toy.app.file = file
+  }
+
+  var saved = toy.app.drive(), known: List<u8>? = Fs.files.get(name)
   scenes = Scene.all.map(scene => scene.roadside())
 
   // Random deeds alone seldom start with one scene over unsaved fences, or two.
-  opening: List<Deed> = [:plant, :visit_2, :raise, :visit_3]
-  for deed in opening.first_items(each(0, 2, 4)) + deeds.first_items(20) {
+  opening: List<(Deed, Meddling?)> = [
+    (:plant, none),
+    (:visit_2, none),
+    (:raise, none),
+    (:visit_3, none),
+  ]
+  for (deed, meddling) in opening.first_items(each(0, 2, 4)) + steps.first_items(20) {
     was = toy.app.drive()
     Fs.free_bytes = if deed is :fail_save { 0 } else { 1_000_000 }
     line = toy.line_after(deed.keys)
@@ -801,7 +832,9 @@ test "whatever came before, q asks the first question that applies, or else quit
     match deed {
       :undo => _ = done.pop()
       :save => {
-        saved = now
+        (_, some(ending)) = line.cut_text("Saved to ") else panic("it didn't save")
+        name = ending.trim_suffix(".")
+        (saved, known) = (now, Fs.files.get(name))
         for edit change in done { change.is_since_save = false }
       }
       :fail_save => expect line.starts_with("Can't save")
@@ -810,16 +843,20 @@ test "whatever came before, q asks the first question that applies, or else quit
       }
     }
 
+    if meddling is some(act) { act.apply(name, known else []) }
     kept = scenes + [saved.roadside]
     replaced = done.filter(change => change.was_scene_key and change.is_since_save)
     wanted: Text? = if now.frames != saved.frames or not kept.has(now.roadside) {
       "Not saved. Press w to save, or q again to quit."
     } else if replaced.any(change => not kept.has(change.earlier_fences)) {
       "A scene replaced unsaved fences. Press u to go back, or q again to quit."
+    } else if known is not none and Fs.files.get(name) != known {
+      "Your file has changed. Press w to save, or q again to quit."
     } else {
       none
     }
 
-    expect toy.question() == wanted
+    writes = Fs.changes_tried
+    expect toy.question() == wanted and Fs.changes_tried == writes
   }
 }
