@@ -29,7 +29,8 @@
 14. A damaged or cut-off file never crashes the toy, or opens in part.
 15. Slicing onto a pair that's in tune never repaints its slats, or lowers either fence.
 16. One `u` takes back all that a slice changed.
-17. `q` asks first if a scene replaced my unsaved fences.
+17. `q` asks first if a scene replaced my unsaved fences, or my file no longer holds what I opened or
+    saved.
 
 ## Other rules
 - Each half of a cell has its own line of sight, which keeps drawings square. With no colors, a cell
@@ -98,5 +99,7 @@
   been none. Driving, picking, and fences that are exactly a scene's don't count.
 - Otherwise it asks if a scene's key has replaced fences that it would have asked about, until the next
   save that works, or until that very key is undone. Undoing past a save doesn't bring that back.
+- Otherwise it asks if this run has opened or saved FILE, and can't now read those same bytes there,
+  for whatever reason. It never writes FILE, or waits on a pipe.
 - `q` asks one question at most. A second `q` quits, and any other key drops the question and does its
   usual job. Ctrl-C never asks.

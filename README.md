@@ -121,7 +121,7 @@ what, and that a message puts the answer into the right words and numbers.
   of sight passes between the foot and the full height of both. If they're too unlike for broad
   bands, the spacing that's worked out for one of them looks like the other's, rounded down to a
   centimeter. It's one that a fence can have, and with it they're neither too unlike nor too fine.
-- **Saving (13).** No key but `w` touches a file, and opening one only reads. A save asks Stet's library
+- **Saving (13).** No key but `w` writes a file. Opening one only reads, as does `q`. A save asks Stet's library
   either to make a file whose name is free, or to replace one that holds just what the toy has on record
   as last opened or saved. It counts as made only if that wrote the present drive's text, and it changes
   neither the drive nor what there is to undo. Which file it goes to is only tested. So is that a kill, a
@@ -130,8 +130,10 @@ what, and that a message puts the answer into the right words and numbers.
   rename that follows at once.
 - **Quitting (17).** Unless it's asking already, the toy decides to ask "Not saved" exactly when the frames
   differ from those last opened or saved, or the fences do and aren't a scene's. Otherwise it asks about a
-  scene exactly when one has replaced such fences, and you haven't since saved or undone that key. That
-  `q` does as decided, and that other keys drop the question, are only tested.
+  scene exactly when one has replaced such fences, and you haven't since saved or undone that key.
+  Otherwise it asks about your file exactly when it has bytes on record as opened or saved, and doesn't
+  read those back. That it never waits on a pipe, that `q` does as decided, and that other keys drop the
+  question, are only tested.
 - **Panics (14).** Changing the fences or frames, wording the line, and parsing any bytes as a drive can't
   panic. That isn't proved of the rest, such as undo, saving and drawing the screen. A file is read whole,
   so it has to fit in memory.

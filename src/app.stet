@@ -19,6 +19,7 @@ pub type Notice = news(Text) | saved(Text) | refusal(Text) | question(Question)
 pub table Question | words: Str {
   not_saved        | "Not saved. Press w to save, or q again to quit."
   scene            | "A scene replaced unsaved fences. Press u to go back, or q again to quit."
+  file             | "Your file has changed. Press w to save, or q again to quit."
 }
 
 // How things were before a change, for undo.
@@ -257,9 +258,14 @@ pub fn App.ask_to_quit(edit self) -> Bool {
     not result and @notice == :question(:not_saved)
   } else if @replaced_at is not none {
     not result and @notice == :question(:scene)
-  } else {
+  } else if @file is none or DriveFile.has_changed returned false {
     result
+  } else {
+    DriveFile.has_changed returned true and not result and @notice == :question(:file)
   }
+
+  claim before DriveFile.has_changed(file) { old @file == file }
+  claim never uses files except [files.read]
 
   if @notice is some(:question(_)) { return true }
   question = @question() else return true
@@ -275,6 +281,7 @@ spec fn is_kept(roadside: Roadside, saved: Work) -> Bool {
 fn App.question(self) -> Question? {
   if @pad.frames != @saved.frames or @are_unsaved(@roadside) { return :not_saved }
   if @replaced_at is not none { return :scene }
+  if @file is some(file) and file.has_changed() { return :file }
   none
 }
 

@@ -1,5 +1,6 @@
 // The file that a drive is kept in.
 import file_changes { Snapshot }
+import file_details
 import io
 import ./drive { Drive }
 import ./drive_reader
@@ -61,6 +62,23 @@ pub fn save(file: DriveFile?, drive: Drive) -> (DriveFile, Text) {
   while not write_if_unused("drive-{number}.fences", contents) { number += 1 }
   name = "drive-{number}.fences"
   (DriveFile { path: "drive-{number}.fences", name, known }, "{news}Saved to {name}.")
+}
+
+// Whether this run has opened or saved the file, and can't now read those same bytes there.
+pub fn DriveFile.has_changed(self) -> Bool {
+  claim never uses files except [file_details.open_regular_file, io.File.read_all]
+  claim before file_details.open_regular_file(path) { path == @path }
+  claim if @known.bytes is some(known) {
+    result == not any io.File.read_all(_, _) returned contents { contents == known }
+  } else {
+    not result
+  }
+
+  known = @known.bytes else return false
+
+  // It may have been swapped for a pipe, or for something huge.
+  contents = file_details.open_regular_file(@path).read_all(known.size) catch _ { return true }
+  contents != known
 }
 
 // Returns false if the file holds something that this run doesn't know, or can't be written.

@@ -346,6 +346,22 @@ test "q asks if the saved file has been deleted, but not if it's rewritten as it
   })
 }
 
+test "q asks if the opened file can't be read any more, or is now a folder" with scenarios {
+  scenarios.run(main.main, autostart: false, () => {
+    write_file("a.fences", gull_file)
+    toy = start("a.fences")
+    if each(false, true) {
+      remove_file("a.fences")
+      write_file("a.fences/b.fences", gull_file)
+    } else {
+      scenarios.main_host().edit_disk(disk => disk.denied = ["a.fences"])
+    }
+
+    expect line_after(toy, "q") == file_question
+    quit(toy, "q")
+  })
+}
+
 test "any other key drops the question and does its usual job" with scenarios {
   scenarios.run(main.main, autostart: false, () => {
     toy = start("")

@@ -13,8 +13,9 @@ const tick = 40ms
 
 // This runs again after every key or timer, so it changes the state only inside a handler.
 pub fn show(edit app: App, has_color: Bool = true) {
-  // Only w touches a file.
-  claim never uses files except [App.save]
+  // Only w and q touch a file, and q only reads.
+  claim never uses files except [App.save, App.ask_to_quit]
+  claim before App.ask_to_quit(_) { last ui.is_pressed(:char('q'), :plain, _) returned true }
   claim before App.save(_) { last ui.is_pressed(:char('w'), :plain, _) returned true }
 
   ui.intercept_keys(event => {
