@@ -487,6 +487,36 @@ test "slats that don't cover the picture aren't in tune" {
   expect line_after("5{"s".repeat(12)}") == gull_uncovered
 }
 
+// Plants a fence at 3 m in front of the gull, and picks the slats.
+const slats_behind_a_fence: Text = " 05{up}ncccccc{up}"
+
+test "picked slats stay with their picture, though another fence stands in front" {
+  var toy = Toy {}
+  expect toy.press(slats_behind_a_fence).contains("Fences at 3 [6] 12 m")
+  line = toy.line_after("")
+  in_front = toy.app.roadside.fences[0]
+  expect toy.line_after("ptd \r")
+    == "Sliced 3 frames onto the fence at 12 m, with slats every 18 cm at 6 m. "
+      + "Fences in front of the slats may hide some of the picture."
+  expect toy.press("").contains("Fences at 3 [6] 12 m")
+  expect toy.press("").contains("height 214 cm   paint rainbow")
+  expect toy.app.roadside.fences[0] == in_front and line == gull_in_tune
+}
+
+test "picked slats stay with a picture that only needs a taller fence, and with no other" {
+  (keys, line, far) = each(
+    ("ss", gull_uncovered, 12),
+    ("{up}s{down}", gull_cut_short, 12),
+    ("ss{down}", "3 m and 6 m: too unlike", 6),
+    (right, "3 m and 6 m: too unlike", 6),  // The picture is hiding.
+    ("/", "3 m and 6 m: too unlike", 6),    // It's out of tune.
+  )
+
+  var toy = Toy {}
+  expect toy.line_after("{slats_behind_a_fence}{keys}").starts_with(line)
+  expect toy.line_after("\r").starts_with("Sliced 3 frames onto the fence at {far} m")
+}
+
 test "slats aren't in tune if the picture shows between their points" {
   var toy = Toy {}
   expect toy.line_after("1dnnn\rs")
