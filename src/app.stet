@@ -93,6 +93,12 @@ pub fn App.apply(edit self, change: Change) {
     :slice => has_sliced(old self, self)
   }
 
+  // Slicing never paints over the picked slats of a picture in tune, whatever else is planted.
+  claim if change is :slice and has_playing_slats_picked(old self) {
+    @selected_fence()?.paint == (old self).selected_fence()?.paint
+      and has_playing_slats_picked(self)
+  }
+
   // A fence is only ever lost by pulling it up, or by going to a scene.
   claim change is :pull_up | :visit(_) or @roadside.fences.size >= old @roadside.fences.size
 
@@ -184,6 +190,11 @@ spec fn has_sliced(before: App, after: App) -> Bool {
   } else {
     is_refused
   }
+}
+
+spec fn has_playing_slats_picked(app: App) -> Bool {
+  (fences, picked) = (app.roadside.fences, app.selected)
+  picked + 1 < fences.size and slicer.plays(fences[picked], fences[picked + 1])
 }
 
 spec fn spares_unselected(before: App, after: App) -> Bool {

@@ -130,7 +130,7 @@ pub spec fn is_rebuilt(
 }
 
 // Whether the two are a picture and its slats, in tune.
-spec fn plays(near: Fence, far: Fence) -> Bool {
+pub spec fn plays(near: Fence, far: Fence) -> Bool {
   near.distance < far.distance
     and far.paint is :mural(mural)
     and tuning(near, far, mural) is :in_tune
