@@ -21,7 +21,8 @@
 8. Frames that I have just sliced are always in tune.
 9. A picture in tune is made of whole copies, all the way round the road.
 10. If the line offers Enter, or I move the pair to the distances that I was told would work, Enter
-    slices my frames. Either of the pair may be picked, unless I was told to pick the far one.
+    slices my frames. Either of the pair may be picked, unless I was told to pick the far one. But the
+    distances needn't foresee a move that makes the picked fence the slats of a third one's picture.
 11. The spacing that the "too unlike" line tells me to match is one that I can set, and with it the
     fences are no longer too unlike.
 12. What I save opens exactly as it was, with the same picture at every road position.
@@ -31,6 +32,7 @@
 16. One `u` takes back all that a slice changed.
 17. `q` asks first if a scene replaced my unsaved fences, or my file no longer holds what I opened or
     saved.
+18. With the slats of a picture in tune picked, Enter never paints over them.
 
 ## Other rules
 - Each half of a cell has its own line of sight, which keeps drawings square. With no colors, a cell

@@ -23,6 +23,11 @@ Press `?` for all of the keys, `u` to undo, `w` to save and `q` to quit.
   picture, as it may be when you add a frame, is raised just enough to stay in tune. Any other pair is
   rebuilt with black slats and the standard heights.
 
+Enter and the line under the window go by "the pair", which is the picked fence and the one in front of
+it. It's the picked fence and the next one behind it if the nearest is picked, or if those two are slats
+and a picture that the line would call "In tune", "cut short" or "too short". The distances that a refusal
+suggests don't foresee a move that makes such a pair with a third fence, and Enter then takes that pair.
+
 ## Keeping a drive
 `w` saves the car, the fences and your frames to FILE, and starting with that FILE brings them back.
 With no FILE, it takes the first unused of drive-1.fences, drive-2.fences and so on, in the working
@@ -71,8 +76,7 @@ missing last newline are fine. Anything else is refused with exit code 1, and st
 first wrong line.
 
 ## What's proved
-The numbers are those of the rules in NOTES.md. "The pair" is the picked fence and the one in front of it,
-or the one behind it if the nearest is picked. "The line" is the description under the window.
+The numbers are those of the rules in NOTES.md. "The line" is the description under the window.
 
 These rules are about what the toy works out. Unless one says otherwise, it's only tested which key does
 what, and that a message puts the answer into the right words and numbers.
@@ -84,11 +88,11 @@ what, and that a message puts the answer into the right words and numbers.
   other fence as it was. It refuses exactly these: fewer than two fences, a single frame, a far distance
   that isn't a multiple of the near one, and three or more frames beyond 20 m. The reason that it finds
   is a true one, and no fence changes.
-- **Slicing again (15).** If the pair is already a picture in tune, slicing never repaints its slats or
+- **Slicing again (15, 18).** If the pair is already a picture in tune, slicing never repaints its slats or
   lowers either fence. If it raises one, a centimeter less would be out of tune. All else is as in a
-  fresh slice, which is what any other pair gets. The slats are only kept as part of the pair: if they're
-  picked and another fence stands in front, the picture goes on them. A fresh slice's black slats,
-  standard heights and height of dots are only tested.
+  fresh slice, which is what any other pair gets. If the picked fence is in tune with a picture on the
+  next one behind it, slicing leaves it picked, in tune and in its own paint, whatever stands in front.
+  A fresh slice's black slats, standard heights and height of dots are only tested.
 - **Undo (16).** One undo straight after a slice takes back all that it changed, and a slice that changed
   nothing adds nothing to undo. Undo never moves the car, puts the pen down or changes the ink. What it
   restores after any other change is only tested.

@@ -173,8 +173,7 @@ spec fn has_sliced(before: App, after: App) -> Bool {
   (was, now) = (before.roadside.fences, after.roadside.fences)
   is_refused = after.notice is some(:refusal(_)) and now == was
 
-  // The picture goes on the selected fence, unless that's the nearest and has to be the slats.
-  far = max(before.selected, 1)
+  far = far_index(before)
   near = far - 1
   if far >= was.size { return is_refused }
 
@@ -190,6 +189,17 @@ spec fn has_sliced(before: App, after: App) -> Bool {
   } else {
     is_refused
   }
+}
+
+// The far fence of the pair is the selected one, unless that's the nearest or a picture's slats.
+pub spec fn far_index(app: App) -> Int {
+  (fences, picked) = (app.roadside.fences, app.selected)
+  is_slats = picked + 1 < fences.size
+    and fences[picked + 1].paint is :mural(painted)
+    and slicer.tuning(fences[picked], fences[picked + 1], painted) is :in_tune | :cut_short
+      | :uncovered
+
+  if picked == 0 or is_slats { picked + 1 } else { picked }
 }
 
 spec fn has_playing_slats_picked(app: App) -> Bool {
@@ -307,10 +317,16 @@ fn App.visit(edit self, scene: Scene) {
 
 pub fn App.selected_fence(self) -> Fence? { @roadside.fences.get(@selected) }
 
-// The selected fence is paired with the one in front of it, or if it's the nearest, the one behind.
-// Returns the index of the nearer of the two.
+// The selected fence is paired with the one in front of it. But the nearest fence, or a picture's
+// slats, is paired with the one behind. Returns the index of the nearer of the two.
 pub fn App.pair_index(self) -> Size? {
-  if @roadside.fences.size < 2 { none } else { max(@selected - 1, 0) }
+  claim if result is some(near) { near + 1 == far_index(self) }
+
+  fences = @roadside.fences
+  if fences.size < 2 { return none }
+  is_slats =
+    fences.get(@selected + 1) is some(behind) and slicer.is_slats_of(fences[@selected], behind)
+  if is_slats { @selected } else { max(@selected - 1, 0) }
 }
 
 pub fn App.select(edit self, direction: Direction) {

@@ -1,7 +1,7 @@
 // The lines below the window, which describe the car and the fences.
 import extra/term_ui as ui
 import extra/tui { Run, Style }
-import ./app { App }
+import ./app { App, far_index }
 import ./car { Car }
 import ./fence { Fence }
 import ./ripple
@@ -64,7 +64,7 @@ fn describe_fence(fence: Fence) -> Text {
 
 // How the selected pair is tuned, if it's a picture and its slats.
 spec fn tuning_of(app: App) -> slicer.Tuning? {
-  (fences, far) = (app.roadside.fences, max(app.selected, 1))
+  (fences, far) = (app.roadside.fences, far_index(app))
   if far < fences.size and fences[far].paint is :mural(painted) {
     slicer.tuning(fences[far - 1], fences[far], painted)
   } else {
@@ -74,7 +74,7 @@ spec fn tuning_of(app: App) -> slicer.Tuning? {
 
 // Whether Enter would slice the easel's frames, as `App.apply` claims that it does.
 spec fn would_slice(app: App) -> Bool {
-  (fences, far) = (app.roadside.fences, max(app.selected, 1))
+  (fences, far) = (app.roadside.fences, far_index(app))
   far < fences.size
     and slicer.fit(fences[far - 1].distance, fences[far].distance, app.pad.frames) returns _
 }

@@ -17,8 +17,8 @@ pub const road_keys = """
   p      next paint                w      save to a file
                                    q      quit
 
-  Enter slices your frames onto the picked fence, and turns the one in
-  front of it into slats. If the nearest is picked, it becomes the slats.
+  Enter slices your frames onto the picked fence, or the one behind if the
+  nearest or slats in tune are picked. The one in front becomes the slats.
   The far distance has to be a multiple of the near one.
   """
 

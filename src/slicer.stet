@@ -167,6 +167,17 @@ pub fn tuning(near: Fence, far: Fence, mural: Mural) -> Tuning {
   :in_tune
 }
 
+// Whether the far fence's mural plays through the near one, or only needs one of them to be taller.
+pub fn is_slats_of(near: Fence, far: Fence) -> Bool {
+  require near.distance < far.distance
+
+  :mural(mural) = far.paint else return false
+  match tuning(near, far, mural) {
+    :in_tune | :cut_short | :uncovered => true
+    :hiding(_) | :out_of_tune => false
+  }
+}
+
 // Says whether a mural is playing, and if not, how to tune it in. `frames` are those that Enter
 // would slice, which may not be the mural's.
 pub fn describe(
