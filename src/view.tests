@@ -364,6 +364,17 @@ test "the advice says to pick the far one if another fence would stand in front"
   expect toy.line_after("{up}\r").starts_with("Sliced 3 frames onto the fence at 10 m")
 }
 
+test "a narrow terminal shows all of a refusal, over the bottom of the window" {
+  (columns, rows_needed) = each((60, 3), (40, 4))
+  var toy = Toy { session: ui.Session.new((columns, 24)) }
+  _ = toy.press(" 02ncccc{up}{up}")
+  earlier = toy.render().runs()
+  shown = toy.press("\r").lines()[23 - rows_needed..23].join(" ")
+  expect shown
+    == "{stutter_at_8_and_10} Fences at 5 m and 10 m would work, with the far one picked."
+  expect toy.render().runs()[..21 - rows_needed] == earlier[..21 - rows_needed]
+}
+
 test "if other fences are in the way of every fit, Enter says to pull them up" {
   var toy = Toy {}
   expect toy.press(" 02{up}ncc{up}{up}nf{down}").contains("Fences at 6 8 [10] 15 m")
