@@ -802,6 +802,46 @@ test "whatever keys came before, the window shows the present fences from the pr
   }
 }
 
+fn without_spaces(text: Str) -> Text { text.words().list().join("") }
+
+type Width = Int where 1 <= it <= 80
+
+test "whatever the toy says is whole if the terminal has room, and never shifts the picture" (
+  choices: [u8; 4],
+  columns: Width,
+  rows: Extent,
+) {
+  // These give a long line, news, a refusal, a question and a save's message at the easel.
+  var wide = Toy { session: ui.Session.new((200, 5)) }
+  _ = wide.press(each("1>>>", "cccn{up}\r", "\r", "n2q", "dw"))
+  for choice in choices {
+    words = wide.line_after("")
+    rows_needed = tui.wrap([tui.Run { text: words }], columns).size
+    for height in [rows, rows_needed] {
+      var toy = Toy { app: wide.app, session: ui.Session.new((columns, height)) }
+      screen = toy.render()
+      if height >= rows_needed {
+        expect without_spaces(screen.text()).contains(without_spaces(words))
+      }
+
+      // The window is laid out for two rows of words, with two rows above them and one below.
+      var window = tui.Frame.new((columns, max(height - 5, 0)))
+      if toy.app.is_drawing {
+        easel.draw(edit window, toy.app.pad, true)
+      } else {
+        picture.draw(edit window, toy.app.roadside, toy.app.car.position, true)
+      }
+
+      uncovered = max(height - 3 - max(rows_needed, 2), 0)
+      expect screen.runs()[..uncovered] == window.runs()[..uncovered]
+    }
+
+    // The help would hide the words.
+    events = wide.session.active_events().filter(event => event is not :key(:char('?'), _))
+    wide.session.send_event(events[choice % events.size])
+  }
+}
+
 // The question that q would ask now, or none if it would quit. This toy is left as it is.
 fn Toy.question(self) -> Text? {
   var twin = Toy { app: @app, session: ui.Session.new((80, 5)) }
