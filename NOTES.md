@@ -33,6 +33,7 @@
 17. `q` asks first if a scene replaced my unsaved fences, or my file no longer holds what I opened or
     saved.
 18. With the slats of a picture in tune picked, Enter never paints over them.
+19. What the toy tells me is shown whole, if the terminal has room.
 
 ## Other rules
 - Each half of a cell has its own line of sight, which keeps drawings square. With no colors, a cell
@@ -94,7 +95,9 @@
 - Only `w` writes a file. It goes to FILE, unless there's none, it can't be written, or it holds anything
   but the bytes that this run last opened or saved. It then takes the first unused drive-N.fences in the
   working folder, which is FILE from then on. A FILE that has been deleted is written again.
-- The message after a save takes more than two rows if it needs them to show the names whole.
+- The line, and every message or question, takes the rows that it needs, and never fewer than two. Extra
+  rows cover the bottom of the window or the easel, which doesn't shift. Once that's all covered, the key
+  hints give way, then the fence's settings, then the list of fences, and only then are words cut.
 - A save that fails changes nothing: FILE is the same, and the work still counts as not saved. Undo goes
   back past a save, without touching the file.
 - `q` asks first if the frames or fences differ from those of the last save, or of the start if there's

@@ -159,4 +159,7 @@ For rule 12, generated drives and every value of every fence setting are written
 have to be equal. For rule 14, files are cut off at every byte, and a sample has each of its bytes
 changed in turn.
 
+For rule 19, the line and each kind of message are read back at generated sizes, and with only just enough
+rows. What shows of the window above them has to be as it is with two rows of words.
+
 The rest of the ripples' description, the drawing tools and the keys are only tested.

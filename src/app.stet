@@ -13,7 +13,7 @@ import ./slicer
 const first_distance = 8
 
 // What the user is told until the next key.
-pub type Notice = news(Text) | saved(Text) | refusal(Text) | question(Question)
+pub type Notice = news(Text) | refusal(Text) | question(Question)
 
 // What q may ask before it quits.
 pub table Question | words: Str {
@@ -252,7 +252,7 @@ pub fn App.save(edit self) {
   // The work counts as saved only if this very drive was written.
   claim before drive_file.save(_, drive) { drive == (old self).drive() }
   claim if drive_file.save returned _ {
-    @notice is some(:saved(_))
+    @notice is some(:news(_))
       and @saved.roadside == @roadside
       and @saved.frames == @pad.frames
       and @replaced_at is none
@@ -267,7 +267,7 @@ pub fn App.save(edit self) {
   @file = file
   @saved = Frozen.of(Work { roadside: @roadside, frames: @pad.frames })
   @replaced_at = none
-  @notice = :saved(news)
+  @notice = :news(news)
 }
 
 // Returns false if the user has to be asked first.

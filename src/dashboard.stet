@@ -4,34 +4,51 @@ import extra/tui { Run, Style }
 import ./app { App, far_index }
 import ./car { Car }
 import ./fence { Fence }
+import ./help
 import ./ripple
 import ./slicer
 
 const warning = Style { color: :yellow, bold: true }
 
-// Its height is fixed, so that the window doesn't jump when a message comes or goes. But a file's
-// name may be of any length, and the user has to see where their work went.
-pub fn show(app: App) {
-  ui.row(gap: 1, () => {
-    ui.styled_text(fence_tabs(app), wraps: false, width: :fill)
-    ui.label(describe_car(app.car))
-  })
+const least_line_rows = 2
+const other_rows = 3
 
-  ui.label(if app.selected_fence() is some(fence) { describe_fence(fence) } else { " " })
-  ui.row(() => {
-    // This keeps two rows for a message that needs only one.
-    ui.column(width: :fixed(0), height: :fixed(2), () => {})
-    height: ui.Length = if app.notice is some(:saved(_)) { :fit } else { :fixed(2) }
-    ui.column(width: :fill, height: height, () => show_line(app))
+// The room that it takes from the window is fixed, so that the picture doesn't jump when a message
+// comes or goes. If it needs more, it covers the bottom of the window.
+pub fn show(app: App, screen_columns: Size, screen_rows: Size) {
+  ui.column(height: :fixed(least_line_rows + other_rows), () => {})
+
+  words = line(app)
+  line_rows = max(tui.wrap([words], screen_columns).size, least_line_rows)
+
+  // On a short screen, the other rows give way to the words.
+  spare_rows = screen_rows - line_rows
+  ui.overlay(:bottom_left, width: :fill, () => {
+    if spare_rows >= 1 {
+      ui.row(gap: 1, () => {
+        ui.styled_text(fence_tabs(app), wraps: false, width: :fill)
+        ui.label(describe_car(app.car))
+      })
+    }
+
+    if spare_rows >= 2 {
+      ui.label(if app.selected_fence() is some(fence) { describe_fence(fence) } else { " " })
+    }
+
+    ui.column(height: :fixed(min(line_rows, screen_rows)), () => ui.styled_text([words]))
+    if spare_rows >= other_rows {
+      hints = if app.is_drawing { help.easel_hints } else { help.road_hints }
+      ui.label(hints, style: Style { dim: true })
+    }
   })
 }
 
-fn show_line(app: App) {
+fn line(app: App) -> Run {
   match app.notice {
-    some(:news(news) | :saved(news)) => ui.text(news, style: Style { color: :green })
-    some(:refusal(reason)) => ui.text(reason, style: warning)
-    some(:question(question)) => ui.text(question.words, style: warning)
-    none => ui.text(commentary(app), style: Style { color: :cyan })
+    some(:news(news)) => Run { text: news, style: Style { color: :green } }
+    some(:refusal(reason)) => Run { text: reason, style: warning }
+    some(:question(question)) => Run { text: question.words, style: warning }
+    none => Run { text: commentary(app), style: Style { color: :cyan } }
   }
 }
 

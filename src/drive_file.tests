@@ -509,14 +509,18 @@ test "a FILE that's a link stays one, even if the file that it leads to is delet
   })
 }
 
-test "the new name shows however long FILE's is, and only a long one moves the window"
+test "the new name shows however long FILE's is, and only a long one covers the window"
     with scenarios {
   scenarios.run(main.main, autostart: false, () => {
     short = start("a.fences")
     expect press(short, " ").lines()[..21] == press(short, "w").lines()[..21]
 
     name = "nowhere/".repeat(25) + "c.fences"
-    shown = press(start(name), " w").words().list().join("")
+    long = start(name)
+    _ = press(long, " ")
+    earlier = window(long)
+    shown = press(long, "w").words().list().join("")
     expect shown.contains("Left{name}alone.Savedtodrive-1.fences.")
+    expect window(long)[..17] == earlier[..17]
   })
 }

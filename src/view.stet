@@ -1,6 +1,5 @@
 // What the screen shows, and what each key does.
 import extra/term_ui as ui
-import extra/tui { Style }
 import ./app { App }
 import ./car { Car }
 import ./dashboard
@@ -27,18 +26,18 @@ pub fn show(edit app: App, has_color: Bool = true) {
     was_showing_help and event is not :key(_, :ctrl)
   })
 
-  if app.is_drawing {
-    ui.canvas((edit frame) => easel.draw(edit frame, app.pad, has_color))
-    sketch(edit app)
-  } else {
-    ui.canvas((edit frame) => picture.draw(edit frame, app.roadside, app.car.position, has_color))
-    drive(edit app.car)
-    tend_fences(edit app)
-  }
+  ui.with_size((columns, rows) => {
+    if app.is_drawing {
+      ui.canvas((edit frame) => easel.draw(edit frame, app.pad, has_color))
+      sketch(edit app)
+    } else {
+      ui.canvas((edit frame) => picture.draw(edit frame, app.roadside, app.car.position, has_color))
+      drive(edit app.car)
+      tend_fences(edit app)
+    }
 
-  dashboard.show(app)
-  hints = if app.is_drawing { help.easel_hints } else { help.road_hints }
-  ui.label(hints, style: Style { dim: true })
+    dashboard.show(app, columns, rows)
+  })
 
   if ui.is_pressed(:char('d')) { app.is_drawing = not app.is_drawing }
   if ui.is_pressed(:char('q')) and app.ask_to_quit() { ui.quit() }

@@ -1,5 +1,6 @@
 // A Session runs the view with no terminal.
 import system { FakeDisk }
+import extra/tui
 import ./drive_file
 import ./fence { Fence }
 import ./flipbook { Drawing }
@@ -840,6 +841,25 @@ test "whatever the toy says is whole if the terminal has room, and never shifts 
     events = wide.session.active_events().filter(event => event is not :key(:char('?'), _))
     wide.session.send_event(events[choice % events.size])
   }
+}
+
+test "a message is laid out afresh as soon as the terminal is resized" {
+  var toy = Toy {}
+  words = toy.line_after("\r")
+  for columns in 10..50 {
+    rows_needed = tui.wrap([tui.Run { text: words }], columns).size
+    for rows in rows_needed..rows_needed + 5 {
+      toy.session.resize((columns, rows))
+      expect without_spaces(toy.press("")).contains(without_spaces(words))
+    }
+  }
+}
+
+test "a save's message is whole, whatever characters FILE's name has" {
+  name = "nowhere/" + each("a\tb", "a\nb", "a\x01b", "柵 ", "a   ").repeat(12)
+  var toy = Toy { session: ui.Session.new((each(7, 40), 40)) }
+  toy.app.file = drive_file.open("nowhere/a.fences", name).0
+  expect without_spaces(toy.press("w")).contains("alone.Savedtodrive-1.fences.?all")
 }
 
 // The question that q would ask now, or none if it would quit. This toy is left as it is.
