@@ -206,6 +206,32 @@ test "the line explains level bands, a wall and pickets that are too fine" {
     == "8 m and 16 m: pickets this close are finer than the screen, and only shimmer."
 }
 
+const first_bands = "8 m and 16 m: bands 36 columns apart run along with the pickets."
+const flash_at_8 = "The fence at 8 m may flash."
+
+test "the line warns of a flashing fence, picked or not, whether its gaps or pickets are narrow" {
+  (key, gap) = each(("[", 5), ("]", 26))
+  var toy = Toy {}
+  expect toy.press(" 01{key.repeat(4)}").contains("spacing 32 cm   gap {gap} cm")
+  expect toy.line_after("") == "{first_bands} {flash_at_8}"
+  expect toy.line_after(up) == "{first_bands} {flash_at_8}"
+  expect toy.line_after("x") == "Ripples take two fences. Press n to plant one. {flash_at_8}"
+  expect toy.line_after("d").ends_with(flash_at_8)
+}
+
+test "there's no warning of flashing for wider gaps, another spacing or a scene" {
+  keys = each("1[[[", "1[[[[{right}", "1", "2", "3", "4", "5", "6")
+  expect not screen_after(" 0{keys}").contains("flash")
+}
+
+test "a picture's line warns of flashing too, but messages and questions don't" {
+  expect line_after(" 05[")
+    == "The picture at 12 m is out of tune. Enter slices your frames onto it afresh. "
+      + "The fence at 6 m may flash."
+  expect line_after(" 0[[[[").ends_with(flash_at_8)
+  expect not screen_after(" 0[[[[{each("\r", "w", "q")}").contains("flash")
+}
+
 const no_overlap = "8 m and 16 m: no ripples, since they don't overlap. Make them taller."
 
 test "fences that don't overlap have no ripples" {
