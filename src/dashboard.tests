@@ -44,3 +44,60 @@ test "of a picture that's out of tune, the line offers Enter or gives the refusa
     }
   }
 }
+
+// Whether the fence is ever a solid wall, or out of sight, from one road position but not the next.
+// This looks at an upright one, below its points and away from the odd picket at the start line.
+fn is_seen_to_flash(planted: Fence) -> Bool {
+  upright = Fence { ..planted, lean: 0, height: 500 }
+
+  // What's seen repeats within `spacing` columns, and only moves a column in `distance` cm.
+  looks = List.filled_by(planted.distance, position => {
+    row = List.filled_by(planted.spacing, column => {
+      upright.spot_on(road.Sight { position, column, row: 0 }) is none
+    })
+
+    (row.has(true), row.has(false))
+  })
+
+  looks.any(look => look != looks[0])
+}
+
+fn expect_true_warning(app: App) {
+  words = commentary(app)
+  if app.roadside.fences.first_where(is_seen_to_flash) is some(nearest) {
+    expect words.ends_with(". The fence at {nearest.distance} m may flash.")
+    expect words.count("flash") == 1
+  } else {
+    expect not words.contains("flash")
+  }
+}
+
+test "the line warns of just those fences whose gaps or pickets all vanish together" {
+  distance = each(road.distances)
+  for spacing in 2..=60 {
+    for openness in 0..=50 {
+      expect_true_warning(App.new(Roadside.of([
+        Fence { ..Fence.new(distance), spacing, openness },
+      ])))
+    }
+  }
+}
+
+test "among any fences, whichever is picked, the line names the nearest that flashes" (
+  drawn: List<(Fence, Bool)>,
+) {
+  var fences = List<Fence>()
+  for (planted, is_in_step) in drawn {
+    // Few random spacings flash, but one that's in step with the columns does.
+    spacing = if is_in_step { 2 * planted.distance } else { planted.spacing }
+    if fences.all(other => other.distance != planted.distance) {
+      fences.push(Fence { ..planted, spacing })
+    }
+  }
+
+  var app = App.new(Roadside.of(fences))
+  for _ in 0..=fences.size {
+    expect_true_warning(app)
+    app.select(:farther)
+  }
+}
