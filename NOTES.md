@@ -69,6 +69,10 @@
   short" go by the picture on the fence. It's out of tune if its distance isn't a multiple of the slats'.
 - The line under the window speaks of its pair alone, whatever the terminal's size and colors. It says
   "In tune" even if a third fence hides the picture, or the window crops it.
+- A fence may flash if its picket, or its gap if that's 1 cm or more, is fewer centimeters wide than the
+  greatest common divisor of its spacing in cm and its distance in m. Its lean, height and paint don't
+  count, nor the car's speed. If any may, the line ends by naming the nearest, picked or not, even at the
+  easel. Messages and questions after a key don't.
 - If no line of sight passes between the foot and the full height of both fences, the line says that
   they don't overlap, in place of anything else about ripples, even that one has no gaps. If the far
   one has a picture, the line speaks of that instead.

@@ -4,6 +4,10 @@ A terminal toy. Plant picket fences beside a looping country drive, and tune the
 ripple through, swell or run backward. Or draw a few tiny frames, which the program slices onto a far
 fence, to play through the slats of a nearer one.
 
+**Warning: this toy can flash,** which could harm someone who's sensitive to flashing. With some settings,
+all of a fence's gaps open and shut together several times a second, and the line under the window says
+that it "may flash". Other settings and high speeds can flicker with no warning.
+
     stet build
     tmp/main [FILE]
 
@@ -107,6 +111,9 @@ what, and that a message puts the answer into the right words and numbers.
   picture is judged out of tune and Enter would slice the frames on the easel. It's only tested that it
   otherwise gives Enter's own refusal, that no row of dots is wrongly judged lost, and which advice
   comes first.
+- **Flashing.** The line ends by naming the nearest fence that's judged to flash, and has nothing added if
+  none is. Which fences are judged so is only tested, by watching upright ones for gaps or pickets that all
+  vanish together. So is that messages and questions don't get the warning.
 - **A picture in tune (3, 7, 9).** With n frames, exactly every nth column of the picture is uncovered, and
   all of those show the same frame. Every dot of every copy can be seen, in its own place, so the drawing
   is whole, upright and the right way round. That holds at every road position, however the fences were

@@ -97,6 +97,29 @@ spec fn would_slice(app: App) -> Bool {
 }
 
 fn commentary(app: App) -> Text {
+  // It speaks of the pair, and then names the nearest fence that may flash, if there is one.
+  claim if every fence in app.roadside.fences { not fence.may_flash() } {
+    result == describe_pair(app)
+  }
+
+  claim every fence in app.roadside.fences {
+    is_nearest = every other in app.roadside.fences {
+      other.distance >= fence.distance or not other.may_flash()
+    }
+
+    if fence.may_flash() and is_nearest {
+      result == "{describe_pair(app)} The fence at {fence.distance} m may flash."
+    }
+  }
+
+  claim never panics
+
+  words = describe_pair(app)
+  flashing = app.roadside.fences.first_where(fence => fence.may_flash()) else return words
+  "{words} The fence at {flashing.distance} m may flash."
+}
+
+fn describe_pair(app: App) -> Text {
   claim result.starts_with("In tune") == (tuning_of(app) is some(:in_tune))
 
   // It offers to slice afresh exactly when the picture is out of tune and Enter would work.

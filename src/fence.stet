@@ -37,6 +37,13 @@ pub fn Fence.new(distance: Distance) -> Fence {
 
 pub fn Fence.gap(self) -> Int { @spacing * @openness / 60 }
 
+// The window's columns only meet the fence at every `step` centimeters of its spacing, so anything
+// narrower can slip between all of them at once.
+pub fn Fence.may_flash(self) -> Bool {
+  step = @spacing.gcd(@distance)
+  @spacing - @gap() < step or 0 < @gap() < step
+}
+
 // Returns where the line of sight meets a picket, or none if it gets past the fence.
 pub fn Fence.spot_on(self, sight: Sight) -> Spot? {
   height = sight.height(@distance)

@@ -232,6 +232,14 @@ test "a picture's line warns of flashing too, but messages and questions don't" 
   expect not screen_after(" 0[[[[{each("\r", "w", "q")}").contains("flash")
 }
 
+test "a long line takes a third row for its warning" {
+  rows = screen_after(" 05[n{up}c").lines()
+  expect rows[20..23].join(" ")
+    == "{stutter_at_8_and_10} Fences at 8 m and 16 m would work, with the far one picked. "
+      + "The fence at 6 m may flash."
+  expect rows[18].starts_with("Fences at 6 8 [10] m") and rows[23] == help.road_hints
+}
+
 const no_overlap = "8 m and 16 m: no ripples, since they don't overlap. Make them taller."
 
 test "fences that don't overlap have no ripples" {
@@ -825,7 +833,16 @@ test "whatever keys came before, the window shows the present fences from the pr
     if toy.app.is_drawing or toy.app.is_showing_help { continue }
 
     wanted = plain_window.paint(toy.app.roadside.fences, toy.app.car.position, 80, 19)
-    expect plain_window.read_off(toy.window()) == wanted
+
+    // A warning of flashing can take the line onto a third row, which covers the window's last.
+    screen = toy.press("")
+    rows = if screen.contains("flash.") and screen.lines()[18].starts_with("Fences at") {
+      18
+    } else {
+      19
+    }
+
+    expect plain_window.read_off(toy.window()[..rows]) == wanted[..2 * rows]
   }
 }
 
