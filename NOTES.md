@@ -1,10 +1,9 @@
 # Notes
 
 ## Open questions
-- May Enter raise a fence of a pair that's in tune? It was asked to keep both heights, but that can break
-  rule 8: the new picture may be taller (`1`, `d`, `x`, Enter, `d`, `n`, Enter), or show between wider
-  slats' points (`5`, `s`, `d`, `n`, Enter). Rule 8 wins, and a fence that's too low is raised just far
-  enough. It could go to its standard height instead.
+- Does rule 18 cover slats with a third fence between them and their picture? The line never calls those
+  two "In tune", since a pair is two neighbors, so it's taken not to. If they're picked and yet another
+  fence stands in front, Enter paints over them.
 
 ## Rules that must always hold
 1. Wherever I look, I see the nearest picket that's in the way, and the country only if none is.
@@ -61,7 +60,8 @@
   change it until it's sliced again. Repainting the fence covers it.
 - If the pair is already a picture in tune, wherever it came from, slicing keeps the slats' paint, even
   if that's a picture. Each fence keeps its height too, unless that's too low for the new picture to be
-  in tune, when it gets the least that isn't. Any other pair gets black slats and the standard heights.
+  in tune, when it gets the least that isn't. Any other pair gets black slats and the standard heights,
+  even if it was only cut short, or its slats too short.
 - A slice that changes no fence leaves nothing to undo.
 - A moved picture keeps its size, so it can be in tune where it would be too tall to slice afresh.
 - Of a picture that's out of tune, the line offers Enter if that would slice the frames on the easel,
@@ -76,6 +76,7 @@
 - If no line of sight passes between the foot and the full height of both fences, the line says that
   they don't overlap, in place of anything else about ripples, even that one has no gaps. If the far
   one has a picture, the line speaks of that instead.
+- Bands of paint aren't ripples, so the line may say "no ripples" of rainbow boards.
 - If two fences are too unlike for broad bands, the line names the far spacing that looks like the
   near one, rounded down to a centimeter. If that's over 400 cm, it names the near spacing that looks
   like the far one instead, also rounded down.

@@ -36,7 +36,10 @@ suggests don't foresee a move that makes such a pair with a third fence, and Ent
 `w` saves the car, the fences and your frames to FILE, and starting with that FILE brings them back.
 With no FILE, it takes the first unused of drive-1.fences, drive-2.fences and so on, in the working
 folder. It also does that if FILE can't be written, or something else has put other contents there.
-`q` asks before it loses anything that isn't saved, and Ctrl-C doesn't.
+
+`q` asks first if your work isn't saved, if a scene has replaced unsaved fences, or if FILE no longer holds
+what you opened or saved. Ctrl-C, closing the terminal or a signal that ends the toy loses unsaved work
+without asking.
 
 The file is text, which you can touch up in an editor. This is scene 5, with one frame on the easel:
 
@@ -132,9 +135,9 @@ what, and that a message puts the answer into the right words and numbers.
   of sight passes between the foot and the full height of both. If they're too unlike for broad
   bands, the spacing that's worked out for one of them looks like the other's, rounded down to a
   centimeter. It's one that a fence can have, and with it they're neither too unlike nor too fine.
-- **Saving (13).** No key but `w` writes a file. Opening one only reads, as does `q`. A save asks Stet's library
-  either to make a file whose name is free, or to replace one that holds just what the toy has on record
-  as last opened or saved. It counts as made only if that wrote the present drive's text, and it changes
+- **Saving (13).** No key but `w` writes a file. Opening one only reads, as does `q`. A save asks Stet's
+  library either to make a file whose name is free, or to replace one that holds just what the toy has on
+  record as last opened or saved. It counts as made only if that wrote the present drive's text. It changes
   neither the drive nor what there is to undo. Which file it goes to is only tested. So is that a kill, a
   power cut or a failing disk leaves no half file, and that two toys don't replace each other's work.
   Another program's write to FILE can still be lost if it falls between the last look at the file and the
