@@ -106,8 +106,8 @@ pub fn App.apply(edit self, change: Change) {
   claim @car == old @car and (change is :sketch(_) or @pad == old @pad)
 
   // A scene that replaces unsaved fences is remembered, and no later change forgets it.
-  claim if old @replaced_at is none {
-    (@replaced_at is not none) == (change is :visit(_) and not is_kept(old @roadside, @saved))
+  claim if old @replaced_at is none and change is :visit(_) and not is_kept(old @roadside, @saved) {
+    @replaced_at == old @history.size
   } else {
     @replaced_at == old @replaced_at
   }
@@ -194,10 +194,9 @@ spec fn has_sliced(before: App, after: App) -> Bool {
 // The far fence of the pair is the selected one, unless that's the nearest or a picture's slats.
 pub spec fn far_index(app: App) -> Int {
   (fences, picked) = (app.roadside.fences, app.selected)
-  is_slats = picked + 1 < fences.size
-    and fences[picked + 1].paint is :mural(painted)
-    and slicer.tuning(fences[picked], fences[picked + 1], painted) is :in_tune | :cut_short
-      | :uncovered
+  is_slats = fences.get(picked + 1) is some(behind)
+    and behind.paint is :mural(painted)
+    and slicer.tuning(fences[picked], behind, painted) is :in_tune | :cut_short | :uncovered
 
   if picked == 0 or is_slats { picked + 1 } else { picked }
 }
