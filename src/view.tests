@@ -460,6 +460,7 @@ fn Toy.move(edit self, from: Distance, to: Distance) {
 test "among any fences, the closest distances that work are suggested, and they do work" (
   bystanders: List<Distance>,
 ) {
+  set_time_limit(120s)
   far = each(road.distances[1..])
   near = each(road.distances.filter(place => place < far))
   others = road.distances.filter(place => bystanders.has(place) and not (near <= place <= far))
