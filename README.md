@@ -32,6 +32,12 @@ it. It's the picked fence and the next one behind it if the nearest is picked, o
 and a picture that the line would call "In tune", "cut short" or "too short". The distances that a refusal
 suggests don't foresee a move that makes such a pair with a third fence, and Enter then takes that pair.
 
+A pair is always two neighbors. Slats with a third fence between them and their picture aren't a pair, so
+if they're picked and yet another fence stands in front, Enter paints over them.
+
+The line speaks of its pair alone, whatever the terminal's size and colors, so it says "In tune" even if a
+third fence hides the picture, or the window crops it. It doesn't count bands of paint as ripples.
+
 ## Keeping a drive
 `w` saves the car, the fences and your frames to FILE, and starting with that FILE brings them back.
 With no FILE, it takes the first unused of drive-1.fences, drive-2.fences and so on, in the working
@@ -91,23 +97,23 @@ what, and that a message puts the answer into the right words and numbers.
 - **What you see (1).** A line of sight gets the color of the nearest picket that it meets, and the
   country's only if it meets none. The pickets' shapes, plain and rainbow paint, and turning lines of
   sight into screen cells are only tested.
-- **Slicing (3, 5, 8).** Slicing puts your frames on the pair, which is then in tune, and leaves every
+- **Slicing (3, 5, 7).** Slicing puts your frames on the pair, which is then in tune, and leaves every
   other fence as it was. It refuses exactly these: fewer than two fences, a single frame, a far distance
   that isn't a multiple of the near one, and three or more frames beyond 20 m. The reason that it finds
   is a true one, and no fence changes.
-- **Slicing again (15, 18).** If the pair is already a picture in tune, slicing never repaints its slats or
+- **Slicing again (14).** If the pair is already a picture in tune, slicing never repaints its slats or
   lowers either fence. If it raises one, a centimeter less would be out of tune. All else is as in a
   fresh slice, which is what any other pair gets. If the picked fence is in tune with a picture on the
   next one behind it, slicing leaves it picked, in tune and in its own paint, whatever stands in front.
   A fresh slice's black slats, standard heights and height of dots are only tested.
-- **Undo (16).** One undo straight after a slice takes back all that it changed, and a slice that changed
+- **Undo (15).** One undo straight after a slice takes back all that it changed, and a slice that changed
   nothing adds nothing to undo. Undo never moves the car, puts the pen down or changes the ink. What it
   restores after any other change is only tested.
-- **Suggested distances (10).** When a refusal suggests two distances, the frames fit there, no other fence
+- **Suggested distances (9).** When a refusal suggests two distances, the frames fit there, no other fence
   is at either one or between them, and no such distances take less moving. Some are found whenever there
   are any. It's only tested that the search is given your fences and frames, how it settles a tie, that
   you can move the pair there, and when you're told to pick the far one.
-- **The line (7, 10).** It begins "In tune" exactly when the pair is a picture and its slats, and is
+- **The line (3, 9).** It begins "In tune" exactly when the pair is a picture and its slats, and is
   judged to be in tune. A pair is always judged so if its distances, spacings, gaps and leans are right,
   and it shows its whole picture and nothing that should be hidden. A picture is only judged to be cut
   short, or its slats too short, if that's really so. The line offers to slice afresh exactly when the
@@ -117,38 +123,38 @@ what, and that a message puts the answer into the right words and numbers.
 - **Flashing.** The line ends by naming the nearest fence that's judged to flash, and has nothing added if
   none is. Which fences are judged so is only tested, by watching upright ones for gaps or pickets that all
   vanish together. So is that messages and questions don't get the warning.
-- **A picture in tune (3, 7, 9).** With n frames, exactly every nth column of the picture is uncovered, and
+- **A picture in tune (3, 8).** With n frames, exactly every nth column of the picture is uncovered, and
   all of those show the same frame. Every dot of every copy can be seen, in its own place, so the drawing
   is whole, upright and the right way round. That holds at every road position, however the fences were
   moved or adjusted. But another fence may be in the way, and a small terminal crops the view.
 - **Playing (4).** A centimeter further on, a picture in tune shows the same frame or the next. It never
   stalls: with slats at d m, the next frame comes within 2d cm, anywhere on the road. But a fast
   car goes several centimeters between screens, so what you see may skip, stop or run backward.
-- **Whole copies (9).** At any distance and spacing, in tune or not, a copy of a picture is painted
+- **Whole copies (8).** At any distance and spacing, in tune or not, a copy of a picture is painted
   with all of its dots if they fit before the start line, and is blank paper if they don't.
 - **Changing fences (6).** Planting, moving, adjusting or pulling up a fence leaves every other as it
   was, and no two stand in the same place. Planting and moving always work if there's a free row to
   go to, and a move changes only the fence's distance. Drawing changes no fence. None of these, nor a
   scene or a slice, moves the car, and only drawing touches your frames. What an adjustment does to its
   own fence is only tested.
-- **Ripples (11).** Two fences are judged not to overlap, and so to have no ripples, exactly when no line
+- **Ripples (10).** Two fences are judged not to overlap, and so to have no ripples, exactly when no line
   of sight passes between the foot and the full height of both. If they're too unlike for broad
   bands, the spacing that's worked out for one of them looks like the other's, rounded down to a
   centimeter. It's one that a fence can have, and with it they're neither too unlike nor too fine.
-- **Saving (13).** No key but `w` writes a file. Opening one only reads, as does `q`. A save asks Stet's
+- **Saving (12).** No key but `w` writes a file. Opening one only reads, as does `q`. A save asks Stet's
   library either to make a file whose name is free, or to replace one that holds just what the toy has on
   record as last opened or saved. It counts as made only if that wrote the present drive's text. It changes
   neither the drive nor what there is to undo. Which file it goes to is only tested. So is that a kill, a
   power cut or a failing disk leaves no half file, and that two toys don't replace each other's work.
   Another program's write to FILE can still be lost if it falls between the last look at the file and the
   rename that follows at once.
-- **Quitting (17).** Unless it's asking already, the toy decides to ask "Not saved" exactly when the frames
+- **Quitting (16).** Unless it's asking already, the toy decides to ask "Not saved" exactly when the frames
   differ from those last opened or saved, or the fences do and aren't a scene's. Otherwise it asks about a
   scene exactly when one has replaced such fences, and you haven't since saved or undone that key.
   Otherwise it asks about your file exactly when it has bytes on record as opened or saved, and doesn't
   read those back. That it never waits on a pipe, that `q` does as decided, and that other keys drop the
   question, are only tested.
-- **Panics (14).** Changing the fences or frames, wording the line, and parsing any bytes as a drive can't
+- **Panics (13).** Changing the fences or frames, wording the line, and parsing any bytes as a drive can't
   panic. That isn't proved of the rest, such as undo, saving and drawing the screen. A file is read whole,
   so it has to fit in memory.
 
@@ -165,11 +171,11 @@ For rule 2, the compiler checks that drawing the window reads no clock or anythi
 road position and the terminal's size and colors. That it's given the present ones, however you got
 there, is tested against the same model, after random keys.
 
-For rule 12, generated drives and every value of every fence setting are written and read back, and
-have to be equal. For rule 14, files are cut off at every byte, and a sample has each of its bytes
+For rule 11, generated drives and every value of every fence setting are written and read back, and
+have to be equal. For rule 13, files are cut off at every byte, and a sample has each of its bytes
 changed in turn.
 
-For rule 19, the line and each kind of message are read back at generated sizes, and with only just enough
+For rule 17, the line and each kind of message are read back at generated sizes, and with only just enough
 rows. What shows of the window above them has to be as it is with two rows of words.
 
 The rest of the ripples' description, the drawing tools and the keys are only tested.
