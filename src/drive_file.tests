@@ -1,50 +1,23 @@
 // These tests run the real main as a process, on a simulated machine with a disk and a terminal.
 import file_details
 import sim
-import extra/tui
-import server/scenarios {
-  HostProcess, becomes_true, read_file, remove_file, start_command, write_file,
-}
+import server/scenarios { read_file, remove_file, start_command, write_file }
 import ./main
 import ./samples { gull_art, gull_file }
+import ./tests/keys { up }
+import ./tests/real_toy { RealToy, file_names, start }
 
-const up = "\x1b[A"
 const question = "Not saved. Press w to save, or q again to quit."
 const scene_question = "A scene replaced unsaved fences. Press u to go back, or q again to quit."
 const file_question = "Your file has changed. Press w to save, or q again to quit."
-
-fn screen(toy: HostProcess) -> tui.Frame {
-  var pane = tui.Pane.new(80, 24, 0)
-  _ = pane.push(toy.terminal_output().bytes)
-  pane.frame(0)
-}
-
-fn start(arguments: Str) -> HostProcess {
-  toy = start_command(arguments, has_terminal: true)
-  expect becomes_true(1s, () => screen(toy).text().contains("all keys"))
-  toy
-}
-
-// Returns the text on the screen after these keys are typed.
-fn press(toy: HostProcess, keys: Str) -> Text {
-  toy.type_text(keys)
-  scenarios.wait(200ms)  // A save takes about 15 ms on the simulated disk.
-  screen(toy).text()
-}
-
-fn line_after(toy: HostProcess, keys: Str) -> Text {
-  press(toy, keys).lines().last_items(3)[..2].map(row => row.trim()).join(" ").trim()
-}
-
-fn window(toy: HostProcess) -> List<List<tui.Run>> { copy screen(toy).runs()[..19] }
 
 test "a file opens on the road, with the pen as usual and nothing to undo" with scenarios {
   scenarios.run(main.main, autostart: false, () => {
     write_file("gull.fences", gull_file)
     (opened, fresh) = (start("gull.fences"), start(""))
-    expect press(opened, "") == press(fresh, " 05") and window(opened) == window(fresh)
-    expect line_after(opened, "u") == "There's nothing to undo."
-    expect press(opened, "d") == press(fresh, "d")
+    expect opened.press("") == fresh.press(" 05") and opened.window() == fresh.window()
+    expect opened.line_after("u") == "There's nothing to undo."
+    expect opened.press("d") == fresh.press("d")
   })
 }
 
@@ -52,9 +25,9 @@ test "a file that doesn't exist yet starts as no file does, and isn't made" with
   scenarios.run(main.main, autostart: false, () => {
     name = each("new.fences", "nowhere/new.fences")
     toy = start(name)
-    expect press(toy, " 0") == press(start(""), " 0")
-    toy.type_text("q")
-    expect toy.wait_for_exit(1s) == 0 and read_file(name) is none
+    expect toy.press(" 0") == start("").press(" 0")
+    toy.quit("q")
+    expect read_file(name) is none
   })
 }
 
@@ -70,7 +43,7 @@ test "a picture is taken as written, and judged like any other" with scenarios {
     )
 
     write_file("gull.fences", gull_file.replace(from, to))
-    expect line_after(start("gull.fences"), "") == line
+    expect start("gull.fences").line_after("") == line
   })
 }
 
@@ -116,22 +89,13 @@ test "a file that can't be read is refused, with no line number" with scenarios 
   })
 }
 
-fn quit(toy: HostProcess, keys: Str) {
-  toy.type_text(keys)
-  expect toy.wait_for_exit(1s) == 0
-}
-
-fn file_names() -> List<Text> {
-  scenarios.main_host().edit_disk(disk => disk.files.keys()).sorted()
-}
-
 test "w saves to FILE, on the road or at the easel, and again gives the same bytes" with scenarios {
   scenarios.run(main.main, autostart: false, () => {
     toy = start("gull.fences")
-    expect line_after(toy, " 05{each("", "d")}w") == "Saved to gull.fences."
-    quit(toy, "q")
+    expect toy.line_after(" 05{each("", "d")}w") == "Saved to gull.fences."
+    toy.quit("q")
     expect read_file("gull.fences") == gull_file
-    expect line_after(start("gull.fences"), "w") == "Saved to gull.fences."
+    expect start("gull.fences").line_after("w") == "Saved to gull.fences."
     expect read_file("gull.fences") == gull_file and file_names() == ["gull.fences"]
   })
 }
@@ -139,22 +103,22 @@ test "w saves to FILE, on the road or at the easel, and again gives the same byt
 test "a picture keeps its own frames, apart from the easel's" with scenarios {
   scenarios.run(main.main, autostart: false, () => {
     before = start("a.fences")
-    _ = press(before, " 05dxd...w")
-    seen = window(before)
-    quit(before, "q")
+    _ = before.press(" 05dxd...w")
+    seen = before.window()
+    before.quit("q")
 
     toy = start("a.fences")
-    expect press(toy, "").contains("parked at 0.03 m") and window(toy) == seen
-    expect line_after(toy, "") == "In tune: 3 frames at 12 m play through the slats at 6 m."
-    expect line_after(toy, "u") == "There's nothing to undo."
-    expect line_after(toy, "\r")
+    expect toy.press("").contains("parked at 0.03 m") and toy.window() == seen
+    expect toy.line_after("") == "In tune: 3 frames at 12 m play through the slats at 6 m."
+    expect toy.line_after("u") == "There's nothing to undo."
+    expect toy.line_after("\r")
       == "Sliced 2 frames onto the fence at 12 m, with slats every 12 cm at 6 m."
   })
 }
 
 test "a smaller picture is saved on fences that have kept their heights" with scenarios {
   scenarios.run(main.main, autostart: false, () => {
-    quit(start(""), " 05dx\rwq")
+    start("").quit(" 05dx\rwq")
     text = read_file("drive-1.fences") else panic("it wasn't saved")
     expect text.lines()[2] == "fence 6 spacing 12 gap 30/60 lean 0 height 204 paint black picked"
     expect text.lines()[3] == "fence 12 spacing 12 gap 0/60 lean 0 height 288 paint picture 24"
@@ -163,28 +127,28 @@ test "a smaller picture is saved on fences that have kept their heights" with sc
 
 test "slicing keeps the paint and height of slats that came from a file" with scenarios {
   scenarios.run(main.main, autostart: false, () => {
-    quit(start(""), " 05ptwq")
-    screen = press(start("drive-1.fences"), "d \r")
+    start("").quit(" 05ptwq")
+    screen = start("drive-1.fences").press("d \r")
     expect screen.contains("Sliced 3 frames") and screen.contains("height 214 cm   paint rainbow")
   })
 }
 
 test "the gap is kept as its share of the spacing" with scenarios {
   scenarios.run(main.main, autostart: false, () => {
-    quit(start("b.fences"), " 0[wq")
+    start("b.fences").quit(" 0[wq")
     expect read_file("b.fences") is some(text)
       and text.lines()[2] == "fence 8 spacing 32 gap 25/60 lean 0 height 170 paint white picked"
 
     toy = start("b.fences")
-    expect press(toy, "").contains("spacing 32 cm   gap 13 cm")
-    expect press(toy, ">".repeat(10)).contains("spacing 132 cm   gap 55 cm")
+    expect toy.press("").contains("spacing 32 cm   gap 13 cm")
+    expect toy.press(">".repeat(10)).contains("spacing 132 cm   gap 55 cm")
   })
 }
 
 test "the picked fence and the car's speed are kept" with scenarios {
   scenarios.run(main.main, autostart: false, () => {
-    quit(start("a.fences"), "{up}-----wq")
-    screen = press(start("a.fences"), "")
+    start("a.fences").quit("{up}-----wq")
+    screen = start("a.fences").press("")
     expect screen.contains("Fences at 8 [16] m") and screen.contains("speed -3")
   })
 }
@@ -194,10 +158,10 @@ test "with no FILE, w takes the first unused name and keeps it" with scenarios {
     write_file("drive-1.fences", "one")
     write_file("drive-3.fences", "three")
     toy = start("")
-    expect line_after(toy, " 0w") == "Saved to drive-2.fences."
-    expect line_after(toy, "xxw") == "Saved to drive-2.fences."
+    expect toy.line_after(" 0w") == "Saved to drive-2.fences."
+    expect toy.line_after("xxw") == "Saved to drive-2.fences."
     expect read_file("drive-2.fences") == "fences 1\ncar at 0 speed 2 parked\neasel\n{gull_art}"
-    expect press(start("drive-2.fences"), "").contains("No fences")
+    expect start("drive-2.fences").press("").contains("No fences")
     expect read_file("drive-1.fences") == "one" and read_file("drive-3.fences") == "three"
   })
 }
@@ -208,8 +172,8 @@ test "a file that was touched up by hand is saved in the usual form" with scenar
     moved = [lines[..2], lines[3..12], lines[2..3], lines[12..]].map(part => part.join("\r\n"))
     write_file("gull.fences", moved.join("\r\n") + "\r\n")
     toy = start("gull.fences")
-    expect press(toy, "") == press(start(""), " 05")
-    expect line_after(toy, "w") == "Saved to gull.fences." and read_file("gull.fences") == gull_file
+    expect toy.press("") == start("").press(" 05")
+    expect toy.line_after("w") == "Saved to gull.fences." and read_file("gull.fences") == gull_file
   })
 }
 
@@ -218,14 +182,14 @@ test "a file that something else has made or rewritten is left alone" with scena
     (exists, keys) = each((true, ""), (true, "w"), (false, " 05"), (false, " 05w"))
     if exists { write_file("gull.fences", gull_file) }
     toy = start("gull.fences")
-    _ = press(toy, keys)
+    _ = toy.press(keys)
     write_file("gull.fences", gull_file.replace("204", "214"))
-    expect line_after(toy, "ttw") == "Left gull.fences alone. Saved to drive-1.fences."
+    expect toy.line_after("ttw") == "Left gull.fences alone. Saved to drive-1.fences."
     expect read_file("drive-1.fences") == gull_file.replace("204", "224")
-    expect line_after(toy, "w") == "Saved to drive-1.fences."
+    expect toy.line_after("w") == "Saved to drive-1.fences."
 
     write_file("drive-1.fences", "")
-    expect line_after(toy, "w") == "Left drive-1.fences alone. Saved to drive-2.fences."
+    expect toy.line_after("w") == "Left drive-1.fences alone. Saved to drive-2.fences."
     expect read_file("gull.fences") == gull_file.replace("204", "214")
     expect read_file("drive-1.fences") == ""
   })
@@ -237,20 +201,20 @@ test "a file that was deleted, or rewritten as it was, is still saved to" with s
     toy = start("gull.fences")
     remove_file("gull.fences")
     if each(false, true) { write_file("gull.fences", gull_file) }
-    expect line_after(toy, "tw") == "Saved to gull.fences."
+    expect toy.line_after("tw") == "Saved to gull.fences."
     expect read_file("gull.fences") == gull_file.replace("204", "214")
   })
 }
 
 test "a FILE that can't be written is left alone" with scenarios {
   scenarios.run(main.main, autostart: false, () => {
-    expect line_after(start("nowhere/c.fences"), " 0w")
+    expect start("nowhere/c.fences").line_after(" 0w")
       == "Left nowhere/c.fences alone. Saved to drive-1.fences."
 
     write_file("gull.fences", gull_file)
     toy = start("gull.fences")
     scenarios.main_host().edit_disk(disk => disk.denied = ["gull.fences"])
-    expect line_after(toy, "tw") == "Left gull.fences alone. Saved to drive-2.fences."
+    expect toy.line_after("tw") == "Left gull.fences alone. Saved to drive-2.fences."
     expect read_file("gull.fences") == gull_file
   })
 }
@@ -260,18 +224,18 @@ test "if nothing can be saved, it says why and carries on with the same FILE" wi
     write_file("gull.fences", gull_file)
     toy = start("gull.fences")
     scenarios.set_disk_fault(:full)
-    expect line_after(toy, "tw") == "Can't save: drive-1.fences: the disk is full."
+    expect toy.line_after("tw") == "Can't save: drive-1.fences: the disk is full."
     expect read_file("gull.fences") == gull_file and file_names() == ["gull.fences"]
-    expect line_after(toy, "q") == question
+    expect toy.line_after("q") == question
     scenarios.set_disk_fault(:ok)
-    expect line_after(toy, "w") == "Saved to gull.fences."
+    expect toy.line_after("w") == "Saved to gull.fences."
   })
 }
 
 test "undo goes back past a save, without touching the file" with scenarios {
   scenarios.run(main.main, autostart: false, () => {
     toy = start("gull.fences")
-    expect press(toy, " 05wu").contains("Fences at [8] 16 m")
+    expect toy.press(" 05wu").contains("Fences at [8] 16 m")
       and read_file("gull.fences") == gull_file
   })
 }
@@ -280,7 +244,7 @@ test "q quits at once after driving, picking, a scene, a save or changes that ca
     with scenarios {
   scenarios.run(main.main, autostart: false, () => {
     keys = each("5{up}.", "nu", "nwu", "nw", "nw+{up}6", "ts", "d p\t{up}w", "d  ", "dp\t", "nqw")
-    quit(start(""), " 0{keys}q")
+    start("").quit(" 0{keys}q")
   })
 }
 
@@ -288,48 +252,48 @@ test "q asks if the frames or fences aren't those of the last save" with scenari
   scenarios.run(main.main, autostart: false, () => {
     toy = start("")
     keys = each("n", "xx", "5t", "\r", "d ", "d d5", "d wu", "nwt", "twtwu")
-    expect line_after(toy, " 0{keys}q") == question
-    quit(toy, "q")
+    expect toy.line_after(" 0{keys}q") == question
+    toy.quit("q")
   })
 }
 
 test "an opened file is the start that q compares with" with scenarios {
   scenarios.run(main.main, autostart: false, () => {
     write_file("a.fences", gull_file.replace("204", "214").replace("wow", "wrw"))
-    quit(start("a.fences"), each("q", "tuq", "1q"))
-    expect line_after(start("a.fences"), "tq") == question
+    start("a.fences").quit(each("q", "tuq", "1q"))
+    expect start("a.fences").line_after("tq") == question
   })
 }
 
 test "q asks after a scene has replaced unsaved fences, and u brings them back" with scenarios {
   scenarios.run(main.main, autostart: false, () => {
     toy = start("")
-    expect line_after(toy, " 0nnt2q") == scene_question
-    expect press(toy, "u").contains("Fences at 8 9 [10] 16 m")
-    expect line_after(toy, "q") == question
+    expect toy.line_after(" 0nnt2q") == scene_question
+    expect toy.press("u").contains("Fences at 8 9 [10] 16 m")
+    expect toy.line_after("q") == question
 
     two_scenes = start("")
-    expect line_after(two_scenes, " 0n23uq") == scene_question
-    quit(two_scenes, "q")
+    expect two_scenes.line_after(" 0n23uq") == scene_question
+    two_scenes.quit("q")
 
-    expect line_after(start(""), " 0n2d q") == question
+    expect start("").line_after(" 0n2d q") == question
   })
 }
 
 test "q doesn't ask about a scene that lost nothing, or was saved or undone" with scenarios {
   scenarios.run(main.main, autostart: false, () => {
-    quit(start(""), " 0{each("23", "nw2", "n2w", "n2uu", "n23wu", "d d2d ")}q")
+    start("").quit(" 0{each("23", "nw2", "n2w", "n2uu", "n23wu", "d d2d ")}q")
   })
 }
 
 test "q asks if the saved file has been overwritten, and w then saves to another" with scenarios {
   scenarios.run(main.main, autostart: false, () => {
     toy = start("a.fences")
-    _ = press(toy, " 0d w")
+    _ = toy.press(" 0d w")
     write_file("a.fences", "theirs")
-    expect line_after(toy, "q") == file_question
-    expect line_after(toy, "w") == "Left a.fences alone. Saved to drive-1.fences."
-    quit(toy, "q")
+    expect toy.line_after("q") == file_question
+    expect toy.line_after("w") == "Left a.fences alone. Saved to drive-1.fences."
+    toy.quit("q")
   })
 }
 
@@ -337,12 +301,12 @@ test "q asks if the saved file has been deleted, but not if it's rewritten as it
     with scenarios {
   scenarios.run(main.main, autostart: false, () => {
     toy = start("a.fences")
-    _ = press(toy, " 0d w")
+    _ = toy.press(" 0d w")
     saved = read_file("a.fences") else panic("it wasn't saved")
     remove_file("a.fences")
-    expect line_after(toy, "q") == file_question and file_names().is_empty()
+    expect toy.line_after("q") == file_question and file_names().is_empty()
     write_file("a.fences", saved)
-    quit(toy, "zq")
+    toy.quit("zq")
   })
 }
 
@@ -357,25 +321,25 @@ test "q asks if the opened file can't be read any more, or is now a folder" with
       scenarios.main_host().edit_disk(disk => disk.denied = ["a.fences"])
     }
 
-    expect line_after(toy, "q") == file_question
-    quit(toy, "q")
+    expect toy.line_after("q") == file_question
+    toy.quit("q")
   })
 }
 
 test "any other key drops the question and does its usual job" with scenarios {
   scenarios.run(main.main, autostart: false, () => {
     toy = start("")
-    expect line_after(toy, " 0nq") == question
-    crept = press(toy, ".")
+    expect toy.line_after(" 0nq") == question
+    crept = toy.press(".")
     expect crept.contains("parked at 0.01 m") and not crept.contains(question)
-    expect line_after(toy, "q") == question
+    expect toy.line_after("q") == question
 
     // The first is a key with no job, and the last q only closes the help.
     for keys in ["z", "dd", "?q"] {
-      expect line_after(toy, keys) != question and line_after(toy, "q") == question
+      expect toy.line_after(keys) != question and toy.line_after("q") == question
     }
 
-    quit(toy, "q")
+    toy.quit("q")
     expect file_names().is_empty()
   })
 }
@@ -383,10 +347,10 @@ test "any other key drops the question and does its usual job" with scenarios {
 test "the question stays while the car drives, and Ctrl-C never asks" with scenarios {
   scenarios.run(main.main, autostart: false, () => {
     toy = start("")
-    asked = press(toy, "nq")
-    expect press(toy, "") != asked and line_after(toy, "") == question
-    toy.type_text(each("\x03", ".\x03"))
-    expect toy.wait_for_exit(1s) == 130 and file_names().is_empty()
+    asked = toy.press("nq")
+    expect toy.press("") != asked and toy.line_after("") == question
+    toy.process.type_text(each("\x03", ".\x03"))
+    expect toy.process.wait_for_exit(1s) == 130 and file_names().is_empty()
   })
 }
 
@@ -395,10 +359,10 @@ const operations = 30
 
 // Presses w, and pauses the toy just before one of its file operations to run `interfere`. Returns
 // the line that it then shows, or none if the save had fewer operations.
-fn save_around(toy: HostProcess, operation: Int, interfere: concurrent fn()) -> Text? {
-  (_, paused) = sim.pause_at_file_operation(operation, 1m, () => press(toy, "w"), _ => interfere())
+fn save_around(toy: RealToy, operation: Int, interfere: concurrent fn()) -> Text? {
+  (_, paused) = sim.pause_at_file_operation(operation, 1m, () => toy.press("w"), _ => interfere())
   if operation == operations { expect paused is none }
-  if paused is none { none } else { line_after(toy, "") }
+  if paused is none { none } else { toy.line_after("") }
 }
 
 const taller: Text = gull_file.replace("204", "214")
@@ -408,16 +372,16 @@ test "a kill or a power cut during a save leaves the old file or the new" with s
     before: Text? = each(none, gull_file)
     if before is some(text) { write_file("gull.fences", text) }
     toy = start("gull.fences")
-    _ = press(toy, if before is none { " 05t" } else { "t" })
+    _ = toy.press(if before is none { " 05t" } else { "t" })
     cuts_power = each(false, true)
     _ = save_around(toy, each(1..=operations), () => {
-      if cuts_power { scenarios.power_loss() } else { toy.signal(:kill) }
+      if cuts_power { scenarios.power_loss() } else { toy.process.signal(:kill) }
     })
 
     expect read_file("gull.fences") == before or read_file("gull.fences") == taller
 
     // Nothing that it left behind is in the way of the next run.
-    expect line_after(start("gull.fences"), "w") == "Saved to gull.fences."
+    expect start("gull.fences").line_after("w") == "Saved to gull.fences."
   })
 }
 
@@ -428,7 +392,7 @@ test "when the disk fails during a save, every file is whole and what's called s
     toy = start("gull.fences")
     failures: List<Int> = [each(0..12), each(0..12)]
     scenarios.main_host().edit_disk(disk => disk.failing_changes = failures)
-    line = line_after(toy, "tw")
+    line = toy.line_after("tw")
     expect read_file("gull.fences") == gull_file or read_file("gull.fences") == taller
     expect read_file("drive-1.fences") is none or read_file("drive-1.fences") == taller
 
@@ -446,7 +410,7 @@ test "a file that another program makes during a save is never replaced" with sc
   scenarios.run(main.main, autostart: false, () => {
     (arguments, name) = each(("gull.fences", "gull.fences"), ("", "drive-1.fences"))
     toy = start(arguments)
-    _ = press(toy, " 05")
+    _ = toy.press(" 05")
     line = save_around(toy, each(1..=operations), () => write_file(name, "theirs")) else return
     expect read_file(name) == "theirs" and line.contains("Saved to ")
   })
@@ -458,7 +422,7 @@ test "a file that's rewritten while a save is being written is left alone" with 
   scenarios.run(main.main, autostart: false, () => {
     write_file("gull.fences", gull_file)
     toy = start("gull.fences")
-    _ = press(toy, "t")
+    _ = toy.press("t")
     line = save_around(toy, each(1..=operations), () => {
       is_written =
         scenarios.main_host().edit_disk(disk => disk.files.values().has(copy taller.bytes))
@@ -477,12 +441,12 @@ test "two toys that save at once never replace each other's work" with scenarios
     (arguments, exists) = each(("gull.fences", true), ("gull.fences", false), ("", false))
     if exists { write_file("gull.fences", gull_file) }
     (first, second) = (start(arguments), start(arguments))
-    _ = (press(first, "0.5t"), press(second, "0.5tt"))
-    _ = save_around(first, each(1..=operations), () => { _ = press(second, "w") }) else return
+    _ = (first.press("0.5t"), second.press("0.5tt"))
+    _ = save_around(first, each(1..=operations), () => { _ = second.press("w") }) else return
 
     scenarios.wait(1s)
     for (toy, height) in [(first, "214"), (second, "224")] {
-      (_, some(name)) = line_after(toy, "").cut_text("Saved to ") else panic("it didn't save")
+      (_, some(name)) = toy.line_after("").cut_text("Saved to ") else panic("it didn't save")
       expect read_file(name.trim_suffix(".")) is some(text) and text.contains("height {height}")
     }
   })
@@ -492,7 +456,7 @@ test "a read-only FILE is left alone" with scenarios {
   scenarios.run(main.main, autostart: false, () => {
     write_file("gull.fences", gull_file)
     scenarios.main_host().run_function(() => file_details.chmod("gull.fences", 0o444))
-    expect line_after(start("gull.fences"), each("w", "tw"))
+    expect start("gull.fences").line_after(each("w", "tw"))
       == "Left gull.fences alone. Saved to drive-1.fences."
     expect read_file("gull.fences") == gull_file
   })
@@ -505,7 +469,7 @@ test "a FILE that's a link stays one, even if the file that it leads to is delet
       .run_function(() => file_details.make_symlink("real.fences", "link.fences"))
     toy = start("link.fences")
     if each(false, true) { remove_file("real.fences") }
-    expect line_after(toy, "tw") == "Saved to link.fences." and read_file("real.fences") == taller
+    expect toy.line_after("tw") == "Saved to link.fences." and read_file("real.fences") == taller
   })
 }
 
@@ -513,14 +477,14 @@ test "the new name shows however long FILE's is, and only a long one covers the 
     with scenarios {
   scenarios.run(main.main, autostart: false, () => {
     short = start("a.fences")
-    expect press(short, " ").lines()[..21] == press(short, "w").lines()[..21]
+    expect short.press(" ").lines()[..21] == short.press("w").lines()[..21]
 
     name = "nowhere/".repeat(25) + "c.fences"
     long = start(name)
-    _ = press(long, " ")
-    earlier = window(long)
-    shown = press(long, "w").words().list().join("")
+    _ = long.press(" ")
+    earlier = long.window()
+    shown = long.press("w").words().list().join("")
     expect shown.contains("Left{name}alone.Savedtodrive-1.fences.")
-    expect window(long)[..17] == earlier[..17]
+    expect long.window()[..17] == earlier[..17]
   })
 }

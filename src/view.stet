@@ -8,7 +8,7 @@ import ./help
 import ./picture
 import ./scene { Scene }
 
-const tick = 40ms
+pub const tick = 40ms
 
 // This runs again after every key or timer, so it changes the state only inside a handler.
 pub fn show(edit app: App, has_color: Bool = true) {

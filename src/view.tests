@@ -10,59 +10,10 @@ import ./plain_window
 import ./road { Distance }
 import ./roadside { Roadside }
 import ./samples { gull_file }
+import ./tests/keys { down, left, right, up }
+import ./tests/toy { Toy, line_after, screen_after, two_fences }
 
 with Fs, Disk, FileInfo, FileControl = FakeDisk.new()
-
-const up = "\x1b[A"
-const down = "\x1b[B"
-const right = "\x1b[C"
-const left = "\x1b[D"
-
-fn two_fences() -> Roadside {
-  Roadside.of([Fence.new(8), Fence { ..Fence.new(10), spacing: 46 }])
-}
-
-type Toy {
-  app: App = App.new(two_fences()),
-  session: ui.Session = ui.Session.new((80, 24)),
-  has_color: Bool = true,
-}
-
-fn Toy.render(edit self) -> tui.Frame {
-  edit app = @app
-  has_color = @has_color
-  @session.render((edit provider) => with ui.View = edit provider { show(edit app, has_color) })
-}
-
-// Returns the text on the screen after these keys are typed.
-fn Toy.press(edit self, keys: Str) -> Text {
-  @session.send_keys(keys, uses_alt: false)
-  @render().text()
-}
-
-fn Toy.wait(edit self, ticks: Int) {
-  _ = @render()
-  for _ in 0..ticks {
-    @session.advance(tick)
-    _ = @render()
-  }
-}
-
-fn screen_after(keys: Str) -> Text {
-  var toy = Toy {}
-  toy.press(keys)
-}
-
-// The line under the window after these keys are typed, which may have wrapped onto a second row.
-fn Toy.line_after(edit self, keys: Str) -> Text {
-  screen = @press(keys)
-  screen.lines().last_items(3)[..2].map(row => row.trim()).join(" ").trim()
-}
-
-fn line_after(keys: Str) -> Text {
-  var toy = Toy {}
-  toy.line_after(keys)
-}
 
 test "the car drives by itself until it's parked" {
   var toy = Toy {}
@@ -78,9 +29,6 @@ test "the car can creep, reverse and go back to the start line" {
   expect screen_after("..0").contains("parked at 0.00 m")
   expect screen_after("-".repeat(30)).contains("speed -12")
 }
-
-// The styled cells of the window, without the lines below it.
-fn Toy.window(edit self) -> List<List<tui.Run>> { copy @render().runs()[..19] }
 
 test "a position gives the same picture by driving, creeping, reversing or going round" {
   var driven = Toy {}, crept = Toy {}, reversed = Toy {}, lapped = Toy {}
@@ -834,16 +782,12 @@ test "whatever keys came before, the window shows the present fences from the pr
     if toy.app.is_drawing or toy.app.is_showing_help { continue }
 
     wanted = plain_window.paint(toy.app.roadside.fences, toy.app.car.position, 80, 19)
+    window = toy.window()
+    expect plain_window.read_off(window) == wanted[..2 * window.size]
 
-    // A warning of flashing can take the line onto a third row, which covers the window's last.
-    screen = toy.press("")
-    rows = if screen.contains("flash.") and screen.lines()[18].starts_with("Fences at") {
-      18
-    } else {
-      19
-    }
-
-    expect plain_window.read_off(toy.window()[..rows]) == wanted[..2 * rows]
+    // At this width, only a fence that may flash can take the line onto a third row.
+    may_flash = toy.app.roadside.fences.any(fence => fence.may_flash())
+    expect window.size == 19 or (window.size == 18 and may_flash)
   }
 }
 
