@@ -3,13 +3,9 @@ import file_details
 import sim
 import server/scenarios { read_file, remove_file, start_command, write_file }
 import ./main
-import ./samples { gull_art, gull_file }
+import ./samples { gull_art, gull_file, not_saved_question }
 import ./tests/keys { up }
 import ./tests/real_toy { RealToy, file_names, start }
-
-const question = "Not saved. Press w to save, or q again to quit."
-const scene_question = "A scene replaced unsaved fences. Press u to go back, or q again to quit."
-const file_question = "Your file has changed. Press w to save, or q again to quit."
 
 test "a file opens on the road, with the pen as usual and nothing to undo" with scenarios {
   scenarios.run(main.main, autostart: false, () => {
@@ -226,7 +222,7 @@ test "if nothing can be saved, it says why and carries on with the same FILE" wi
     scenarios.set_disk_fault(:full)
     expect toy.line_after("tw") == "Can't save: drive-1.fences: the disk is full."
     expect read_file("gull.fences") == gull_file and file_names() == ["gull.fences"]
-    expect toy.line_after("q") == question
+    expect toy.line_after("q") == not_saved_question
     scenarios.set_disk_fault(:ok)
     expect toy.line_after("w") == "Saved to gull.fences."
   })
@@ -237,120 +233,6 @@ test "undo goes back past a save, without touching the file" with scenarios {
     toy = start("gull.fences")
     expect toy.press(" 05wu").contains("Fences at [8] 16 m")
       and read_file("gull.fences") == gull_file
-  })
-}
-
-test "q quits at once after driving, picking, a scene, a save or changes that cancel out"
-    with scenarios {
-  scenarios.run(main.main, autostart: false, () => {
-    keys = each("5{up}.", "nu", "nwu", "nw", "nw+{up}6", "ts", "d p\t{up}w", "d  ", "dp\t", "nqw")
-    start("").quit(" 0{keys}q")
-  })
-}
-
-test "q asks if the frames or fences aren't those of the last save" with scenarios {
-  scenarios.run(main.main, autostart: false, () => {
-    toy = start("")
-    keys = each("n", "xx", "5t", "\r", "d ", "d d5", "d wu", "nwt", "twtwu")
-    expect toy.line_after(" 0{keys}q") == question
-    toy.quit("q")
-  })
-}
-
-test "an opened file is the start that q compares with" with scenarios {
-  scenarios.run(main.main, autostart: false, () => {
-    write_file("a.fences", gull_file.replace("204", "214").replace("wow", "wrw"))
-    start("a.fences").quit(each("q", "tuq", "1q"))
-    expect start("a.fences").line_after("tq") == question
-  })
-}
-
-test "q asks after a scene has replaced unsaved fences, and u brings them back" with scenarios {
-  scenarios.run(main.main, autostart: false, () => {
-    toy = start("")
-    expect toy.line_after(" 0nnt2q") == scene_question
-    expect toy.press("u").contains("Fences at 8 9 [10] 16 m")
-    expect toy.line_after("q") == question
-
-    two_scenes = start("")
-    expect two_scenes.line_after(" 0n23uq") == scene_question
-    two_scenes.quit("q")
-
-    expect start("").line_after(" 0n2d q") == question
-  })
-}
-
-test "q doesn't ask about a scene that lost nothing, or was saved or undone" with scenarios {
-  scenarios.run(main.main, autostart: false, () => {
-    start("").quit(" 0{each("23", "nw2", "n2w", "n2uu", "n23wu", "d d2d ")}q")
-  })
-}
-
-test "q asks if the saved file has been overwritten, and w then saves to another" with scenarios {
-  scenarios.run(main.main, autostart: false, () => {
-    toy = start("a.fences")
-    _ = toy.press(" 0d w")
-    write_file("a.fences", "theirs")
-    expect toy.line_after("q") == file_question
-    expect toy.line_after("w") == "Left a.fences alone. Saved to drive-1.fences."
-    toy.quit("q")
-  })
-}
-
-test "q asks if the saved file has been deleted, but not if it's rewritten as it was"
-    with scenarios {
-  scenarios.run(main.main, autostart: false, () => {
-    toy = start("a.fences")
-    _ = toy.press(" 0d w")
-    saved = read_file("a.fences") else panic("it wasn't saved")
-    remove_file("a.fences")
-    expect toy.line_after("q") == file_question and file_names().is_empty()
-    write_file("a.fences", saved)
-    toy.quit("zq")
-  })
-}
-
-test "q asks if the opened file can't be read any more, or is now a folder" with scenarios {
-  scenarios.run(main.main, autostart: false, () => {
-    write_file("a.fences", gull_file)
-    toy = start("a.fences")
-    if each(false, true) {
-      remove_file("a.fences")
-      write_file("a.fences/b.fences", gull_file)
-    } else {
-      scenarios.main_host().edit_disk(disk => disk.denied = ["a.fences"])
-    }
-
-    expect toy.line_after("q") == file_question
-    toy.quit("q")
-  })
-}
-
-test "any other key drops the question and does its usual job" with scenarios {
-  scenarios.run(main.main, autostart: false, () => {
-    toy = start("")
-    expect toy.line_after(" 0nq") == question
-    crept = toy.press(".")
-    expect crept.contains("parked at 0.01 m") and not crept.contains(question)
-    expect toy.line_after("q") == question
-
-    // The first is a key with no job, and the last q only closes the help.
-    for keys in ["z", "dd", "?q"] {
-      expect toy.line_after(keys) != question and toy.line_after("q") == question
-    }
-
-    toy.quit("q")
-    expect file_names().is_empty()
-  })
-}
-
-test "the question stays while the car drives, and Ctrl-C never asks" with scenarios {
-  scenarios.run(main.main, autostart: false, () => {
-    toy = start("")
-    asked = toy.press("nq")
-    expect toy.press("") != asked and toy.line_after("") == question
-    toy.process.type_text(each("\x03", ".\x03"))
-    expect toy.process.wait_for_exit(1s) == 130 and file_names().is_empty()
   })
 }
 

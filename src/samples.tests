@@ -1,4 +1,4 @@
-// Files for tests to compare with, and to open.
+// Files and words that several modules' tests use.
 
 pub const gull_art = """
   .ww.....ww. ........... ...........
@@ -21,3 +21,10 @@ pub const gull_file: Text = """
   {gull_art}easel
   {gull_art}
   """
+
+pub const not_saved_question = "Not saved. Press w to save, or q again to quit."
+
+pub const scene_question =
+  "A scene replaced unsaved fences. Press u to go back, or q again to quit."
+
+pub const file_question = "Your file has changed. Press w to save, or q again to quit."

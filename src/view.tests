@@ -9,7 +9,6 @@ import ./paint { Paint }
 import ./plain_window
 import ./road { Distance }
 import ./roadside { Roadside }
-import ./samples { gull_file }
 import ./tests/keys { down, left, right, up }
 import ./tests/toy { Toy, line_after, screen_after, two_fences }
 
@@ -848,104 +847,4 @@ test "a save's message is whole, whatever characters FILE's name has" {
   var toy = Toy { session: ui.Session.new((each(7, 40), 40)) }
   toy.app.file = drive_file.open("nowhere/a.fences", name).0
   expect without_spaces(toy.press("w")).contains("alone.Savedtodrive-1.fences.?all")
-}
-
-// The question that q would ask now, or none if it would quit. This toy is left as it is.
-fn Toy.question(self) -> Text? {
-  var twin = Toy { app: @app, session: ui.Session.new((80, 5)) }
-  line = twin.line_after("q")
-  if twin.session.has_quit() { return none }
-  _ = twin.press("q")
-  expect twin.session.has_quit()
-  line
-}
-
-table Deed  | keys: Str {
-  plant     | "n"
-  raise     | "t"
-  lower     | "s"
-  draw      | "d d"
-  visit_2   | "2"
-  visit_3   | "3"
-  undo      | "u\x1b"
-  save      | "w"
-  fail_save | "w"
-}
-
-// What something else may do to the file.
-type Meddling = overwrite | lengthen | cut_off | delete | put_back
-
-fn Meddling.apply(self, name: Str, contents: [u8]) {
-  match self {
-    :overwrite => Fs.files[name] = contents.upper_ascii()
-    :lengthen => Fs.files[name] = concat([contents, "\n"])
-    :cut_off => Fs.files[name] = contents.trim_end()
-    :delete => _ = Fs.files.swap_remove(name)
-    :put_back => Fs.files[name] = contents
-  }
-}
-
-// A change that hasn't been undone.
-data Done { was_scene_key: Bool, earlier_fences: Roadside, is_since_save: Bool = true }
-
-test "whatever came before, q asks the first question that applies, or else quits" (
-  steps: List<(Deed, Meddling?)>,
-) {
-  var toy = Toy { session: ui.Session.new((80, 5)) }, done = List<Done>()
-  var name = "a.fences"
-
-  // A file that's opened needn't have the bytes that the toy would write.
-  (has_file, exists) = each((false, false), (true, false), (true, true))
-  if exists { Fs.files[name] = concat([gull_file, "\n"]) }
-  if has_file {
-    (file, opened) = drive_file.open("a.fences", name)
-    if opened is some(kept_drive) { toy.app = App.of(kept_drive) }
-    toy.app.file = file
-  }
-
-  var saved = toy.app.drive(), known: List<u8>? = Fs.files.get(name)
-  scenes = Scene.all.map(scene => scene.roadside())
-
-  // Random deeds alone seldom start with one scene over unsaved fences, or two.
-  opening: List<(Deed, Meddling?)> = [
-    (:plant, none),
-    (:visit_2, none),
-    (:raise, none),
-    (:visit_3, none),
-  ]
-  for (deed, meddling) in opening.first_items(each(0, 2, 4)) + steps.first_items(20) {
-    was = toy.app.drive()
-    Fs.free_bytes = if deed is :fail_save { 0 } else { 1_000_000 }
-    line = toy.line_after(deed.keys)
-    now = toy.app.drive()
-    match deed {
-      :undo => _ = done.pop()
-      :save => {
-        (_, some(ending)) = line.cut_text("Saved to ") else panic("it didn't save")
-        name = ending.trim_suffix(".")
-        (saved, known) = (now, Fs.files.get(name))
-        for edit change in done { change.is_since_save = false }
-      }
-      :fail_save => expect line.starts_with("Can't save")
-      else => if now != was {
-        done.push(Done { was_scene_key: deed is :visit_2 | :visit_3, earlier_fences: was.roadside })
-      }
-    }
-
-    if meddling is some(act) { act.apply(name, known else []) }
-    kept = scenes + [saved.roadside]
-    replaced = done.filter(change => change.was_scene_key and change.is_since_save)
-    wanted: Text? = if now.frames != saved.frames or not kept.has(now.roadside) {
-      "Not saved. Press w to save, or q again to quit."
-    } else if replaced.any(change => not kept.has(change.earlier_fences)) {
-      "A scene replaced unsaved fences. Press u to go back, or q again to quit."
-    } else if known is not none and Fs.files.get(name) != known {
-      "Your file has changed. Press w to save, or q again to quit."
-    } else {
-      none
-    }
-
-    writes = Fs.changes_tried
-    expect toy.question() == wanted and Fs.changes_tried == writes
-  }
 }
