@@ -10,111 +10,9 @@ import ./plain_window
 import ./road { Distance }
 import ./roadside { Roadside }
 import ./tests/keys { down, left, right, up }
-import ./tests/toy { Toy, line_after, screen_after, two_fences }
+import ./tests/toy { Toy, crowd, crowded, line_after, screen_after, two_fences }
 
 with Fs, Disk, FileInfo, FileControl = FakeDisk.new()
-
-test "the car drives by itself until it's parked" {
-  var toy = Toy {}
-  toy.wait(10)
-  expect toy.press(" ").contains("parked at 0.20 m")
-  toy.wait(10)
-  expect toy.press("+").contains("speed 3 at 0.20 m")
-}
-
-test "the car can creep, reverse and go back to the start line" {
-  expect screen_after("...,").contains("parked at 0.02 m")
-  expect screen_after(",").contains("parked at 431.99 m")
-  expect screen_after("..0").contains("parked at 0.00 m")
-  expect screen_after("-".repeat(30)).contains("speed -12")
-}
-
-test "a position gives the same picture by driving, creeping, reversing or going round" {
-  var driven = Toy {}, crept = Toy {}, reversed = Toy {}, lapped = Toy {}
-  at_start = driven.window()
-  driven.wait(10)
-  expect driven.window() != at_start
-
-  _ = crept.press(".".repeat(20))
-  crept.wait(7)
-  expect crept.window() == driven.window()
-
-  reversed.wait(15)
-  _ = reversed.press("---")
-  reversed.wait(10)
-  expect reversed.window() == driven.window()
-
-  lapped.app.car.position = 43_190
-  lapped.wait(15)
-  expect lapped.window() == driven.window()
-}
-
-test "each setting of the selected fence has a pair of keys" {
-  expect screen_after("")
-    .contains("spacing 32 cm   gap 16 cm   lean 0%   height 170 cm   paint white")
-  expect screen_after("{right}>]/tp")
-    .contains("spacing 43 cm   gap 25 cm   lean 5%   height 180 cm   paint yellow")
-  expect screen_after("{left}<[\\s").contains("spacing 21 cm   gap 8 cm   lean -5%   height 160 cm")
-  expect screen_after(">{up}").contains("spacing 46 cm")
-}
-
-test "settings stop at the ends of their ranges" {
-  var toy = Toy { session: ui.Session.new((80, 8)) }
-  expect toy.press(">]/t".repeat(45))
-    .contains("spacing 400 cm   gap 333 cm   lean 100%   height 500 cm")
-  expect toy.press("<[\\s".repeat(50))
-    .contains("spacing 2 cm   gap 0 cm   lean -100%   height 20 cm")
-}
-
-test "fences are picked, planted, moved and pulled up" {
-  expect screen_after("{up}{up}").contains("Fences at 8 [10] m")
-  expect screen_after("{up}{down}{down}").contains("Fences at [8] 10 m")
-  expect screen_after("nn").contains("Fences at 8 9 10 [12] m")
-  expect screen_after("ff").contains("Fences at 10 [12] m")
-  expect screen_after("c").contains("Fences at [6] 10 m")
-  expect screen_after("{up}x").contains("Fences at [8] m")
-  expect screen_after("nnx").contains("Fences at 8 9 [10] m")
-}
-
-// Every fence has a spacing, a lean and a paint of its own, so that none can pass for another.
-const crowd: List<Fence> = [
-  Fence { ..Fence.new(3), lean: -10, paint: :plain(:red) },
-  Fence { ..Fence.new(4), lean: 5, paint: :rainbow },
-  Fence { ..Fence.new(8), lean: 20, paint: :plain(:blue) },
-  Fence { ..Fence.new(9), lean: 35, paint: :plain(:pink) },
-]
-
-fn crowded() -> Toy { Toy { app: App.new(Roadside.of(crowd)) } }
-
-fn crowd_after(keys: Str) -> List<Fence> {
-  var toy = crowded()
-  _ = toy.press(keys)
-  toy.app.roadside.fences
-}
-
-test "the keys that plant, move, adjust and pull up a fence leave the others alone" {
-  [first, second, third, fourth] = crowd else panic("there are four")
-  expect crowd_after("n") == [first, second, Fence.new(5), third, fourth]
-  expect crowd_after("fff") == [second, third, fourth, Fence { ..first, distance: 10 }]
-  expect crowd_after("{up.repeat(3)}ccc") == [first, second, Fence { ..fourth, distance: 5 }, third]
-  expect crowd_after("{up}/") == [first, Fence { ..second, lean: 10 }, third, fourth]
-  expect crowd_after("{up}{up}x") == [first, second, fourth]
-  expect crowd_after("dnfcx\x1b") == crowd
-}
-
-test "with no fences, only planting does anything" {
-  expect screen_after("xxxfp{up}{left}").contains("No fences")
-  expect screen_after("xxxn").contains("Fences at [8] m")
-}
-
-test "a refusal is explained until the next key" {
-  expect screen_after("ccccc").contains("There's no free row any nearer.")
-  expect not screen_after("ccccc ").contains("no free row")
-
-  full = screen_after("n".repeat(13))
-  expect full.contains("Every row has a fence in it already.")
-  expect full.contains("Fences at [3] 4 5 6 8 9 10 12 15 16 18 20 24 30 m")
-}
 
 test "the dashboard describes the ripples of the selected fence and its neighbor" {
   expect screen_after("").contains("8 m and 10 m: bands 30 columns apart run along")
@@ -646,23 +544,6 @@ test "a copy that ends exactly at the start line stays, with no margin after it"
   expect toy.press(" 01dx\r").lines()[8..13].join("\n") == gulls
 }
 
-test "the easel has keys of its own, and the car waits for it" {
-  var toy = Toy {}
-  expect toy.press("d").contains("Frame 1 of 3   pen up   ink white")
-  expect toy.press("\tnpb").contains("Frame 3 of 4   pen down   ink yellow")
-  expect toy.press("nnn").contains("More than 6 frames won't fit")
-  toy.wait(5)
-  expect not toy.press("\x1b").contains("Frame")
-  expect toy.app.car.position == 0 and toy.app.roadside == Toy {}.app.roadside
-}
-
-test "with no colors, changing a dot's ink leaves no hole in the small frames" {
-  var toy = Toy { has_color: false }
-  all_white = toy.press("dp{left}{left}{left}")
-  expect toy.press(" ").lines()[2] == all_white.lines()[2]
-  expect toy.app.pad.frames[0].dots[1][2] == :yellow
-}
-
 test "at the easel, the line doesn't say that n plants a fence" {
   expect line_after("x") == "Ripples take two fences. Press n to plant one."
   expect line_after("xd") == "Ripples take two fences. Go back to the road to plant one."
@@ -688,12 +569,6 @@ test "on either screen, a key that the line names does what it says" {
   }
 }
 
-test "the pen goes left and up, and the pages turn back" {
-  var toy = Toy {}
-  expect toy.press("d,{left}{up}").contains("Frame 3 of 3")
-  expect toy.app.pad.x == 4 and toy.app.pad.y == 0
-}
-
 test "a misfit that's mended by moving fences goes back to the road" {
   screen = screen_after("d\r")
   expect screen.contains("Won't fit") and not screen.contains("Frame")
@@ -710,33 +585,8 @@ test "what's drawn is what's sliced onto the far fence" {
   expect toy.app.roadside.fences[1].paint is :mural(painted) and painted.frames == [first, second]
 }
 
-test "each scene shows the effect that it's named for" {
-  expect screen_after("1").contains("run along") and screen_after("2").contains("run backward")
-  expect screen_after("3").contains("swells") and screen_after("4{up}{up}").contains("slanted")
-  expect screen_after("5").contains("In tune: 3 frames")
-  expect screen_after("6").contains("A picture is hiding")
-  expect screen_after("6{left.repeat(5)}").contains("In tune: 3 frames")
-}
-
 test "a first drawing fits the opening scene, however many frames it has" {
   expect screen_after("1d{each("x", "", "n", "nn", "nnn")}\r").contains("Sliced")
-}
-
-test "undo goes to the screen where the change was made" {
-  expect screen_after("{up}xdu").contains("Fences at 8 [10] m")
-  expect not screen_after("xdu").contains("Frame")
-  expect screen_after("d\txdu").contains("Frame 2 of 3")
-}
-
-test "undo leaves a lifted pen up, and keeps the ink that was chosen" {
-  // The last change is to a fence, or else it's the last dot of a line.
-  keys = each("dbd{right}dbpud", "db{right}bpu")
-  expect screen_after(keys).contains("pen up   ink yellow")
-}
-
-test "undo lifts the pen only when it takes back the start of the line" {
-  expect screen_after("db{right}u").contains("pen down")
-  expect screen_after("db{right}uu").contains("pen up")
 }
 
 test "the help fits 80 by 24, and the key that closes it does nothing else" {

@@ -12,11 +12,21 @@ pub fn two_fences() -> Roadside {
   Roadside.of([Fence.new(8), Fence { ..Fence.new(10), spacing: 46 }])
 }
 
+// Every fence has a spacing, a lean and a paint of its own, so that none can pass for another.
+pub const crowd: List<Fence> = [
+  Fence { ..Fence.new(3), lean: -10, paint: :plain(:red) },
+  Fence { ..Fence.new(4), lean: 5, paint: :rainbow },
+  Fence { ..Fence.new(8), lean: 20, paint: :plain(:blue) },
+  Fence { ..Fence.new(9), lean: 35, paint: :plain(:pink) },
+]
+
 pub data Toy {
   app: App = App.new(two_fences()),
   session: ui.Session = ui.Session.new((80, 24)),
   has_color: Bool = true,
 }
+
+pub fn crowded() -> Toy { Toy { app: App.new(Roadside.of(crowd)) } }
 
 pub fn Toy.render(edit self) -> tui.Frame {
   edit app = @app
