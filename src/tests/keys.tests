@@ -9,6 +9,14 @@ pub const left = "\x1b[D"
 // Parks the car at the start line.
 pub const park = " 0"
 
+// These two go to the easel, and stay there. The second adds to the gull's three frames, or
+// deletes.
+pub const draw_a_dot = "d "
+
+pub fn make_frames(count: Size) -> Text {
+  "d" + if count < 3 { "x".repeat(3 - count) } else { "n".repeat(count - 3) }
+}
+
 // Goes from the road to the easel, does that there, and comes back.
 pub fn at_easel(strokes: Str) -> Text { "d{strokes}d" }
 
