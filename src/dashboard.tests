@@ -3,6 +3,7 @@ import ./flipbook { Drawing }
 import ./mural { Mural }
 import ./road
 import ./roadside { Roadside }
+import ./samples { one_per_row }
 import ./scene { Scene }
 
 test "frames that have just been sliced are in tune, whatever was done before" (
@@ -86,14 +87,10 @@ test "the line warns of just those fences whose gaps or pickets all vanish toget
 test "among any fences, whichever is picked, the line names the nearest that flashes" (
   drawn: List<(Fence, Bool)>,
 ) {
-  var fences = List<Fence>()
-  for (planted, is_in_step) in drawn {
-    // Few random spacings flash, but one that's in step with the columns does.
-    spacing = if is_in_step { 2 * planted.distance } else { planted.spacing }
-    if fences.all(other => other.distance != planted.distance) {
-      fences.push(Fence { ..planted, spacing })
-    }
-  }
+  // Few random spacings flash, but one that's in step with the columns does.
+  fences = one_per_row(drawn.map(((planted, is_in_step)) => {
+    Fence { ..planted, spacing: if is_in_step { 2 * planted.distance } else { planted.spacing } }
+  }))
 
   var app = App.new(Roadside.of(fences))
   for _ in 0..=fences.size {

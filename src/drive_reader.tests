@@ -1,4 +1,4 @@
-import ./samples { gull_art, gull_file }
+import ./samples { gull_art, gull_file, one_per_row }
 import ./scene { Scene }
 
 const gull_drive = Drive {
@@ -19,15 +19,15 @@ fn edited(number: Size, from: Str, to: Str) -> Text {
 
 // Any fences become some that the toy can have: one in each row, and no picture of a single frame.
 fn drive_of(car: Car, fences: [Fence], choice: u8, frames: Flipbook) -> Drive {
-  var one_per_row = Map.of(fences, fence => (fence.distance, fence)).values()
-  for edit fence in one_per_row {
+  var planted = one_per_row(fences)
+  for edit fence in planted {
     if edit fence.paint is :mural(painted) and painted.frames.size == 1 {
       painted.frames.push(frames[0])
     }
   }
 
-  selected = Int(choice) % max(one_per_row.size, 1)
-  Drive { car, roadside: Roadside.of(one_per_row), selected, frames }
+  selected = Int(choice) % max(planted.size, 1)
+  Drive { car, roadside: Roadside.of(planted), selected, frames }
 }
 
 test "any drive reads back exactly as it was" (

@@ -4,6 +4,7 @@ import ./mural { DotHeight, Mural }
 import ./paint { Paint }
 import ./pigment
 import ./plain_window
+import ./samples { one_per_row }
 import ./slicer
 
 test "each half of a cell shows its own line of sight" {
@@ -154,8 +155,7 @@ test "any fences, on a screen of any small size, are as the model paints them" (
   columns: Extent,
   rows: Extent,
 ) {
-  one_per_row = Map.of(fences, fence => (fence.distance, fence)).values()
-  expect_as_modeled(one_per_row, position, columns, rows)
+  expect_as_modeled(one_per_row(fences), position, columns, rows)
 }
 
 test "any picture, at any distance, spacing and lean, meets the start line as the model's does" (

@@ -1,3 +1,5 @@
+import ./samples { one_per_row }
+
 fn planted_at(distances: [Distance]) -> Roadside {
   Roadside.of(distances.map(distance => Fence.new(distance)))
 }
@@ -18,12 +20,9 @@ test "the nearest picket shows, whatever order the fences were planted in" (
   position: road.Position,
   column: i8,
 ) {
-  var roadside = Roadside {}, planted = List<Fence>()
-  for fence in fences {
-    if planted.any(other => other.distance == fence.distance) { continue }
-    _ = roadside.plant(fence)
-    planted.push(fence)
-  }
+  planted = one_per_row(fences)
+  var roadside = Roadside {}
+  for fence in planted { _ = roadside.plant(fence) }
 
   for row in -10..10 {
     sight = Sight { position, column, row }

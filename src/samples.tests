@@ -1,4 +1,10 @@
-// Files and words that several modules' tests use.
+// Fences, files and words that several modules' tests use.
+import ./fence { Fence }
+
+// Thins generated fences to some that can stand together, in no particular order.
+pub fn one_per_row(fences: [Fence]) -> List<Fence> {
+  Map.of(fences, fence => (fence.distance, fence)).values()
+}
 
 pub const gull_art = """
   .ww.....ww. ........... ...........
