@@ -11,16 +11,11 @@ import extra/tui
 const columns = 400
 const rows = 120
 
-// Plays the program's output on `screen`, which is a terminal emulator, until that shows `text`.
-fn wait_for(terminal: net.Conn, edit screen: tui.Pane, text: Str) {
-  while not screen.frame(0).text().contains(text) {
-    output = tasks.limit_waits(10s, () => terminal.next()) catch _ { none }
-    _ = screen.push(output else panic("it didn't show {text}, but {screen.frame(0).text()}"))
-  }
-}
+// The program, its terminal, and a terminal emulator that plays its output.
+type Toy { child: exec.Child, terminal: net.ConnId, screen: tui.Pane }
 
 // Starts it in `folder`, on a file that's there or isn't yet.
-fn start(folder: Path) -> exec.Child {
+fn start(folder: Path) -> Toy {
   program = settings.program("PROGRAM") else panic("PROGRAM isn't set")
   options = exec.Start {
     input: :terminal,
@@ -32,30 +27,41 @@ fn start(folder: Path) -> exec.Child {
   }
 
   :started(child) = exec.start("{program} a.fences", options) else panic("it didn't start")
-  child
+  terminal = Exec.stream(child, :input) else panic("it has no terminal")
+  Toy { child, terminal, screen: tui.Pane.new(columns, rows, 0) }
 }
 
-fn wait_for_end(child: exec.Child, terminal: net.Conn) {
+fn Toy.wait_for(edit self, text: Str) {
+  while not @screen.frame(0).text().contains(text) {
+    output = tasks.limit_waits(10s, () => @terminal.next()) catch _ { none }
+    _ = @screen.push(output else panic("it didn't show {text}, but {@screen.frame(0).text()}"))
+  }
+}
+
+fn Toy.press(edit self, keys: Str, until: Str) {
+  @terminal.add(keys.bytes)
+  @wait_for(until)
+}
+
+// Expects these keys to end it.
+fn Toy.quit(self, keys: Str) {
+  @terminal.add(keys.bytes)
+
   // Read to the end, since it can't end while the terminal's buffer is full.
-  while tasks.limit_waits(10s, () => terminal.next()) is not none {}
-  if not exec.wait_for_end(child) is :exited(0) { panic("it didn't end cleanly") }
+  while tasks.limit_waits(10s, () => @terminal.next()) is not none {}
+  if not exec.wait_for_end(@child) is :exited(0) { panic("it didn't end cleanly") }
 }
 
 fn play(folder: Path) {
-  child = start(folder)
-  terminal = Exec.stream(child, :input) else panic("it has no terminal")
-  var screen = tui.Pane.new(columns, rows, 0)
-  wait_for(terminal, edit screen, "speed 2")
-  terminal.add("+".bytes)
-  wait_for(terminal, edit screen, "speed 3")
-  terminal.add("dnc \r".bytes)
-  wait_for(terminal, edit screen, "Sliced 4 frames onto the fence at 16 m")
-  terminal.add("n".repeat(13).bytes)
-  wait_for(terminal, edit screen, "Every row has a fence")
-  terminal.add("q".bytes)
-  wait_for(terminal, edit screen, "Not saved.")
-  terminal.add("q".bytes)
-  wait_for_end(child, terminal)
+  var toy = start(folder)
+  toy.wait_for("speed 2")
+  toy.press("+", until: "speed 3")
+
+  // This adds a fourth frame, which has one dot, and slices.
+  toy.press("dnc \r", until: "Sliced 4 frames onto the fence at 16 m")
+  toy.press("n".repeat(13), until: "Every row has a fence")
+  toy.press("q", until: "Not saved.")
+  toy.quit("q")
 }
 
 // A picture of six frames in every row, and six more on the easel.
@@ -79,17 +85,13 @@ fn open_and_save(folder: Path) {
   // Blank lines have no limit.
   io.save(file, largest_drive(0).replace("\n", " \r\n".repeat(10_000)))
 
-  child = start(folder)
-  terminal = Exec.stream(child, :input) else panic("it has no terminal")
-  var screen = tui.Pane.new(columns, rows, 0)
-  wait_for(terminal, edit screen, "parked at 0.00 m")
-  terminal.add("w".bytes)
-  wait_for(terminal, edit screen, "Saved to a.fences.")
+  var toy = start(folder)
+  toy.wait_for("parked at 0.00 m")
+  toy.press("w", until: "Saved to a.fences.")
   if io.read_text(file) != largest_drive(0) { panic("it didn't save what it opened") }
 
   io.save(file, "theirs")
-  terminal.add(".wq".bytes)
-  wait_for_end(child, terminal)
+  toy.quit(".wq")
   if io.read_text(file) != "theirs" { panic("it replaced someone else's contents") }
   if io.read_text("{folder}/drive-1.fences") != largest_drive(1) { panic("it lost the drive") }
   if io.list_names(folder).size != 2 { panic("it left another file behind") }
@@ -98,21 +100,15 @@ fn open_and_save(folder: Path) {
 // Nothing writes to the pipe, so a read would wait forever.
 fn quit_past_a_pipe(folder: Path) {
   file: Path = "{folder}/a.fences"
-  child = start(folder)
-  terminal = Exec.stream(child, :input) else panic("it has no terminal")
-  var screen = tui.Pane.new(columns, rows, 0)
-  wait_for(terminal, edit screen, "speed 2")
-  terminal.add(" 0d w".bytes)
-  wait_for(terminal, edit screen, "Saved to a.fences.")
+  var toy = start(folder)
+  toy.wait_for("speed 2")
+  toy.press(" 0d w", until: "Saved to a.fences.")
 
   io.remove(file)
   file_details.make_pipe(file, 0o600)
-  terminal.add("q".bytes)
-  wait_for(terminal, edit screen, "Your file has changed.")
-  terminal.add("w".bytes)
-  wait_for(terminal, edit screen, "Left a.fences alone. Saved to drive-1.fences.")
-  terminal.add("q".bytes)
-  wait_for_end(child, terminal)
+  toy.press("q", until: "Your file has changed.")
+  toy.press("w", until: "Left a.fences alone. Saved to drive-1.fences.")
+  toy.quit("q")
 }
 
 fn main() {
