@@ -4,14 +4,34 @@ import sim
 import server/scenarios { read_file, remove_file, start_command, write_file }
 import ./main
 import ./samples { gull_art, gull_file, not_saved_question }
-import ./tests/keys { up }
+import ./tests/keys { park, up }
 import ./tests/real_toy { RealToy, file_names, start }
+
+const taller: Text = gull_file.replace("204", "214")
+
+// These are more than a save makes, as each test that uses them checks.
+const operations = 30
+
+// All that's written to the terminal, which shows that the screen wasn't taken over.
+fn refusal(name: Str) -> Text {
+  toy = start_command(name, has_terminal: true)
+  expect toy.wait_for_exit(1s) == 1 and not toy.terminal_output().contains("\x1b")
+  toy.terminal_output().trim()
+}
+
+// Presses w, and pauses the toy just before one of its file operations to run `interfere`. Returns
+// the line that it then shows, or none if the save had fewer operations.
+fn save_around(toy: RealToy, operation: Int, interfere: concurrent fn()) -> Text? {
+  (_, paused) = sim.pause_at_file_operation(operation, 1m, () => toy.press("w"), _ => interfere())
+  if operation == operations { expect paused is none }
+  if paused is none { none } else { toy.line_after("") }
+}
 
 test "a file opens on the road, with the pen as usual and nothing to undo" with scenarios {
   scenarios.run(main.main, autostart: false, () => {
     write_file("gull.fences", gull_file)
     (opened, fresh) = (start("gull.fences"), start(""))
-    expect opened.press("") == fresh.press(" 05") and opened.window() == fresh.window()
+    expect opened.press("") == fresh.press("{park}5") and opened.window() == fresh.window()
     expect opened.line_after("u") == "There's nothing to undo."
     expect opened.press("d") == fresh.press("d")
   })
@@ -21,7 +41,7 @@ test "a file that doesn't exist yet starts as no file does, and isn't made" with
   scenarios.run(main.main, autostart: false, () => {
     name = each("new.fences", "nowhere/new.fences")
     toy = start(name)
-    expect toy.press(" 0") == start("").press(" 0")
+    expect toy.press(park) == start("").press(park)
     toy.quit("q")
     expect read_file(name) is none
   })
@@ -41,13 +61,6 @@ test "a picture is taken as written, and judged like any other" with scenarios {
     write_file("gull.fences", gull_file.replace(from, to))
     expect start("gull.fences").line_after("") == line
   })
-}
-
-// All that's written to the terminal, which shows that the screen wasn't taken over.
-fn refusal(name: Str) -> Text {
-  toy = start_command(name, has_terminal: true)
-  expect toy.wait_for_exit(1s) == 1 and not toy.terminal_output().contains("\x1b")
-  toy.terminal_output().trim()
 }
 
 test "a wrong file is refused, with its first wrong line" with scenarios {
@@ -88,7 +101,7 @@ test "a file that can't be read is refused, with no line number" with scenarios 
 test "w saves to FILE, on the road or at the easel, and again gives the same bytes" with scenarios {
   scenarios.run(main.main, autostart: false, () => {
     toy = start("gull.fences")
-    expect toy.line_after(" 05{each("", "d")}w") == "Saved to gull.fences."
+    expect toy.line_after("{park}5{each("", "d")}w") == "Saved to gull.fences."
     toy.quit("q")
     expect read_file("gull.fences") == gull_file
     expect start("gull.fences").line_after("w") == "Saved to gull.fences."
@@ -99,7 +112,7 @@ test "w saves to FILE, on the road or at the easel, and again gives the same byt
 test "a picture keeps its own frames, apart from the easel's" with scenarios {
   scenarios.run(main.main, autostart: false, () => {
     before = start("a.fences")
-    _ = before.press(" 05dxd...w")
+    _ = before.press("{park}5dxd...w")
     seen = before.window()
     before.quit("q")
 
@@ -114,7 +127,7 @@ test "a picture keeps its own frames, apart from the easel's" with scenarios {
 
 test "a smaller picture is saved on fences that have kept their heights" with scenarios {
   scenarios.run(main.main, autostart: false, () => {
-    start("").quit(" 05dx\rwq")
+    start("").quit("{park}5dx\rwq")
     text = read_file("drive-1.fences") else panic("it wasn't saved")
     expect text.lines()[2] == "fence 6 spacing 12 gap 30/60 lean 0 height 204 paint black picked"
     expect text.lines()[3] == "fence 12 spacing 12 gap 0/60 lean 0 height 288 paint picture 24"
@@ -123,7 +136,7 @@ test "a smaller picture is saved on fences that have kept their heights" with sc
 
 test "slicing keeps the paint and height of slats that came from a file" with scenarios {
   scenarios.run(main.main, autostart: false, () => {
-    start("").quit(" 05ptwq")
+    start("").quit("{park}5ptwq")
     screen = start("drive-1.fences").press("d \r")
     expect screen.contains("Sliced 3 frames") and screen.contains("height 214 cm   paint rainbow")
   })
@@ -131,7 +144,7 @@ test "slicing keeps the paint and height of slats that came from a file" with sc
 
 test "the gap is kept as its share of the spacing" with scenarios {
   scenarios.run(main.main, autostart: false, () => {
-    start("b.fences").quit(" 0[wq")
+    start("b.fences").quit("{park}[wq")
     expect read_file("b.fences") is some(text)
       and text.lines()[2] == "fence 8 spacing 32 gap 25/60 lean 0 height 170 paint white picked"
 
@@ -154,7 +167,7 @@ test "with no FILE, w takes the first unused name and keeps it" with scenarios {
     write_file("drive-1.fences", "one")
     write_file("drive-3.fences", "three")
     toy = start("")
-    expect toy.line_after(" 0w") == "Saved to drive-2.fences."
+    expect toy.line_after("{park}w") == "Saved to drive-2.fences."
     expect toy.line_after("xxw") == "Saved to drive-2.fences."
     expect read_file("drive-2.fences") == "fences 1\ncar at 0 speed 2 parked\neasel\n{gull_art}"
     expect start("drive-2.fences").press("").contains("No fences")
@@ -168,14 +181,14 @@ test "a file that was touched up by hand is saved in the usual form" with scenar
     moved = [lines[..2], lines[3..12], lines[2..3], lines[12..]].map(part => part.join("\r\n"))
     write_file("gull.fences", moved.join("\r\n") + "\r\n")
     toy = start("gull.fences")
-    expect toy.press("") == start("").press(" 05")
+    expect toy.press("") == start("").press("{park}5")
     expect toy.line_after("w") == "Saved to gull.fences." and read_file("gull.fences") == gull_file
   })
 }
 
 test "a file that something else has made or rewritten is left alone" with scenarios {
   scenarios.run(main.main, autostart: false, () => {
-    (exists, keys) = each((true, ""), (true, "w"), (false, " 05"), (false, " 05w"))
+    (exists, keys) = each((true, ""), (true, "w"), (false, "{park}5"), (false, "{park}5w"))
     if exists { write_file("gull.fences", gull_file) }
     toy = start("gull.fences")
     _ = toy.press(keys)
@@ -204,7 +217,7 @@ test "a file that was deleted, or rewritten as it was, is still saved to" with s
 
 test "a FILE that can't be written is left alone" with scenarios {
   scenarios.run(main.main, autostart: false, () => {
-    expect start("nowhere/c.fences").line_after(" 0w")
+    expect start("nowhere/c.fences").line_after("{park}w")
       == "Left nowhere/c.fences alone. Saved to drive-1.fences."
 
     write_file("gull.fences", gull_file)
@@ -231,30 +244,17 @@ test "if nothing can be saved, it says why and carries on with the same FILE" wi
 test "undo goes back past a save, without touching the file" with scenarios {
   scenarios.run(main.main, autostart: false, () => {
     toy = start("gull.fences")
-    expect toy.press(" 05wu").contains("Fences at [8] 16 m")
+    expect toy.press("{park}5wu").contains("Fences at [8] 16 m")
       and read_file("gull.fences") == gull_file
   })
 }
-
-// These are more than a save makes, as each test that uses them checks.
-const operations = 30
-
-// Presses w, and pauses the toy just before one of its file operations to run `interfere`. Returns
-// the line that it then shows, or none if the save had fewer operations.
-fn save_around(toy: RealToy, operation: Int, interfere: concurrent fn()) -> Text? {
-  (_, paused) = sim.pause_at_file_operation(operation, 1m, () => toy.press("w"), _ => interfere())
-  if operation == operations { expect paused is none }
-  if paused is none { none } else { toy.line_after("") }
-}
-
-const taller: Text = gull_file.replace("204", "214")
 
 test "a kill or a power cut during a save leaves the old file or the new" with scenarios {
   scenarios.run(main.main, autostart: false, () => {
     before: Text? = each(none, gull_file)
     if before is some(text) { write_file("gull.fences", text) }
     toy = start("gull.fences")
-    _ = toy.press(if before is none { " 05t" } else { "t" })
+    _ = toy.press(if before is none { "{park}5t" } else { "t" })
     cuts_power = each(false, true)
     _ = save_around(toy, each(1..=operations), () => {
       if cuts_power { scenarios.power_loss() } else { toy.process.signal(:kill) }
@@ -292,7 +292,7 @@ test "a file that another program makes during a save is never replaced" with sc
   scenarios.run(main.main, autostart: false, () => {
     (arguments, name) = each(("gull.fences", "gull.fences"), ("", "drive-1.fences"))
     toy = start(arguments)
-    _ = toy.press(" 05")
+    _ = toy.press("{park}5")
     line = save_around(toy, each(1..=operations), () => write_file(name, "theirs")) else return
     expect read_file(name) == "theirs" and line.contains("Saved to ")
   })

@@ -1,6 +1,6 @@
 // Drawing at the easel, and undoing it.
 import ./keys { at_easel, left, right, up }
-import ./toy { Toy, screen_after }
+import ./toy { Toy, fresh_start, screen_after }
 
 test "the easel has keys of its own, and the car waits for it" {
   var toy = Toy {}
@@ -46,4 +46,10 @@ test "undo leaves a lifted pen up, and keeps the ink that was chosen" {
 test "undo lifts the pen only when it takes back the start of the line" {
   expect screen_after("db{right}u").contains("pen down")
   expect screen_after("db{right}uu").contains("pen up")
+}
+
+test "the keys that creep on the road turn the pages at the easel, round and round" {
+  var toy = fresh_start()
+  expect toy.press("=d.").contains("Frame 2 of 3")
+  expect toy.press(",,").contains("Frame 3 of 3")
 }

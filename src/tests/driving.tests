@@ -1,5 +1,5 @@
 // Driving the car, and what the window shows on the way.
-import ./toy { Toy, screen_after }
+import ./toy { Toy, fresh_start, screen_after }
 
 test "the car drives by itself until it's parked" {
   var toy = Toy {}
@@ -34,4 +34,9 @@ test "a position gives the same picture by driving, creeping, reversing or going
   lapped.app.car.position = 43_190
   lapped.wait(15)
   expect lapped.window() == driven.window()
+}
+
+test "= is the same as +" {
+  var toy = fresh_start()
+  expect toy.press("=").contains("speed 3")
 }

@@ -9,7 +9,7 @@ import ../picture
 import ../samples { stutter_at_8_and_10 }
 import ./keys { move, park, up }
 import ./setups { fences_at_3_8_and_10 }
-import ./toy { Toy, screen_after }
+import ./toy { Toy, fresh_start, screen_after }
 
 with Fs, Disk, FileInfo, FileControl = FakeDisk.new()
 
@@ -100,4 +100,23 @@ test "the help fits 80 by 24, and the key that closes it does nothing else" {
   expect road_help.contains("w      save") and easel_help.contains("w      save")
   expect road_help.contains(help.road_hints) and easel_help.contains(help.easel_hints)
   expect screen_after("?x") == screen_after("")
+}
+
+test "on a short terminal the hints give way, then the settings, and then the list of fences" {
+  var toy = fresh_start()
+  [fences, settings, first, second, hints] =
+    toy.press("2\r").lines().last_items(5).map(row => "{row}") else panic("there are five")
+  expect fences.starts_with("Fences at [8] 10 m") and settings.starts_with("spacing 36 cm")
+  expect "{first} {second}" == "{stutter_at_8_and_10} Fences at 5 m and 10 m would work."
+  expect hints == help.road_hints
+
+  wanted: List<Text> = each(
+    [fences, settings, first, second, hints],
+    [fences, settings, first, second],
+    [fences, first, second],
+    [first, second],
+  )
+
+  toy.session.resize((80, wanted.size))
+  expect toy.press("").lines().join("\n") == wanted.join("\n")
 }

@@ -2,7 +2,7 @@
 import ../samples { gull_cut_short, gull_in_tune, gull_uncovered, stutter_at_8_and_10 }
 import ./keys { at_easel, down, left, make_frames, move, park, respace, right, up }
 import ./setups { fences_at_3_and_6, gull_at_18_m, gull_at_24_m, two_frames_sliced }
-import ./toy { Toy, line_after, screen_after }
+import ./toy { Toy, fresh_start, line_after, screen_after }
 import ../flipbook
 
 const one_frame = "One frame can't move. Draw at least two."
@@ -163,4 +163,11 @@ test "a copy that ends exactly at the start line stays, with no margin after it"
     """
 
   expect toy.press("{park}{two_frames_sliced}").lines()[8..13].join("\n") == gulls
+}
+
+test "repainting a picture's fence covers the picture, until u" {
+  var toy = fresh_start()
+  expect toy.press("5{up}p").contains("paint white")
+  expect toy.line_after("") == "6 m and 12 m: no ripples, since one has no gaps."
+  expect toy.line_after("u") == gull_in_tune
 }

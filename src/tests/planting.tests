@@ -1,8 +1,8 @@
 // Picking, planting, moving, adjusting and pulling up fences, and the ready-made scenes.
 import extra/term_ui as ui
 import ../fence { Fence }
-import ./keys { down, left, right, up }
-import ./toy { Toy, crowd, crowded, screen_after }
+import ./keys { down, left, move, right, up }
+import ./toy { Toy, crowd, crowded, fresh_start, screen_after }
 
 fn crowd_after(keys: Str) -> List<Fence> {
   var toy = crowded()
@@ -67,4 +67,11 @@ test "each scene shows the effect that it's named for" {
   expect screen_after("5").contains("In tune: 3 frames")
   expect screen_after("6").contains("A picture is hiding")
   expect screen_after("6{left.repeat(5)}").contains("In tune: 3 frames")
+}
+
+test "a move that's refused leaves nothing to undo" {
+  var toy = fresh_start()
+  expect toy.press("{up}{move(16, 30)}").contains("Fences at 8 [30] m")
+  expect toy.line_after("f") == "There's no free row any farther."
+  expect toy.press("u").contains("Fences at 8 [24] m")
 }

@@ -8,7 +8,7 @@ import ../main
 import ../roadside { Roadside }
 import ../samples { file_question, gull_file, not_saved_question, scene_question }
 import ../scene { Scene }
-import ./keys { up }
+import ./keys { park, up }
 import ./real_toy { file_names, start }
 import ./toy { Toy }
 
@@ -16,7 +16,7 @@ test "q quits at once after driving, picking, a scene, a save or changes that ca
     with scenarios {
   scenarios.run(main.main, autostart: false, () => {
     keys = each("5{up}.", "nu", "nwu", "nw", "nw+{up}6", "ts", "d p\t{up}w", "d  ", "dp\t", "nqw")
-    start("").quit(" 0{keys}q")
+    start("").quit("{park}{keys}q")
   })
 }
 
@@ -24,7 +24,7 @@ test "q asks if the frames or fences aren't those of the last save" with scenari
   scenarios.run(main.main, autostart: false, () => {
     toy = start("")
     keys = each("n", "xx", "5t", "\r", "d ", "d d5", "d wu", "nwt", "twtwu")
-    expect toy.line_after(" 0{keys}q") == not_saved_question
+    expect toy.line_after("{park}{keys}q") == not_saved_question
     toy.quit("q")
   })
 }
@@ -40,28 +40,28 @@ test "an opened file is the start that q compares with" with scenarios {
 test "q asks after a scene has replaced unsaved fences, and u brings them back" with scenarios {
   scenarios.run(main.main, autostart: false, () => {
     toy = start("")
-    expect toy.line_after(" 0nnt2q") == scene_question
+    expect toy.line_after("{park}nnt2q") == scene_question
     expect toy.press("u").contains("Fences at 8 9 [10] 16 m")
     expect toy.line_after("q") == not_saved_question
 
     two_scenes = start("")
-    expect two_scenes.line_after(" 0n23uq") == scene_question
+    expect two_scenes.line_after("{park}n23uq") == scene_question
     two_scenes.quit("q")
 
-    expect start("").line_after(" 0n2d q") == not_saved_question
+    expect start("").line_after("{park}n2d q") == not_saved_question
   })
 }
 
 test "q doesn't ask about a scene that lost nothing, or was saved or undone" with scenarios {
   scenarios.run(main.main, autostart: false, () => {
-    start("").quit(" 0{each("23", "nw2", "n2w", "n2uu", "n23wu", "d d2d ")}q")
+    start("").quit("{park}{each("23", "nw2", "n2w", "n2uu", "n23wu", "d d2d ")}q")
   })
 }
 
 test "q asks if the saved file has been overwritten, and w then saves to another" with scenarios {
   scenarios.run(main.main, autostart: false, () => {
     toy = start("a.fences")
-    _ = toy.press(" 0d w")
+    _ = toy.press("{park}d w")
     write_file("a.fences", "theirs")
     expect toy.line_after("q") == file_question
     expect toy.line_after("w") == "Left a.fences alone. Saved to drive-1.fences."
@@ -73,7 +73,7 @@ test "q asks if the saved file has been deleted, but not if it's rewritten as it
     with scenarios {
   scenarios.run(main.main, autostart: false, () => {
     toy = start("a.fences")
-    _ = toy.press(" 0d w")
+    _ = toy.press("{park}d w")
     saved = read_file("a.fences") else panic("it wasn't saved")
     remove_file("a.fences")
     expect toy.line_after("q") == file_question and file_names().is_empty()
@@ -98,10 +98,23 @@ test "q asks if the opened file can't be read any more, or is now a folder" with
   })
 }
 
+test "as undo takes away each reason to ask, q asks the next question" with scenarios {
+  scenarios.run(main.main, autostart: false, () => {
+    toy = start("a.fences")
+    _ = toy.press("{park}nwt2")
+    remove_file("a.fences")
+    expect toy.line_after("q") == scene_question
+    expect toy.line_after("uq") == not_saved_question
+    expect toy.line_after("uq") == file_question
+    expect toy.line_after("w") == "Saved to a.fences."
+    toy.quit("q")
+  })
+}
+
 test "any other key drops the question and does its usual job" with scenarios {
   scenarios.run(main.main, autostart: false, () => {
     toy = start("")
-    expect toy.line_after(" 0nq") == not_saved_question
+    expect toy.line_after("{park}nq") == not_saved_question
     crept = toy.press(".")
     expect crept.contains("parked at 0.01 m") and not crept.contains(not_saved_question)
     expect toy.line_after("q") == not_saved_question
@@ -126,6 +139,8 @@ test "the question stays while the car drives, and Ctrl-C never asks" with scena
     expect toy.process.wait_for_exit(1s) == 130 and file_names().is_empty()
   })
 }
+
+// The rest is the model.
 
 // The question that q would ask now, or none if it would quit. This toy is left as it is.
 fn Toy.question(self) -> Text? {

@@ -1,7 +1,7 @@
 // What the line says of two plain fences, and its warning that a fence may flash.
 import system { FakeDisk }
-import ./keys { left, park, respace, right, up }
-import ./toy { Toy, line_after, screen_after }
+import ./keys { down, left, park, respace, right, up }
+import ./toy { Toy, fresh_start, line_after, screen_after }
 
 with Fs, Disk, FileInfo, FileControl = FakeDisk.new()
 
@@ -86,4 +86,21 @@ test "a picture's line warns of flashing too, but messages and questions don't" 
       + "The fence at 6 m may flash."
   expect line_after("{park}[[[[").ends_with(flash_at_8)
   expect not screen_after("{park}[[[[{each("\r", "w", "q")}").contains("flash")
+}
+
+test "the line warns of the nearest fence that may flash, and of the next once that's gone" {
+  var toy = fresh_start()
+  expect toy.press("{"[".repeat(4)}{up}{"[".repeat(5)}").contains("spacing 72 cm   gap 6 cm")
+  expect toy.line_after("").ends_with(flash_at_8)
+  expect toy.line_after("{down}x")
+    == "Ripples take two fences. Press n to plant one. The fence at 16 m may flash."
+}
+
+test "a gap of 1 cm may flash, but one that rounds down to nothing is no gap" {
+  var toy = fresh_start()
+  expect toy.press(respace(32, 2)).contains("spacing 2 cm   gap 1 cm")
+  expect toy.line_after("")
+    == "8 m and 16 m: pickets this close are finer than the screen, and only shimmer. {flash_at_8}"
+  expect toy.press("[").contains("spacing 2 cm   gap 0 cm")
+  expect toy.line_after("") == "8 m and 16 m: no ripples, since one has no gaps."
 }

@@ -6,7 +6,7 @@ import ../paint { Paint }
 import ../samples { gull_cut_short, gull_in_tune, gull_uncovered }
 import ./keys { down, draw_a_dot, left, make_frames, move, park, respace, right, up }
 import ./setups { slats_behind_a_fence, two_frames_sliced }
-import ./toy { Toy, crowd, crowded, screen_after }
+import ./toy { Toy, crowd, crowded, fresh_start, screen_after }
 
 // The slats and the picture's fence after these keys are typed.
 fn Toy.pair_after(edit self, keys: Str) -> (Fence, Fence) {
@@ -152,4 +152,13 @@ test "picked slats stay with a picture that only needs a taller fence, and with 
   var toy = Toy {}
   expect toy.line_after("{park}{slats_behind_a_fence}{keys}").starts_with(line)
   expect toy.line_after("\r").starts_with("Sliced 3 frames onto the fence at {far} m")
+}
+
+test "slats with a fence between them and their picture aren't a pair, so Enter paints over them" {
+  var toy = fresh_start()
+  expect toy.press("{slats_behind_a_fence}n{down}").contains("Fences at 3 [6] 8 12 m")
+  expect toy.line_after("").starts_with("3 m and 6 m: too unlike")
+  expect toy.line_after("\r")
+    == "Sliced 3 frames onto the fence at 6 m, with slats every 9 cm at 3 m."
+  expect toy.press("u").contains("spacing 18 cm   gap 6 cm   lean 0%   height 204 cm   paint black")
 }

@@ -4,7 +4,9 @@ import extra/tui
 import ../app { App }
 import ../fence { Fence }
 import ../roadside { Roadside }
+import ../scene { Scene }
 import ../view
+import ./keys { park }
 import ./screens
 
 // These make ripples, but frames won't fit them.
@@ -27,6 +29,13 @@ pub data Toy {
 }
 
 pub fn crowded() -> Toy { Toy { app: App.new(Roadside.of(crowd)) } }
+
+// As main starts it with no FILE, and then parked at the start line.
+pub fn fresh_start() -> Toy {
+  var toy = Toy { app: App.new(Scene.ripples.roadside()) }
+  _ = toy.press(park)
+  toy
+}
 
 pub fn Toy.render(edit self) -> tui.Frame {
   edit app = @app
