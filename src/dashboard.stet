@@ -13,7 +13,7 @@ const warning = Style { color: :yellow, bold: true }
 const least_line_rows = 2
 const other_rows = 3
 
-// The room that it takes from the window is fixed, so that the picture doesn't jump when a message
+// The room that it takes from the window is fixed, so that the view doesn't jump when a message
 // comes or goes. If it needs more, it covers the bottom of the window.
 pub fn show(app: App, screen_columns: Size, screen_rows: Size) {
   ui.column(height: :fixed(least_line_rows + other_rows), () => {})

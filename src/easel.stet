@@ -1,7 +1,7 @@
 // Draws the sketchpad: the open frame large, with all of the frames small beside it.
 import extra/tui { Frame, Style }
 import ./flipbook { Drawing }
-import ./picture
+import ./window
 import ./pigment { Pigment }
 import ./sketchpad { Column, Row, Sketchpad }
 
@@ -75,5 +75,5 @@ fn draw_thumbnail(edit frame: Frame, drawing: Drawing, left: Int, top: Int, has_
 fn on_paper(ink: Pigment) -> Style { painted(ink, :black) }
 
 fn painted(ink: Pigment, background: Pigment) -> Style {
-  Style { color: picture.on_terminal(ink.color), background: picture.on_terminal(background.color) }
+  Style { color: window.on_terminal(ink.color), background: window.on_terminal(background.color) }
 }

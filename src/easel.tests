@@ -32,7 +32,7 @@ fn shows(cell: (Char, Style), half: Int, pigment: Pigment, has_color: Bool) -> B
   (glyph, style) = cell
   is_filled = halves(glyph)[half]
   if not has_color { return is_filled == (pigment != :black) }
-  picture.on_terminal(pigment.color) == if is_filled { style.color } else { style.background }
+  window.on_terminal(pigment.color) == if is_filled { style.color } else { style.background }
 }
 
 test "the easel shows every dot of a drawing, both large and small" (drawing: Drawing) {

@@ -5,7 +5,7 @@ import ./car { Car }
 import ./dashboard
 import ./easel
 import ./help
-import ./picture
+import ./window
 import ./scene { Scene }
 
 pub const tick = 40ms
@@ -31,7 +31,7 @@ pub fn show(edit app: App, has_color: Bool = true) {
       ui.canvas((edit frame) => easel.draw(edit frame, app.pad, has_color))
       sketch(edit app)
     } else {
-      ui.canvas((edit frame) => picture.draw(edit frame, app.roadside, app.car.position, has_color))
+      ui.canvas((edit frame) => window.draw(edit frame, app.roadside, app.car.position, has_color))
       drive(edit app.car)
       tend_fences(edit app)
     }

@@ -16,7 +16,7 @@ test "the car can creep, reverse and go back to the start line" {
   expect screen_after("-".repeat(30)).contains("speed -12")
 }
 
-test "a position gives the same picture by driving, creeping, reversing or going round" {
+test "a position gives the same view by driving, creeping, reversing or going round" {
   var driven = Toy {}, crept = Toy {}, reversed = Toy {}, lapped = Toy {}
   at_start = driven.window()
   driven.wait(10)

@@ -5,7 +5,7 @@ import extra/tui
 import ../drive_file
 import ../easel
 import ../help
-import ../picture
+import ../window
 import ../samples { stutter_at_8_and_10 }
 import ./keys { move, park, up }
 import ./setups { fences_at_3_8_and_10 }
@@ -37,7 +37,7 @@ test "a narrow terminal shows all of a refusal, over the bottom of the window" {
   expect toy.render().runs()[..21 - rows_needed] == earlier[..21 - rows_needed]
 }
 
-test "whatever the toy says is whole if the terminal has room, and never shifts the picture" (
+test "whatever the toy says is whole if the terminal has room, and never shifts the window" (
   choices: [u8; 4],
   columns: Width,
   rows: Extent,
@@ -56,15 +56,15 @@ test "whatever the toy says is whole if the terminal has room, and never shifts 
       }
 
       // The window is laid out for two rows of words, with two rows above them and one below.
-      var window = tui.Frame.new((columns, max(height - 5, 0)))
+      var alone = tui.Frame.new((columns, max(height - 5, 0)))
       if toy.app.is_drawing {
-        easel.draw(edit window, toy.app.pad, true)
+        easel.draw(edit alone, toy.app.pad, true)
       } else {
-        picture.draw(edit window, toy.app.roadside, toy.app.car.position, true)
+        window.draw(edit alone, toy.app.roadside, toy.app.car.position, true)
       }
 
       uncovered = max(height - 3 - max(rows_needed, 2), 0)
-      expect screen.runs()[..uncovered] == window.runs()[..uncovered]
+      expect screen.runs()[..uncovered] == alone.runs()[..uncovered]
     }
 
     // The help would hide the words.
