@@ -183,9 +183,9 @@ spec fn has_sliced(before: App, after: App) -> Bool {
       and now.size == was.size
       and now == was[..near] + [now[near], now[far]] + was[far + 1..]
       and slicer.is_rebuilt(was[near], was[far], now[near], now[far], fit)
-      and now[far].paint is :mural(painted)
-      and painted.frames == before.pad.frames
-      and slicer.tuning(now[near], now[far], painted) is :in_tune
+      and now[far].paint is :picture(picture)
+      and picture.frames == before.pad.frames
+      and slicer.tuning(now[near], now[far], picture) is :in_tune
   } else {
     is_refused
   }
@@ -195,8 +195,8 @@ spec fn has_sliced(before: App, after: App) -> Bool {
 pub spec fn far_index(app: App) -> Int {
   (fences, picked) = (app.roadside.fences, app.selected)
   is_slats = fences.get(picked + 1) is some(behind)
-    and behind.paint is :mural(painted)
-    and slicer.tuning(fences[picked], behind, painted) is :in_tune | :cut_short | :uncovered
+    and behind.paint is :picture(picture)
+    and slicer.tuning(fences[picked], behind, picture) is :in_tune | :cut_short | :uncovered
 
   if picked == 0 or is_slats { picked + 1 } else { picked }
 }
@@ -381,17 +381,17 @@ fn App.slice(edit self) -> Bool {
     return false
   }
 
-  (slats, picture) = (@roadside.fences[index], @roadside.fences[index + 1])
-  (near, far) = (slats.distance, picture.distance)
+  (near_fence, far_fence) = (@roadside.fences[index], @roadside.fences[index + 1])
+  (near, far) = (near_fence.distance, far_fence.distance)
   frames = @pad.frames
-  fit = slicer.refit(slats, picture, frames) catch reason {
+  fit = slicer.refit(near_fence, far_fence, frames) catch reason {
     @refuse(slicer.explain(reason, near, far, frames.size, @roadside))
     return false
   }
 
-  @roadside.rebuild(index, fit.slats)
-  @roadside.rebuild(index + 1, fit.picture)
-  var news = "Sliced {frames.size} frames onto the fence at {far} m, with slats every {fit.slats.spacing} cm at {near} m."
+  @roadside.rebuild(index, fit.near)
+  @roadside.rebuild(index + 1, fit.far)
+  var news = "Sliced {frames.size} frames onto the fence at {far} m, with slats every {fit.near.spacing} cm at {near} m."
   if index > 0 {
     news.add(" Fences in front of the slats may hide some of the picture.")
   }

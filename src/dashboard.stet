@@ -82,8 +82,8 @@ fn describe_fence(fence: Fence) -> Text {
 // How the selected pair is tuned, if it's a picture and its slats.
 spec fn tuning_of(app: App) -> slicer.Tuning? {
   (fences, far) = (app.roadside.fences, far_index(app))
-  if far < fences.size and fences[far].paint is :mural(painted) {
-    slicer.tuning(fences[far - 1], fences[far], painted)
+  if far < fences.size and fences[far].paint is :picture(picture) {
+    slicer.tuning(fences[far - 1], fences[far], picture)
   } else {
     none
   }
@@ -134,8 +134,8 @@ fn describe_pair(app: App) -> Text {
 
   near = app.roadside.fences[index]
   far = app.roadside.fences[index + 1]
-  if far.paint is :mural(mural) {
-    return slicer.describe(near, far, mural, app.pad.frames, app.roadside)
+  if far.paint is :picture(picture) {
+    return slicer.describe(near, far, picture, app.pad.frames, app.roadside)
   }
 
   ripple.describe(near, far)

@@ -1,6 +1,6 @@
 import ./app { Change }
 import ./flipbook { Drawing }
-import ./mural { Mural }
+import ./picture { Picture }
 import ./road
 import ./roadside { Roadside }
 import ./samples { one_per_row }
@@ -18,14 +18,14 @@ test "frames that have just been sliced are in tune, whatever was done before" (
 }
 
 test "of a picture that's out of tune, the line offers Enter or gives the refusal that Enter would" {
-  (painted_count, easel_count) = (each(2..=6), each(1..=6))
+  (picture_count, easel_count) = (each(2..=6), each(1..=6))
   has_fence_behind = each(false, true)
-  painted = Mural { frames: List.filled(painted_count, Drawing {}), dot_height: 36 }
+  picture = Picture { frames: List.filled(picture_count, Drawing {}), dot_height: 36 }
   for index, far in road.distances {
     for near in road.distances[..index] {
       var fences: List<Fence> = [
         Fence.new(near),
-        Fence { ..Fence.new(far), paint: :mural(painted) },
+        Fence { ..Fence.new(far), paint: :picture(picture) },
       ]
       if has_fence_behind and road.distances.get(index + 1) is some(next) {
         fences.push(Fence.new(next))

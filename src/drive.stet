@@ -22,6 +22,6 @@ fn fence_text(fence: Fence, is_picked: Bool) -> Text {
     + "height {fence.height} paint {fence.paint.title()}"
 
   ending = if is_picked { " picked\n" } else { "\n" }
-  :mural(mural) = fence.paint else return line + ending
-  "{line} {mural.dot_height}{ending}{flipbook.to_art(mural.frames)}"
+  :picture(picture) = fence.paint else return line + ending
+  "{line} {picture.dot_height}{ending}{flipbook.to_art(picture.frames)}"
 }

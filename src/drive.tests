@@ -1,5 +1,5 @@
 import ./flipbook { Drawing }
-import ./mural { Mural }
+import ./picture { Picture }
 import ./pigment { Pigment }
 import ./samples { gull_art, gull_file }
 import ./scene { Scene }
@@ -17,7 +17,7 @@ test "a drive is written as the car, its fences and the easel" {
 test "every setting and every ink is written" {
   var inks = Drawing {}
   for x, pigment in Pigment.all { inks.dots[0][x] = pigment }
-  painted = Mural { frames: flipbook.gull, dot_height: 60 }
+  picture = Picture { frames: flipbook.gull, dot_height: 60 }
   roadside = Roadside.of([
     Fence {
       distance: 30,
@@ -25,7 +25,7 @@ test "every setting and every ink is written" {
       height: 500,
       openness: 50,
       lean: 100,
-      paint: :mural(painted),
+      paint: :picture(picture),
     },
     Fence { distance: 3, spacing: 2, height: 20, openness: 1, lean: -100, paint: :rainbow },
   ])

@@ -3,7 +3,7 @@ import ./car { Car }
 import ./drive { Drive }
 import ./fence { Fence }
 import ./flipbook { Drawing, Flipbook }
-import ./mural { Mural }
+import ./picture { Picture }
 import ./paint { Paint }
 import ./pigment { Pigment }
 import ./road { Distance }
@@ -76,7 +76,7 @@ fn Reader.fence(edit self, others: Roadside, may_be_picked: Bool) -> (Fence, Boo
 
   paint: Paint = match coat {
     :paint(paint) => paint
-    :picture(dot_height) => :mural(Mural { frames: @frames(2), dot_height })
+    :picture(dot_height) => :picture(Picture { frames: @frames(2), dot_height })
   }
 
   (Fence { distance, spacing, height, openness, lean, paint }, is_picked)
@@ -101,13 +101,13 @@ fn Reader.gap(edit self) -> fence.Openness {
 }
 
 // What a fence's own line says of its paint. A picture's frames are on the lines below.
-type Coat = paint(Paint) | picture(mural.DotHeight)
+type Coat = paint(Paint) | picture(picture.DotHeight)
 
 fn Reader.coat(edit self) -> Coat {
   @require_word("paint")
   if @accept("rainbow") { return :paint(:rainbow) }
   if @accept("picture") {
-    return :picture(@number("the dots' height", mural.min_dot_height, mural.max_dot_height))
+    return :picture(@number("the dots' height", picture.min_dot_height, picture.max_dot_height))
   }
 
   if @word().utf8() is some(name) and Pigment.from_name(name) is some(pigment) {

@@ -21,8 +21,8 @@ fn edited(number: Size, from: Str, to: Str) -> Text {
 fn drive_of(car: Car, fences: [Fence], choice: u8, frames: Flipbook) -> Drive {
   var planted = one_per_row(fences)
   for edit fence in planted {
-    if edit fence.paint is :mural(painted) and painted.frames.size == 1 {
-      painted.frames.push(frames[0])
+    if edit fence.paint is :picture(picture) and picture.frames.size == 1 {
+      picture.frames.push(frames[0])
     }
   }
 
@@ -50,7 +50,7 @@ test "every value of every setting reads back" {
       lean: n % 201 - 100,
       paint: match n % 10 {
         8 => :rainbow
-        9 => :mural(Mural {
+        9 => :picture(Picture {
           frames: List.filled(2 + n / 10 % 5, flipbook.heart[2]),
           dot_height: 12 + n % 49,
         })

@@ -1,8 +1,8 @@
 // How a fence is painted.
-import ./mural { Mural }
+import ./picture { Picture }
 import ./pigment { Pigment }
 
-pub type Paint = plain(pigment.Pigment) | rainbow | mural(Mural)
+pub type Paint = plain(pigment.Pigment) | rainbow | picture(Picture)
 
 const rainbow: List<pigment.Pigment> = [:red, :orange, :yellow, :green, :blue, :pink]
 
@@ -14,7 +14,7 @@ pub fn Paint.pigment_at(self, spot: Spot, picket_count: Size) -> pigment.Pigment
   match self {
     :plain(pigment) => pigment
     :rainbow => rainbow[spot.picket % rainbow.size]
-    :mural(mural) => mural.pigment_at(spot.picket, spot.height, picket_count)
+    :picture(picture) => picture.pigment_at(spot.picket, spot.height, picket_count)
   }
 }
 
@@ -22,7 +22,7 @@ pub fn Paint.title(self) -> Text {
   match self {
     :plain(pigment) => pigment.name
     :rainbow => "rainbow"
-    :mural(_) => "picture"
+    :picture(_) => "picture"
   }
 }
 

@@ -7,7 +7,7 @@ import colors { Color }
 import extra/tui
 import ./country
 import ./fence { Fence }
-import ./mural { Mural }
+import ./picture { Picture }
 import ./pigment { Pigment }
 import ./road { Position, Sight }
 
@@ -70,24 +70,24 @@ fn pigment_on(fence: Fence, picket: Int, height: Int) -> Pigment {
   match fence.paint {
     :plain(pigment) => pigment
     :rainbow => rainbow[picket % 6]
-    :mural(painted) => dot_on(painted, fence.spacing, picket, height) else :black
+    :picture(picture) => dot_on(picture, fence.spacing, picket, height) else :black
   }
 }
 
 // Each column of dots has a picket for the first frame, and then for the others from the last back.
-fn dot_on(painted: Mural, spacing: Int, picket: Int, height: Int) -> Pigment? {
-  count = painted.frames.size
+fn dot_on(picture: Picture, spacing: Int, picket: Int, height: Int) -> Pigment? {
+  count = picture.frames.size
   var x = 0, place = picket % (13 * count)
 
   // A copy is left out if its last column of dots would end past the start line.
   if (picket - place + 11 * count) * spacing > 43_200 { return none }
 
   while place >= count { (x, place) = (x + 1, place - count) }
-  drawing = painted.frames[if place == 0 { 0 } else { count - place }]
+  drawing = picture.frames[if place == 0 { 0 } else { count - place }]
 
   var top = 0
   for dots in reverse drawing.dots {
-    top += painted.dot_height
+    top += picture.dot_height
     if height < top { return dots.get(x) }
   }
 

@@ -1,12 +1,12 @@
 // Proofs that fences which the slicer has fitted, or calls in tune, play their frames properly.
 import ./fence { Fence }
 import ./flipbook { Flipbook }
-import ./mural { Mural }
+import ./picture { Picture, panel_width }
 import ./paint { Spot }
 import ./road { Distance, Position, Sight }
 import ./slicer
 
-// The frame that should show: one more for each pixel that the slats have gained on the mural.
+// The frame that should show: one more for each pixel that the slats have gained on the picture.
 spec fn frame_at(position: Int, near: Int, far: Int, frame_count: Int) -> Int {
   require near > 0, far > 0, frame_count > 0
 
@@ -18,14 +18,14 @@ spec fn is_whole_copy(copies_before: Int, frame_count: Int, spacing: Int) -> Boo
   (13 * copies_before + 11) * frame_count * spacing <= 43_200
 }
 
-// With n frames, exactly every nth column of the mural is uncovered, from its foot to its top.
+// With n frames, exactly every nth column of the picture is uncovered, from its foot to its top.
 pub proof fn slits_are_even(near: Distance, far: Distance, frames: Flipbook, sight: Sight) {
   require near < far
 
   claim if slicer.fit(near, far, frames) returns fit {
-    if 0 <= sight.height(far) < fit.picture.height {
-      fit.picture.spot_on(sight) is not none
-        and (fit.slats.spot_on(sight) is none)
+    if 0 <= sight.height(far) < fit.far.height {
+      fit.far.spot_on(sight) is not none
+        and (fit.near.spot_on(sight) is none)
           == ((sight.position / near + sight.column).floor_mod(frames.size) == 0)
     }
   }
@@ -38,12 +38,12 @@ pub proof fn slits_show_one_frame(near: Distance, far: Distance, frames: Flipboo
   require near < far
 
   claim if slicer.fit(near, far, frames) returns fit {
-    if fit.slats.spot_on(sight) is none and fit.picture.spot_on(sight) is some(spot) {
+    if fit.near.spot_on(sight) is none and fit.far.spot_on(sight) is some(spot) {
       drawing = frames[frame_at(sight.position, near, far, frames.size)]
-      x = spot.picket / frames.size % mural.panel_width
-      y = flipbook.height - 1 - spot.height / (fit.picture.height / flipbook.height)
-      is_whole = is_whole_copy(spot.picket / frames.size / mural.panel_width, frames.size, far)
-      fit.picture.pigment_at(spot)
+      x = spot.picket / frames.size % panel_width
+      y = flipbook.height - 1 - spot.height / (fit.far.height / flipbook.height)
+      is_whole = is_whole_copy(spot.picket / frames.size / panel_width, frames.size, far)
+      fit.far.pigment_at(spot)
         == if is_whole and x < flipbook.width { drawing.dots[y][x] } else { :black }
     }
   }
@@ -105,78 +105,78 @@ pub proof fn sliced_is_in_tune(near: Distance, far: Distance, frames: Flipbook) 
   require near < far
 
   claim if slicer.fit(near, far, frames) returns fit {
-    fit.picture.paint is :mural(painted)
-      and painted.frames == frames
-      and slicer.tuning(fit.slats, fit.picture, painted) is :in_tune
+    fit.far.paint is :picture(picture)
+      and picture.frames == frames
+      and slicer.tuning(fit.near, fit.far, picture) is :in_tune
   }
 }
 
 // Whether the line of sight crosses the far fence between the picture's foot and its top.
-spec fn is_toward_picture(sight: Sight, far: Fence, painted: Mural) -> Bool {
-  0 <= sight.height(far.distance) < flipbook.height * painted.dot_height
+spec fn is_toward_picture(sight: Sight, far: Fence, picture: Picture) -> Bool {
+  0 <= sight.height(far.distance) < flipbook.height * picture.dot_height
 }
 
 // Whether the line of sight is in one of the columns that the slats should leave open.
-spec fn is_in_slit(sight: Sight, near: Fence, painted: Mural) -> Bool {
-  (sight.position / near.distance + sight.column).floor_mod(painted.frames.size) == 0
+spec fn is_in_slit(sight: Sight, near: Fence, picture: Picture) -> Bool {
+  (sight.position / near.distance + sight.column).floor_mod(picture.frames.size) == 0
 }
 
 // However a pair came to be in tune, the far fence holds all of the picture, and exactly every nth
 // column of that is uncovered.
-pub proof fn in_tune_is_whole(near: Fence, far: Fence, painted: Mural, sight: Sight) {
+pub proof fn in_tune_is_whole(near: Fence, far: Fence, picture: Picture, sight: Sight) {
   require near.distance < far.distance
 
-  claim if slicer.tuning(near, far, painted) is :in_tune {
-    far.height >= flipbook.height * painted.dot_height
-      and if is_toward_picture(sight, far, painted) {
+  claim if slicer.tuning(near, far, picture) is :in_tune {
+    far.height >= flipbook.height * picture.dot_height
+      and if is_toward_picture(sight, far, picture) {
         far.spot_on(sight) is not none
-          and (near.spot_on(sight) is none) == is_in_slit(sight, near, painted)
+          and (near.spot_on(sight) is none) == is_in_slit(sight, near, picture)
       }
   }
 
-  counts_pixels(sight, near.distance, painted.frames.size)
+  counts_pixels(sight, near.distance, picture.frames.size)
 }
 
 // No row of dots of a picture that's in tune falls between two rows of the window.
-pub proof fn in_tune_loses_no_row(near: Fence, far: Fence, painted: Mural, dots_below: Int) {
+pub proof fn in_tune_loses_no_row(near: Fence, far: Fence, picture: Picture, dots_below: Int) {
   require near.distance < far.distance, 0 <= dots_below < flipbook.height
 
-  claim if slicer.tuning(near, far, painted) is :in_tune {
+  claim if slicer.tuning(near, far, picture) is :in_tune {
     any sight: Sight {
-      sight.height(far.distance).floor_div(painted.dot_height) == dots_below
+      sight.height(far.distance).floor_div(picture.dot_height) == dots_below
     }
   }
 
-  row = road.row_below((dots_below + 1) * painted.dot_height, far.distance)
+  row = road.row_below((dots_below + 1) * picture.dot_height, far.distance)
   highest = Sight { position: 0, column: 0, row }
-  prove if slicer.tuning(near, far, painted) is :in_tune {
-    highest.height(far.distance).floor_div(painted.dot_height) == dots_below
+  prove if slicer.tuning(near, far, picture) is :in_tune {
+    highest.height(far.distance).floor_div(picture.dot_height) == dots_below
   }
 }
 
 // All that shows of a picture that's in tune is one frame, and the distances play those in order.
-pub proof fn in_tune_shows_one_frame(near: Fence, far: Fence, painted: Mural, sight: Sight) {
-  require near.distance < far.distance, far.paint == :mural(painted)
+pub proof fn in_tune_shows_one_frame(near: Fence, far: Fence, picture: Picture, sight: Sight) {
+  require near.distance < far.distance, far.paint == :picture(picture)
 
-  claim if slicer.tuning(near, far, painted) is :in_tune {
+  claim if slicer.tuning(near, far, picture) is :in_tune {
     if near.spot_on(sight) is none and far.spot_on(sight) is some(spot) {
-      count = painted.frames.size
-      drawing = painted.frames[frame_at(sight.position, near.distance, far.distance, count)]
-      x = spot.picket / count % mural.panel_width
-      y = flipbook.height - 1 - spot.height / painted.dot_height
-      is_whole = is_whole_copy(spot.picket / count / mural.panel_width, count, far.spacing)
+      count = picture.frames.size
+      drawing = picture.frames[frame_at(sight.position, near.distance, far.distance, count)]
+      x = spot.picket / count % panel_width
+      y = flipbook.height - 1 - spot.height / picture.dot_height
+      is_whole = is_whole_copy(spot.picket / count / panel_width, count, far.spacing)
       far.pigment_at(spot)
         == if is_whole and x < flipbook.width and y >= 0 { drawing.dots[y][x] } else { :black }
     }
   }
 
   // So `frames_play_in_order` and `frames_keep_playing` cover this pair too.
-  claim if slicer.tuning(near, far, painted) is :in_tune {
-    can_play(near.distance, far.distance, painted.frames.size)
+  claim if slicer.tuning(near, far, picture) is :in_tune {
+    can_play(near.distance, far.distance, picture.frames.size)
   }
 
-  in_tune_is_whole(near, far, painted, sight)
-  slit_finds_frame(sight, near.distance, far.distance, painted.frames.size)
+  in_tune_is_whole(near, far, picture, sight)
+  slit_finds_frame(sight, near.distance, far.distance, picture.frames.size)
 }
 
 // One dot's place on the far fence. Copies of the picture are counted from the start line, and each
@@ -184,13 +184,13 @@ pub proof fn in_tune_shows_one_frame(near: Fence, far: Fence, painted: Mural, si
 pub spec data Dot { copies_before: Size, x: Size, y: Size } where x < 13, y < 8
 
 // At any distance and spacing, in tune or not, a copy has all of its dots or is blank paper.
-pub proof fn copies_are_whole_or_blank(fence: Fence, painted: Mural, spot: Spot, dot: Dot) {
-  require fence.paint == :mural(painted)
-  require spot.picket / painted.frames.size == 13 * dot.copies_before + dot.x
-  require spot.height / painted.dot_height == 7 - dot.y
+pub proof fn copies_are_whole_or_blank(fence: Fence, picture: Picture, spot: Spot, dot: Dot) {
+  require fence.paint == :picture(picture)
+  require spot.picket / picture.frames.size == 13 * dot.copies_before + dot.x
+  require spot.height / picture.dot_height == 7 - dot.y
 
-  claim if is_whole_copy(dot.copies_before, painted.frames.size, fence.spacing) and dot.x < 11 {
-    drawing = painted.frames[(-spot.picket).floor_mod(painted.frames.size)]
+  claim if is_whole_copy(dot.copies_before, picture.frames.size, fence.spacing) and dot.x < 11 {
+    drawing = picture.frames[(-spot.picket).floor_mod(picture.frames.size)]
     fence.pigment_at(spot) == drawing.dots[dot.y][dot.x]
   } else {
     fence.pigment_at(spot) == :black
@@ -199,36 +199,36 @@ pub proof fn copies_are_whole_or_blank(fence: Fence, painted: Mural, spot: Spot,
 
 // Whether the line of sight lands between the dot's four edges. These are measured out from the
 // start line and the ground, with none of the code's own sums, so that a slip there can't agree.
-spec fn lands_on(sight: Sight, dot: Dot, far: Fence, painted: Mural) -> Bool {
-  width = painted.frames.size * far.distance
+spec fn lands_on(sight: Sight, dot: Dot, far: Fence, picture: Picture) -> Bool {
+  width = picture.frames.size * far.distance
   left = (13 * dot.copies_before + dot.x) * width
-  top = (8 - dot.y) * painted.dot_height
+  top = (8 - dot.y) * picture.dot_height
   left <= (sight.position + sight.column * far.distance).floor_mod(43_200) < left + width
-    and top - painted.dot_height <= 90 + sight.row * far.distance < top
+    and top - picture.dot_height <= 90 + sight.row * far.distance < top
 }
 
 // Each dot of a picture that's in tune shows in its own place, so the picture is upright and the
 // right way round. A copy that the start line would cut into doesn't show at all.
-pub proof fn dots_are_in_place(near: Fence, far: Fence, painted: Mural, sight: Sight, dot: Dot) {
-  require near.distance < far.distance, far.paint == :mural(painted)
+pub proof fn dots_are_in_place(near: Fence, far: Fence, picture: Picture, sight: Sight, dot: Dot) {
+  require near.distance < far.distance, far.paint == :picture(picture)
 
-  claim if slicer.tuning(near, far, painted) is :in_tune {
-    if lands_on(sight, dot, far, painted) and near.spot_on(sight) is none {
-      frame = frame_at(sight.position, near.distance, far.distance, painted.frames.size)
-      is_whole = is_whole_copy(dot.copies_before, painted.frames.size, far.spacing)
+  claim if slicer.tuning(near, far, picture) is :in_tune {
+    if lands_on(sight, dot, far, picture) and near.spot_on(sight) is none {
+      frame = frame_at(sight.position, near.distance, far.distance, picture.frames.size)
+      is_whole = is_whole_copy(dot.copies_before, picture.frames.size, far.spacing)
       far.spot_on(sight) is some(spot)
         and far.pigment_at(spot)
-          == if is_whole and dot.x < 11 { painted.frames[frame].dots[dot.y][dot.x] } else { :black }
+          == if is_whole and dot.x < 11 { picture.frames[frame].dots[dot.y][dot.x] } else { :black }
     }
   }
 
-  in_tune_is_whole(near, far, painted, sight)
-  in_tune_shows_one_frame(near, far, painted, sight)
-  if lands_on(sight, dot, far, painted) {
-    prove sight.along(far.distance) / far.distance / painted.frames.size
+  in_tune_is_whole(near, far, picture, sight)
+  in_tune_shows_one_frame(near, far, picture, sight)
+  if lands_on(sight, dot, far, picture) {
+    prove sight.along(far.distance) / far.distance / picture.frames.size
       == 13 * dot.copies_before + dot.x
 
-    prove sight.height(far.distance) / painted.dot_height == 7 - dot.y
+    prove sight.height(far.distance) / picture.dot_height == 7 - dot.y
   }
 }
 
@@ -236,34 +236,34 @@ pub proof fn dots_are_in_place(near: Fence, far: Fence, painted: Mural, sight: S
 pub proof fn every_dot_shows(
   near: Fence,
   far: Fence,
-  painted: Mural,
+  picture: Picture,
   position: Position,
   dot: Dot,
 ) {
   require near.distance < far.distance
 
   // This holds of every dot of a whole copy.
-  require (13 * dot.copies_before + dot.x + 1) * painted.frames.size * far.distance <= 43_200
+  require (13 * dot.copies_before + dot.x + 1) * picture.frames.size * far.distance <= 43_200
 
-  claim if slicer.tuning(near, far, painted) is :in_tune {
+  claim if slicer.tuning(near, far, picture) is :in_tune {
     any sight: Sight {
       sight.position == position
-        and lands_on(sight, dot, far, painted)
+        and lands_on(sight, dot, far, picture)
         and near.spot_on(sight) is none
     }
   }
 
   // A dot is as many columns wide as there are frames, so one of those is in a slit.
-  count = painted.frames.size
+  count = picture.frames.size
   first_picket = (13 * dot.copies_before + dot.x) * count
   first = first_picket - position / far.distance
   skipped = (-position / near.distance - first).floor_mod(count)
   prove 0 <= first_picket <= 43_200 by { cases far.distance }
-  row = road.row_below((8 - dot.y) * painted.dot_height, far.distance)
+  row = road.row_below((8 - dot.y) * picture.dot_height, far.distance)
   through_slit = Sight { position, column: first + skipped, row }
-  prove is_in_slit(through_slit, near, painted) by { cases count }
-  prove if slicer.tuning(near, far, painted) is :in_tune {
-    (7 - dot.y) * painted.dot_height <= 90 + row * far.distance < (8 - dot.y) * painted.dot_height
+  prove is_in_slit(through_slit, near, picture) by { cases count }
+  prove if slicer.tuning(near, far, picture) is :in_tune {
+    (7 - dot.y) * picture.dot_height <= 90 + row * far.distance < (8 - dot.y) * picture.dot_height
   } by {
     cases dot.y
   }
@@ -274,46 +274,46 @@ pub proof fn every_dot_shows(
     cases far.distance
   }
 
-  prove if slicer.tuning(near, far, painted) is :in_tune {
-    lands_on(through_slit, dot, far, painted)
+  prove if slicer.tuning(near, far, picture) is :in_tune {
+    lands_on(through_slit, dot, far, picture)
   }
 
-  in_tune_is_whole(near, far, painted, through_slit)
+  in_tune_is_whole(near, far, picture, through_slit)
 }
 
 // A fence is only called too low if it is: some of the picture is missing, or shows outside a slit.
-pub proof fn too_low_is_real(near: Fence, far: Fence, painted: Mural) {
+pub proof fn too_low_is_real(near: Fence, far: Fence, picture: Picture) {
   require near.distance < far.distance
 
-  claim if slicer.tuning(near, far, painted) is :cut_short {
-    far.height < flipbook.height * painted.dot_height or any sight: Sight {
-      is_toward_picture(sight, far, painted) and far.spot_on(sight) is none
+  claim if slicer.tuning(near, far, picture) is :cut_short {
+    far.height < flipbook.height * picture.dot_height or any sight: Sight {
+      is_toward_picture(sight, far, picture) and far.spot_on(sight) is none
     }
   }
 
-  claim if slicer.tuning(near, far, painted) is :uncovered {
-    any sight: Sight { is_leak(sight, near, far, painted) }
+  claim if slicer.tuning(near, far, picture) is :uncovered {
+    any sight: Sight { is_leak(sight, near, far, picture) }
   }
 
-  if far.height >= flipbook.height * painted.dot_height {
+  if far.height >= flipbook.height * picture.dot_height {
     // Either way, the line of sight that shows it is in the picture's top row, at a picket's edge.
-    row = road.row_below(painted.height(), far.distance)
+    row = road.row_below(picture.height(), far.distance)
     past_picture = Sight { position: 0, column: 0, row }
 
     // If it's cut short, this one passes between the points of the picture's own pickets.
-    prove if slicer.tuning(near, far, painted) is :cut_short {
-      is_toward_picture(past_picture, far, painted) and far.spot_on(past_picture) is none
+    prove if slicer.tuning(near, far, picture) is :cut_short {
+      is_toward_picture(past_picture, far, picture) and far.spot_on(past_picture) is none
     }
 
-    prove if slicer.tuning(near, far, painted) is :uncovered {
-      is_leak(Sight { position: 0, column: 1, row }, near, far, painted)
+    prove if slicer.tuning(near, far, picture) is :uncovered {
+      is_leak(Sight { position: 0, column: 1, row }, near, far, picture)
     }
   }
 }
 
-spec fn is_leak(sight: Sight, near: Fence, far: Fence, painted: Mural) -> Bool {
-  is_toward_picture(sight, far, painted)
-    and not is_in_slit(sight, near, painted)
+spec fn is_leak(sight: Sight, near: Fence, far: Fence, picture: Picture) -> Bool {
+  is_toward_picture(sight, far, picture)
+    and not is_in_slit(sight, near, picture)
     and near.spot_on(sight) is none
     and far.spot_on(sight) is not none
 }
@@ -330,28 +330,28 @@ spec fn is_lined_up(near: Fence, far: Fence, frame_count: Int) -> Bool {
     and near.lean == 0
 }
 
-spec fn shows_all_and_no_more(near: Fence, far: Fence, painted: Mural) -> Bool {
+spec fn shows_all_and_no_more(near: Fence, far: Fence, picture: Picture) -> Bool {
   has_no_hole_or_leak = every sight: Sight {
-    if is_toward_picture(sight, far, painted) {
-      far.spot_on(sight) is not none and not is_leak(sight, near, far, painted)
+    if is_toward_picture(sight, far, picture) {
+      far.spot_on(sight) is not none and not is_leak(sight, near, far, picture)
     }
   }
 
   has_no_hole_or_leak
-    and far.height >= flipbook.height * painted.dot_height
-    and not painted.loses_a_row_at(far.distance)
+    and far.height >= flipbook.height * picture.dot_height
+    and not picture.loses_a_row_at(far.distance)
 }
 
 // A pair that plays its whole picture is called in tune, wherever that was sliced.
-pub proof fn playing_is_in_tune(near: Fence, far: Fence, painted: Mural) {
+pub proof fn playing_is_in_tune(near: Fence, far: Fence, picture: Picture) {
   require near.distance < far.distance
 
-  claim if is_lined_up(near, far, painted.frames.size)
-      and shows_all_and_no_more(near, far, painted) {
-    slicer.tuning(near, far, painted) is :in_tune
+  claim if is_lined_up(near, far, picture.frames.size)
+      and shows_all_and_no_more(near, far, picture) {
+    slicer.tuning(near, far, picture) is :in_tune
   }
 
-  too_low_is_real(near, far, painted)
+  too_low_is_real(near, far, picture)
 }
 
 // Wrapping at the start line doesn't change a pixel's place in its group of `count`.
@@ -405,12 +405,13 @@ proof fn steps_by_one(position: Position, near: Distance, far: Distance, count: 
     // A lap is a whole number of plays, so the next one starts where it left off.
     prove gain == 60 * sixties
   } else {
-    // The mural only moves when the slats do.
+    // The picture only moves when the slats do.
     prove gain <= (position + 1) / near - (position + 1) / far <= gain + 1
   }
 }
 
-// The frame changes when the slats next move, or if the mural moves with them, the time after that.
+// The frame changes when the slats next move, or if the picture moves with them, the time after
+// that.
 spec fn length_to_next_frame(position: Int, near: Distance, far: Distance) -> Int {
   length = near - position % near
   if (position + length) % far == 0 { length + near } else { length }

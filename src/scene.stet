@@ -38,9 +38,9 @@ fn pickets(
   Fence { ..Fence.new(distance), spacing, lean, paint }
 }
 
-// A mural, behind slats whose spacing is off by `error`.
+// A picture, behind slats whose spacing is off by `error`.
 fn animation(frames: flipbook.Flipbook, error: fence.Step) -> Roadside {
   var fit = slicer.fit(6, 12, frames) catch _ { panic("6 m and 12 m fit two frames or more") }
-  fit.slats.adjust(:spacing(error))
-  Roadside.of([fit.slats, fit.picture])
+  fit.near.adjust(:spacing(error))
+  Roadside.of([fit.near, fit.far])
 }

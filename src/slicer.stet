@@ -1,19 +1,19 @@
-// Turns two fences into an animation: the far one into a mural, and the near one into its slats.
+// Turns two fences into an animation: the far one into a picture, and the near one into its slats.
 //
-// Each of the mural's pickets is one pixel wide. With n frames, the slats leave a slit of one pixel
-// in every n, so the slits uncover one frame's pickets at a time. The slats pass faster than the
-// mural does, which moves the slits on to the next frame.
+// Each of the picture's pickets is one pixel wide. With n frames, the slats leave a slit of one
+// pixel in every n, so the slits uncover one frame's pickets at a time. The slats pass faster than
+// the picture does, which moves the slits on to the next frame.
 import ./fence { Fence, Height, Spacing }
 import ./flipbook { Flipbook }
-import ./mural { Mural }
+import ./picture { Picture }
 import ./road { Distance }
 import ./roadside { Roadside }
 
-pub data Fit { slats: Fence, picture: Fence }
+pub data Fit { near: Fence, far: Fence }
 
 pub type Misfit =
   | one_frame
-  // Each fence moves a whole pixel at a time. Unless the mural only ever moves together with the
+  // Each fence moves a whole pixel at a time. Unless the picture only ever moves together with the
   // slats, each move that it makes alone takes the animation back a frame.
   | stutters
   | too_tall(Int)
@@ -47,40 +47,40 @@ pub fn fit(near: Distance, far: Distance, frames: Flipbook) -> Fit {
   claim if fails :too_tall(needed) { frames.size >= 3 and far > 20 and needed > 500 }
 
   if misfit(near, far, frames.size) is some(reason) { fail reason }
-  mural = Mural { frames, dot_height: dot_height(far, frames.size) }
-  height = mural.height()
+  picture = Picture { frames, dot_height: dot_height(far, frames.size) }
+  height = picture.height()
   Fit {
-    slats: Fence {
+    near: Fence {
       distance: near,
       spacing: frames.size * near,
       openness: 60 / frames.size,
       height: height_to_hide(near, far, height),
       paint: :plain(:black),
     },
-    picture: Fence { distance: far, spacing: far, openness: 0, height, paint: :mural(mural) },
+    far: Fence { distance: far, spacing: far, openness: 0, height, paint: :picture(picture) },
   }
 }
 
-// How tall slats have to be to cover a mural, with three pixels to spare for their points.
-fn height_to_hide(near: Distance, far: Distance, mural_height: Height) -> Int {
-  road.eye_height + ((mural_height - road.eye_height).floor_div(far) + 3) * near
+// How tall slats have to be to cover a picture, with three pixels to spare for their points.
+fn height_to_hide(near: Distance, far: Distance, picture_height: Height) -> Int {
+  road.eye_height + ((picture_height - road.eye_height).floor_div(far) + 3) * near
 }
 
 // Rebuilds two fences to play the frames. A picture that's in tune keeps its slats' paint and both
-// heights, except that a fence grows if the new mural would otherwise be cut short or uncovered.
+// heights, except that a fence grows if the new picture would otherwise be cut short or uncovered.
 pub fn refit(near: Fence, far: Fence, frames: Flipbook) -> Fit {
   require near.distance < far.distance
 
   // Work on a picture in tune is never lost.
   claim if succeeds and plays(near, far) {
-    result.slats.paint == near.paint
-      and result.slats.height >= near.height
-      and result.picture.height >= far.height
+    result.near.paint == near.paint
+      and result.near.height >= near.height
+      and result.far.height >= far.height
   }
 
   // It refuses just what a fresh fit does, and for the same reason.
   claim if fit(near.distance, far.distance, frames) returns standard {
-    succeeds and is_rebuilt(near, far, result.slats, result.picture, standard)
+    succeeds and is_rebuilt(near, far, result.near, result.far, standard)
   } else {
     fails
   }
@@ -89,69 +89,68 @@ pub fn refit(near: Fence, far: Fence, frames: Flipbook) -> Fit {
   claim never panics
 
   fresh = fit(near.distance, far.distance, frames)
-  is_in_tune = far.paint is :mural(mural) and tuning(near, far, mural) is :in_tune
+  is_in_tune = far.paint is :picture(picture) and tuning(near, far, picture) is :in_tune
   if not is_in_tune { return fresh }
 
-  // A fresh picture's fence is exactly as tall as its mural, but fresh slats have height to spare.
-  top_row = road.row_below(fresh.picture.height, far.distance)
-  slats_height = max(near.height, fresh.slats.least_height_to_fill(top_row))
+  // A fresh picture's fence is exactly as tall as its picture, but fresh slats have height to
+  // spare.
+  top_row = road.row_below(fresh.far.height, far.distance)
+  slats_height = max(near.height, fresh.near.least_height_to_fill(top_row))
   Fit {
-    slats: Fence { ..fresh.slats, height: slats_height, paint: near.paint },
-    picture: Fence { ..fresh.picture, height: max(far.height, fresh.picture.height) },
+    near: Fence { ..fresh.near, height: slats_height, paint: near.paint },
+    far: Fence { ..fresh.far, height: max(far.height, fresh.far.height) },
   }
 }
 
-// Whether `slats` and `picture` are what slicing should make of `near` and `far`.
+// Whether `new_near` and `new_far` are what slicing should make of `near` and `far`.
 pub spec fn is_rebuilt(
   near: Fence,
   far: Fence,
-  slats: Fence,
-  picture: Fence,
+  new_near: Fence,
+  new_far: Fence,
   standard: Fit,
 ) -> Bool {
-  if not plays(near, far) {
-    return slats == standard.slats and picture == standard.picture
-  }
+  if not plays(near, far) { return new_near == standard.near and new_far == standard.far }
 
   // A height changes only by going up, and only if a centimeter less would be out of tune.
-  has_least_slats = slats.height == near.height
-    or (slats.height > near.height
-      and not plays(Fence { ..slats, height: slats.height - 1 }, picture))
+  has_least_near = new_near.height == near.height
+    or (new_near.height > near.height
+      and not plays(Fence { ..new_near, height: new_near.height - 1 }, new_far))
 
-  has_least_picture = picture.height == far.height
-    or (picture.height > far.height
-      and not plays(slats, Fence { ..picture, height: picture.height - 1 }))
+  has_least_far = new_far.height == far.height
+    or (new_far.height > far.height
+      and not plays(new_near, Fence { ..new_far, height: new_far.height - 1 }))
 
-  slats == Fence { ..standard.slats, height: slats.height, paint: near.paint }
-    and picture == Fence { ..standard.picture, height: picture.height }
-    and plays(slats, picture)
-    and has_least_slats
-    and has_least_picture
+  new_near == Fence { ..standard.near, height: new_near.height, paint: near.paint }
+    and new_far == Fence { ..standard.far, height: new_far.height }
+    and plays(new_near, new_far)
+    and has_least_near
+    and has_least_far
 }
 
 // Whether the two are a picture and its slats, in tune.
 pub spec fn plays(near: Fence, far: Fence) -> Bool {
   near.distance < far.distance
-    and far.paint is :mural(mural)
-    and tuning(near, far, mural) is :in_tune
+    and far.paint is :picture(picture)
+    and tuning(near, far, picture) is :in_tune
 }
 
-// Whether a mural plays through the fence in front of it.
+// Whether a picture plays through the fence in front of it.
 pub type Tuning =
   | in_tune
-  | cut_short  // The far fence doesn't hold all of the mural.
+  | cut_short  // The far fence doesn't hold all of the picture.
   | uncovered  // More than one frame shows above the slats, or between their points.
   | hiding(wanted_spacing: Spacing)
   | out_of_tune
 
-// `mural` is what's painted on the far fence.
-pub fn tuning(near: Fence, far: Fence, mural: Mural) -> Tuning {
+// `picture` is what's painted on the far fence.
+pub fn tuning(near: Fence, far: Fence, picture: Picture) -> Tuning {
   require near.distance < far.distance
 
   claim never panics
 
-  // A mural keeps its size when its fence is moved, so it can play where a fresh one is too tall.
-  count = mural.frames.size
+  // A picture keeps its size when its fence is moved, so it can play where a fresh one is too tall.
+  count = picture.frames.size
   if count < 2 or far.distance % near.distance != 0 { return :out_of_tune }
 
   slat_spacing = count * near.distance
@@ -159,38 +158,39 @@ pub fn tuning(near: Fence, far: Fence, mural: Mural) -> Tuning {
   if near.spacing != slat_spacing { return :hiding(slat_spacing) }
   if not is_upright_with(near, spacing: slat_spacing, gap: near.distance) { return :out_of_tune }
 
-  if far.height < mural.height() { return :cut_short }
-  top_row = road.row_below(mural.height(), far.distance)
+  if far.height < picture.height() { return :cut_short }
+  top_row = road.row_below(picture.height(), far.distance)
   if not far.is_full_width_at(top_row) { return :cut_short }
   if not near.is_full_width_at(top_row) { return :uncovered }
-  if mural.loses_a_row_at(far.distance) { return :out_of_tune }
+  if picture.loses_a_row_at(far.distance) { return :out_of_tune }
   :in_tune
 }
 
-// Whether the far fence's mural plays through the near one, or only needs one of them to be taller.
+// Whether the far fence's picture plays through the near one, or only needs one of them to be
+// taller.
 pub fn is_slats_of(near: Fence, far: Fence) -> Bool {
   require near.distance < far.distance
 
-  :mural(mural) = far.paint else return false
-  match tuning(near, far, mural) {
+  :picture(picture) = far.paint else return false
+  match tuning(near, far, picture) {
     :in_tune | :cut_short | :uncovered => true
     :hiding(_) | :out_of_tune => false
   }
 }
 
-// Says whether a mural is playing, and if not, how to tune it in. `frames` are those that Enter
-// would slice, which may not be the mural's.
+// Says whether a picture is playing, and if not, how to tune it in. `frames` are those that Enter
+// would slice, which may not be the picture's.
 pub fn describe(
   near: Fence,
   far: Fence,
-  mural: Mural,
+  picture: Picture,
   frames: Flipbook,
   roadside: Roadside,
 ) -> Text {
   require near.distance < far.distance
 
-  match tuning(near, far, mural) {
-    :in_tune => "In tune: {mural.frames.size} frames at {far.distance} m play through the slats at {near.distance} m."
+  match tuning(near, far, picture) {
+    :in_tune => "In tune: {picture.frames.size} frames at {far.distance} m play through the slats at {near.distance} m."
     :cut_short => "The picture at {far.distance} m is cut short. Make its fence taller."
     :uncovered =>
       "The slats at {near.distance} m are too short to cover the picture. Make them taller."

@@ -27,32 +27,32 @@ fn through_slits(
   seen
 }
 
-fn Fit.planted(self) -> Roadside { Roadside.of([@slats, @picture]) }
+fn Fit.planted(self) -> Roadside { Roadside.of([@near, @far]) }
 
 test "slat spacing follows from the distances and the number of frames" {
   four = fit(6, 12, numbered_frames(4))
-  expect four.slats.spacing == 24 and four.slats.gap() == 6 and four.picture.spacing == 12
+  expect four.near.spacing == 24 and four.near.gap() == 6 and four.far.spacing == 12
   five = fit(3, 9, numbered_frames(5))
-  expect five.slats.spacing == 15 and five.slats.gap() == 3 and five.picture.spacing == 9
+  expect five.near.spacing == 15 and five.near.gap() == 3 and five.far.spacing == 9
 }
 
 test "a dot is as tall as it's wide, up to three pixels" {
   (count, pixels) = each((2, 2), (3, 3), (4, 3), (6, 3))
   for far in [6, 9, 18] {
-    expect fit(3, far, numbered_frames(count)).picture.height == 8 * pixels * far
+    expect fit(3, far, numbered_frames(count)).far.height == 8 * pixels * far
   }
 }
 
 test "the slits show a drawing whole, and the right way round" (drawing: Drawing) {
   roadside = fit(5, 10, [drawing, Drawing {}, Drawing {}]).planted()
 
-  // The mural stands 9 pixels below the horizon, and is 24 tall.
+  // The picture stands 9 pixels below the horizon, and is 24 tall.
   for down in 0..24 {
     expect through_slits(roadside, 0, 14 - down, 0, 33) == drawing.dots[down / 3]
   }
 }
 
-// Whether this place along a mural is in a whole copy, and not in a margin or a copy that's left
+// Whether this place along a picture is in a whole copy, and not in a margin or a copy that's left
 // out.
 fn is_in_a_copy(along: Position, dot_width: Int) -> Bool {
   copy_end = along - along % (13 * dot_width) + 11 * dot_width
@@ -88,7 +88,7 @@ test "every fit shows one frame at a time and plays them in order, even across t
 }
 
 test "the frames keep playing in order for a whole lap" {
-  // A lap has one change of frame for each pixel that the slats gain on the mural.
+  // A lap has one change of frame for each pixel that the slats gain on the picture.
   (near, far, count, changes_wanted) = each(
     (3, 30, 2, 12_960),
     (6, 12, 3, 3600),
@@ -112,12 +112,12 @@ test "the frames keep playing in order for a whole lap" {
 
 test "slats keep any paint, even a picture of their own" (paint: Paint) {
   was = fit(6, 12, flipbook.gull)
-  expect refit(Fence { ..was.slats, paint }, was.picture, flipbook.heart).slats.paint == paint
+  expect refit(Fence { ..was.near, paint }, was.far, flipbook.heart).near.paint == paint
 }
 
 test "distances that are refused as stuttering really would stutter" {
   frames = numbered_frames(4)
-  roadside = Roadside.of([fit(8, 16, frames).slats, fit(5, 10, frames).picture])
+  roadside = Roadside.of([fit(8, 16, frames).near, fit(5, 10, frames).far])
   played = [0, 8, 10, 16].map(position => Int(through_slits(roadside, position, 0, 0, 4)[0]))
   expect played == [0, 1, 0, 1]
 }
@@ -143,6 +143,6 @@ test "the distances that a misfit suggests always fit" {
     pair = Roadside.of([Fence.new(near), Fence.new(far)])
     (better_near, better_far) =
       closest_fit(near, far, count, pair) else panic("nothing is in the way")
-    expect fit(better_near, better_far, numbered_frames(count)).slats.distance == better_near
+    expect fit(better_near, better_far, numbered_frames(count)).near.distance == better_near
   }
 }

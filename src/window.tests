@@ -1,6 +1,6 @@
 import ./fence { Fence }
 import ./flipbook { Drawing }
-import ./mural { DotHeight, Mural }
+import ./picture { DotHeight, Picture }
 import ./paint { Paint }
 import ./pigment
 import ./plain_window
@@ -53,7 +53,7 @@ test "in 16 colors, a white picture at 30 m doesn't look like bare paper" {
   sent = [white, Drawing {}].map(drawing => {
     fit = slicer.fit(15, 30, [drawing, drawing])
     var frame = Frame.new((80, 1))
-    draw(edit frame, Roadside.of([fit.slats, fit.picture]), 0, has_color: true)
+    draw(edit frame, Roadside.of([fit.near, fit.far]), 0, has_color: true)
     tui.format_runs(frame.runs()[0], :ansi16)
   })
 
@@ -72,17 +72,17 @@ test "however few colors a terminal has, no ink is sent as its paper's color" {
   expect sent[0] != sent[1]
 }
 
-// A narrow window, tall enough for any picture, on the mural's first column of dots. Returns none
-// if the mural can't be in tune that far off.
-fn window_on(mural: Mural, far: road.Distance, has_color: Bool) -> List<List<tui.Run>>? {
+// A narrow window, tall enough for any picture, on the picture's first column of dots. Returns none
+// if the picture can't be in tune that far off.
+fn window_on(picture: Picture, far: road.Distance, has_color: Bool) -> List<List<tui.Run>>? {
   near = try road.distances.first_where(distance => distance < far and far % distance == 0)
-  fit = slicer.fit(near, far, mural.frames)
-  slats = Fence { ..fit.slats, height: 500 }
-  painted = Fence { ..fit.picture, height: 500, paint: :mural(mural) }
-  if slicer.tuning(slats, painted, mural) is not :in_tune { return none }
+  fit = slicer.fit(near, far, picture.frames)
+  slats = Fence { ..fit.near, height: 500 }
+  behind = Fence { ..fit.far, height: 500, paint: :picture(picture) }
+  if slicer.tuning(slats, behind, picture) is not :in_tune { return none }
 
   var frame = Frame.new((4, 56))
-  draw(edit frame, Roadside.of([slats, painted]), 0, has_color)
+  draw(edit frame, Roadside.of([slats, behind]), 0, has_color)
   frame.runs()
 }
 
@@ -90,7 +90,7 @@ test "a dot of any ink and size shows in any row of a picture in tune" (dot_heig
   ink = each(pigment.Pigment.all.filter(pigment => pigment != :black))
   has_color = each(true, false)
   for far in road.distances {
-    blank = Mural { frames: [Drawing {}, Drawing {}], dot_height }
+    blank = Picture { frames: [Drawing {}, Drawing {}], dot_height }
     bare_paper = window_on(blank, far, has_color) else continue
     for y in 0..flipbook.height {
       var dotted = copy blank
@@ -118,7 +118,7 @@ fn expect_as_modeled(fences: [Fence], position: Position, columns: Size, rows: S
 // A picture and its slats, with thin pickets of many leans and paints in all the remaining rows.
 fn thicket() -> List<Fence> {
   fit = slicer.fit(15, 30, [flipbook.gull[0], flipbook.heart[2]])
-  var fences: List<Fence> = [fit.picture, fit.slats], coat = Paint.plain(:blue)
+  var fences: List<Fence> = [fit.far, fit.near], coat = Paint.plain(:blue)
   for index, distance in road.distances.filter(distance => distance is not 15 | 30) {
     coat = coat.next()
     fences.push(Fence {
@@ -166,6 +166,6 @@ test "any picture, at any distance, spacing and lean, meets the start line as th
   dot_height: DotHeight,
 ) {
   white = Drawing { dots: [[:white; flipbook.width]; flipbook.height] }
-  paint = Paint.mural(Mural { frames: List.filled(each(2..=6), white), dot_height })
+  paint = Paint.picture(Picture { frames: List.filled(each(2..=6), white), dot_height })
   expect_as_modeled([Fence { distance, spacing, height: 500, openness, lean, paint }], 0, 160, 1)
 }

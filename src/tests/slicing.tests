@@ -1,7 +1,7 @@
 // What Enter makes of the pair when the frames fit. refusals.tests has those that don't.
 import ../fence { Fence }
 import ../flipbook { Drawing }
-import ../mural { Mural }
+import ../picture { Picture }
 import ../paint { Paint }
 import ../samples { gull_cut_short, gull_in_tune, gull_uncovered }
 import ./keys { down, draw_a_dot, left, make_frames, move, park, respace, right, up }
@@ -11,8 +11,8 @@ import ./toy { Toy, crowd, crowded, fresh_start, screen_after }
 // The slats and the picture's fence after these keys are typed.
 fn Toy.pair_after(edit self, keys: Str) -> (Fence, Fence) {
   _ = @press(keys)
-  [slats, painted] = @app.roadside.fences else panic("there should be two fences")
-  (slats, painted)
+  [slats, far] = @app.roadside.fences else panic("there should be two fences")
+  (slats, far)
 }
 
 fn pair_after(keys: Str) -> (Fence, Fence) {
@@ -35,12 +35,12 @@ test "slicing rebuilds the selected pair alone, with a copy of the frames as the
     == "In tune: 3 frames at 8 m play through the slats at 4 m."
 
   slats = Fence { distance: 4, spacing: 12, height: 150, openness: 20, paint: :plain(:black) }
-  paint = Paint.mural(Mural { frames, dot_height: 24 })
-  painted = Fence { distance: 8, spacing: 8, height: 192, openness: 0, paint }
-  expect toy.app.roadside.fences == [crowd[0], slats, painted, crowd[3]]
+  paint = Paint.picture(Picture { frames, dot_height: 24 })
+  far = Fence { distance: 8, spacing: 8, height: 192, openness: 0, paint }
+  expect toy.app.roadside.fences == [crowd[0], slats, far, crowd[3]]
 
   _ = toy.press("d\tcnd")
-  expect toy.app.roadside.fences[2] == painted
+  expect toy.app.roadside.fences[2] == far
   expect toy.line_after("") == "In tune: 3 frames at 8 m play through the slats at 4 m."
 }
 
@@ -53,7 +53,7 @@ test "what's drawn is what's sliced onto the far fence" {
   var first = Drawing {}, second = Drawing {}
   first.dots[1][5] = :white
   second.dots[2][6] = :yellow
-  expect toy.app.roadside.fences[1].paint is :mural(painted) and painted.frames == [first, second]
+  expect toy.app.roadside.fences[1].paint is :picture(picture) and picture.frames == [first, second]
 }
 
 test "a first drawing fits the opening scene, however many frames it has" {
@@ -63,20 +63,20 @@ test "a first drawing fits the opening scene, however many frames it has" {
 test "slicing again keeps the slats' paint and height, and one u takes the slice back" {
   var toy = Toy {}, dotted = flipbook.gull
   dotted[0].dots[1][5] = :white
-  (slats, painted) = toy.pair_after("{park}5ptt")
+  (slats, far) = toy.pair_after("{park}5ptt")
   expect slats.height == 224 and slats.paint == :rainbow
 
   back_to_road = each("", "d")
   expect toy.line_after("{draw_a_dot}{back_to_road}\r")
     == "Sliced 3 frames onto the fence at 12 m, with slats every 18 cm at 6 m."
-  paint = Paint.mural(Mural { frames: dotted, dot_height: 36 })
-  expect toy.pair_after("") == (slats, Fence { ..painted, paint })
-  expect toy.pair_after("u") == (slats, painted) and toy.app.pad.frames == dotted
+  paint = Paint.picture(Picture { frames: dotted, dot_height: 36 })
+  expect toy.pair_after("") == (slats, Fence { ..far, paint })
+  expect toy.pair_after("u") == (slats, far) and toy.app.pad.frames == dotted
 }
 
 test "slicing again keeps heights that are below or above the standard ones" {
-  (slats, painted) = pair_after("{park}5s{up}ttt{draw_a_dot}\r")
-  expect slats.height == 194 and painted.height == 318
+  (slats, far) = pair_after("{park}5s{up}ttt{draw_a_dot}\r")
+  expect slats.height == 194 and far.height == 318
 }
 
 test "slats that are kept still get the spacing and gap for the number of frames" {
@@ -88,19 +88,19 @@ test "slats that are kept still get the spacing and gap for the number of frames
 test "a picture that isn't in tune is rebuilt afresh" {
   // It's hiding, leaning, uncovered, cut short or painted over.
   keys = each("6pt", "5pt/{up}t", "5pss{up}t", "5pt{up}s", "5pt{up}tp")
-  (slats, painted) = pair_after("{park}{keys}\r")
-  expect slats.paint == :plain(:black) and slats.height == 204 and painted.height == 288
+  (slats, far) = pair_after("{park}{keys}\r")
+  expect slats.paint == :plain(:black) and slats.height == 204 and far.height == 288
 }
 
 test "a hidden picture that has been tuned in keeps its slats" {
-  (slats, painted) = pair_after("{park}6pt{left.repeat(5)}\r")
+  (slats, far) = pair_after("{park}6pt{left.repeat(5)}\r")
   expect slats.paint == :rainbow and slats.height == 214
-  expect painted.paint is :mural(mural) and mural.frames == flipbook.gull
+  expect far.paint is :picture(picture) and picture.frames == flipbook.gull
 }
 
 test "plain fences are rebuilt afresh, even if their ripples are in tune" {
-  (slats, painted) = pair_after("{park}1pt{right.repeat(each(0, 4))}\r")
-  expect slats.paint == :plain(:black) and slats.height == 258 and painted.height == 384
+  (slats, far) = pair_after("{park}1pt{right.repeat(each(0, 4))}\r")
+  expect slats.paint == :plain(:black) and slats.height == 258 and far.height == 384
 }
 
 test "a slice that changes no fence leaves nothing to undo" {
@@ -121,8 +121,8 @@ test "a fence that's too low for the new picture is raised just enough, until u"
 
   var toy = Toy {}
   before = toy.pair_after("{park}{tuning}")
-  (slats, painted) = toy.pair_after("d{strokes}\r")
-  expect (slats.height, painted.height) == heights and slats.paint == :rainbow
+  (slats, far) = toy.pair_after("d{strokes}\r")
+  expect (slats.height, far.height) == heights and slats.paint == :rainbow
   expect toy.line_after("0").starts_with("In tune")
   expect toy.pair_after("u") == before
 }

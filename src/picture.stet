@@ -12,13 +12,13 @@ pub const min_dot_height = 12
 pub const max_dot_height = 60
 pub type DotHeight = Int where min_dot_height <= it <= max_dot_height
 
-pub data Mural { frames: Flipbook, dot_height: DotHeight }
+pub data Picture { frames: Flipbook, dot_height: DotHeight }
 
-pub fn Mural.height(self) -> Int { flipbook.height * @dot_height }
+pub fn Picture.height(self) -> Int { flipbook.height * @dot_height }
 
-// Whether a row of dots falls between two rows of the window, as it can once the mural has been
+// Whether a row of dots falls between two rows of the window, as it can once the picture has been
 // moved so far off that a dot is smaller than a pixel.
-pub fn Mural.loses_a_row_at(self, distance: Distance) -> Bool {
+pub fn Picture.loses_a_row_at(self, distance: Distance) -> Bool {
   for dots_below in 0..flipbook.height {
     bottom = dots_below * @dot_height
     row = road.row_below(bottom + @dot_height, distance)
@@ -28,8 +28,8 @@ pub fn Mural.loses_a_row_at(self, distance: Distance) -> Bool {
   false
 }
 
-// `picket_count` is how many whole pickets the mural's fence has in a lap.
-pub fn Mural.pigment_at(self, picket: Size, height: Size, picket_count: Size) -> Pigment {
+// `picket_count` is how many whole pickets the picture's fence has in a lap.
+pub fn Picture.pigment_at(self, picket: Size, height: Size, picket_count: Size) -> Pigment {
   column = picket / @frames.size
   x = column % panel_width
   y = flipbook.height - 1 - height / @dot_height
@@ -45,14 +45,14 @@ pub fn Mural.pigment_at(self, picket: Size, height: Size, picket_count: Size) ->
 }
 
 test "a row is lost only if no line of sight finds it" {
-  mural = Mural { frames: flipbook.gull, dot_height: each(12..=60) }
+  picture = Picture { frames: flipbook.gull, dot_height: each(12..=60) }
   for distance in road.distances {
     var rows_found = Set<Int>()
     for row in -30..200 {
       height = road.Sight { position: 0, column: 0, row }.height(distance)
-      if 0 <= height < mural.height() { rows_found.add(height / mural.dot_height) }
+      if 0 <= height < picture.height() { rows_found.add(height / picture.dot_height) }
     }
 
-    expect mural.loses_a_row_at(distance) == (rows_found.size < flipbook.height)
+    expect picture.loses_a_row_at(distance) == (rows_found.size < flipbook.height)
   }
 }
