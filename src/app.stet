@@ -23,8 +23,8 @@ pub table Question | words: Str {
 }
 
 // How things were before a change, for undo.
-data Snapshot { roadside: Roadside, selected: Size, pad: Sketchpad }
-  where selected < max(roadside.fences.size, 1)
+data Snapshot { roadside: Roadside, picked: Size, pad: Sketchpad }
+  where picked < max(roadside.fences.size, 1)
 
 // What the user would mind losing.
 data Work { roadside: Roadside, frames: Flipbook }
@@ -36,7 +36,7 @@ pub type App {
   pub notice: Notice? = none,
   pub file: DriveFile? = none,
   pub readonly roadside: Roadside,
-  pub readonly selected: Size = 0,  // an index into the fences
+  pub readonly picked: Size = 0,  // an index into the fences
   pub readonly pad: Sketchpad,
   // The App is copied at every tick, and these are frozen so that they aren't.
   history: Frozen<List<Frozen<Snapshot>>> = Frozen.of([]),
@@ -44,8 +44,8 @@ pub type App {
   // The first unsaved fences that a scene has replaced since then, as an index into the history.
   replaced_at: Size? = none,
 }
-  // If there are any fences, one of them is selected.
-  claim @selected < max(@roadside.fences.size, 1)
+  // If there are any fences, one of them is picked.
+  claim @picked < max(@roadside.fences.size, 1)
 
   // The fences that a scene replaced are still unsaved, and undo can still bring them back.
   claim if @replaced_at is some(at) {
@@ -63,7 +63,7 @@ pub type Change =
   | slice
 
 pub fn App.new(take roadside: Roadside) -> App {
-  App.of(Drive { car: Car {}, roadside, selected: 0, frames: flipbook.gull })
+  App.of(Drive { car: Car {}, roadside, picked: 0, frames: flipbook.gull })
 }
 
 pub fn App.of(take drive: Drive) -> App {
@@ -71,14 +71,14 @@ pub fn App.of(take drive: Drive) -> App {
   claim result.saved.roadside == result.roadside and result.saved.frames == result.pad.frames
   claim result.replaced_at is none
 
-  Drive { car, roadside, selected, frames } = take drive
+  Drive { car, roadside, picked, frames } = take drive
   saved = Frozen.of(Work { roadside, frames })
-  App { car, roadside, selected, pad: Sketchpad.of(frames), saved }
+  App { car, roadside, picked, pad: Sketchpad.of(frames), saved }
 }
 
 // All that a file keeps.
 pub fn App.drive(self) -> Drive {
-  Drive { car: @car, roadside: @roadside, selected: @selected, frames: @pad.frames }
+  Drive { car: @car, roadside: @roadside, picked: @picked, frames: @pad.frames }
 }
 
 pub fn App.apply(edit self, change: Change) {
@@ -88,15 +88,14 @@ pub fn App.apply(edit self, change: Change) {
     :plant => has_planted(old self, self)
     :pull_up => has_pulled_up(old self, self)
     :move(direction) => has_moved(old self, self, direction)
-    :adjust(_) => spares_unselected(old self, self)
+    :adjust(_) => spares_unpicked(old self, self)
     :sketch(_) => @roadside == old @roadside
     :slice => has_sliced(old self, self)
   }
 
   // Slicing never paints over the picked slats of a picture in tune, whatever else is planted.
   claim if change is :slice and has_playing_slats_picked(old self) {
-    @selected_fence()?.paint == (old self).selected_fence()?.paint
-      and has_playing_slats_picked(self)
+    @picked_fence()?.paint == (old self).picked_fence()?.paint and has_playing_slats_picked(self)
   }
 
   // A fence is only ever lost by pulling it up, or by going to a scene.
@@ -115,7 +114,7 @@ pub fn App.apply(edit self, change: Change) {
   claim @saved == old @saved
   claim never panics
 
-  before = Frozen.of(Snapshot { roadside: @roadside, selected: @selected, pad: @pad })
+  before = Frozen.of(Snapshot { roadside: @roadside, picked: @picked, pad: @pad })
   match change {
     :visit(scene) => @visit(scene)
     :plant => @plant()
@@ -135,24 +134,22 @@ pub fn App.apply(edit self, change: Change) {
   }
 }
 
-// The selected fence is new and the others are as they were, unless there was no room at all.
+// The picked fence is new and the others are as they were, unless there was no room at all.
 spec fn has_planted(before: App, after: App) -> Bool {
   if every place: Distance { not before.roadside.is_free(place) } {
     return after.roadside == before.roadside and after.notice is some(:refusal(_))
   }
 
-  after.selected_fence() is some(fence)
+  after.picked_fence() is some(fence)
     and fence == Fence.new(fence.distance)
-    and unselected(after) == before.roadside.fences
+    and unpicked(after) == before.roadside.fences
 }
 
-spec fn has_pulled_up(before: App, after: App) -> Bool {
-  after.roadside.fences == unselected(before)
-}
+spec fn has_pulled_up(before: App, after: App) -> Bool { after.roadside.fences == unpicked(before) }
 
-// The selected fence has gone that way, and is otherwise the same, unless there was no room for it.
+// The picked fence has gone that way, and is otherwise the same, unless there was no room for it.
 spec fn has_moved(before: App, after: App, direction: Direction) -> Bool {
-  fence = before.selected_fence() else return after.roadside == before.roadside
+  fence = before.picked_fence() else return after.roadside == before.roadside
   has_room = any place: Distance {
     before.roadside.is_free(place) and is_beyond(place, fence.distance, direction)
   }
@@ -161,13 +158,13 @@ spec fn has_moved(before: App, after: App, direction: Direction) -> Bool {
     return after.roadside == before.roadside and after.notice is some(:refusal(_))
   }
 
-  after.selected_fence() is some(moved)
+  after.picked_fence() is some(moved)
     and moved == Fence { ..fence, distance: moved.distance }
     and is_beyond(moved.distance, fence.distance, direction)
-    and spares_unselected(before, after)
+    and spares_unpicked(before, after)
 }
 
-// The user's frames are on the selected pair, which is then in tune, and every other fence is as it
+// The user's frames are on the picked pair, which is then in tune, and every other fence is as it
 // was. Only if they won't fit is the user refused, and then no fence has changed.
 spec fn has_sliced(before: App, after: App) -> Bool {
   (was, now) = (before.roadside.fences, after.roadside.fences)
@@ -179,7 +176,7 @@ spec fn has_sliced(before: App, after: App) -> Bool {
 
   if slicer.fit(was[near].distance, was[far].distance, before.pad.frames) returns fit {
     after.notice is some(:news(_))
-      and after.selected == before.selected
+      and after.picked == before.picked
       and now.size == was.size
       and now == was[..near] + [now[near], now[far]] + was[far + 1..]
       and slicer.is_rebuilt(was[near], was[far], now[near], now[far], fit)
@@ -191,27 +188,25 @@ spec fn has_sliced(before: App, after: App) -> Bool {
   }
 }
 
-// The far fence of the pair is the selected one, unless that's the nearest or a picture's slats.
+// The far fence of the pair is the picked one, unless that's the nearest or a picture's slats.
 pub spec fn far_index(app: App) -> Int {
-  (fences, picked) = (app.roadside.fences, app.selected)
+  (fences, picked) = (app.roadside.fences, app.picked)
   is_slats = fences.get(picked + 1) is some(behind)
     and behind.paint is :picture(picture)
-    and slicer.tuning(fences[picked], behind, picture) is :in_tune | :cut_short | :uncovered
+    and slicer.tuning(fences[picked], behind, picture) is :in_tune | :cut_short | :too_short
 
   if picked == 0 or is_slats { picked + 1 } else { picked }
 }
 
 spec fn has_playing_slats_picked(app: App) -> Bool {
-  (fences, picked) = (app.roadside.fences, app.selected)
+  (fences, picked) = (app.roadside.fences, app.picked)
   picked + 1 < fences.size and slicer.plays(fences[picked], fences[picked + 1])
 }
 
-spec fn spares_unselected(before: App, after: App) -> Bool {
-  unselected(after) == unselected(before)
-}
+spec fn spares_unpicked(before: App, after: App) -> Bool { unpicked(after) == unpicked(before) }
 
-spec fn unselected(app: App) -> [Fence] {
-  if app.selected_fence() is none { [] } else { without(app.roadside.fences, app.selected) }
+spec fn unpicked(app: App) -> [Fence] {
+  if app.picked_fence() is none { [] } else { without(app.roadside.fences, app.picked) }
 }
 
 pub fn App.undo(edit self) {
@@ -231,7 +226,7 @@ pub fn App.undo(edit self) {
 
   // Go to the screen that shows the change, so that nothing is undone unseen.
   @is_drawing = @pad.frames != before.pad.frames
-  (@roadside, @selected) = (before.roadside, before.selected)
+  (@roadside, @picked) = (before.roadside, before.picked)
   if @is_drawing { @pad.go_back_to(before.pad) }
 }
 
@@ -311,66 +306,65 @@ fn App.are_unsaved(self, fences: Roadside) -> Bool {
 
 fn App.visit(edit self, scene: Scene) {
   @roadside = scene.roadside()
-  @selected = 0
+  @picked = 0
 }
 
-pub fn App.selected_fence(self) -> Fence? { @roadside.fences.get(@selected) }
+pub fn App.picked_fence(self) -> Fence? { @roadside.fences.get(@picked) }
 
-// The selected fence is paired with the one in front of it. But the nearest fence, or a picture's
+// The picked fence is paired with the one in front of it. But the nearest fence, or a picture's
 // slats, is paired with the one behind. Returns the index of the nearer of the two.
 pub fn App.pair_index(self) -> Size? {
   claim if result is some(near) { near + 1 == far_index(self) }
 
   fences = @roadside.fences
   if fences.size < 2 { return none }
-  is_slats =
-    fences.get(@selected + 1) is some(behind) and slicer.is_slats_of(fences[@selected], behind)
-  if is_slats { @selected } else { max(@selected - 1, 0) }
+  is_slats = fences.get(@picked + 1) is some(behind) and slicer.is_slats_of(fences[@picked], behind)
+  if is_slats { @picked } else { max(@picked - 1, 0) }
 }
 
-pub fn App.select(edit self, direction: Direction) {
+pub fn App.pick(edit self, direction: Direction) {
   match direction {
-    :nearer => if @selected > 0 { @selected -= 1 }
-    :farther => if @selected + 1 < @roadside.fences.size { @selected += 1 }
+    :nearer => if @picked > 0 { @picked -= 1 }
+    :farther => if @picked + 1 < @roadside.fences.size { @picked += 1 }
   }
 }
 
 fn App.plant(edit self) {
   distance = @place_to_plant() else return @refuse("Every row has a fence in it already.")
-  @selected = @roadside.plant(Fence.new(distance))
+  @picked = @roadside.plant(Fence.new(distance))
 }
 
-// Behind the selected fence if there's room, and otherwise in front of it.
+// Behind the picked fence if there's room, and otherwise in front of it.
 fn App.place_to_plant(self) -> Distance? {
-  fence = @selected_fence() else return first_distance
+  fence = @picked_fence() else return first_distance
   @roadside.next_free(fence.distance, :farther) else @roadside.next_free(fence.distance, :nearer)
 }
 
 fn App.pull_up(edit self) {
   if @roadside.fences.is_empty() { return }
-  _ = @roadside.remove(@selected)
-  @selected = max(@selected - 1, 0)
+  _ = @roadside.remove(@picked)
+  @picked = max(@picked - 1, 0)
 }
 
 fn App.move(edit self, direction: Direction) {
-  fence = @selected_fence() else return
+  fence = @picked_fence() else return
   distance = @roadside.next_free(fence.distance, direction)
     else return @refuse("There's no free row any {direction}.")
 
-  @selected = @roadside.move(@selected, distance)
+  @picked = @roadside.move(@picked, distance)
 }
 
 fn App.adjust(edit self, adjustment: Adjustment) {
-  var fence = @selected_fence() else return
+  var fence = @picked_fence() else return
   fence.adjust(adjustment)
-  @roadside.rebuild(@selected, fence)
+  @roadside.rebuild(@picked, fence)
 }
 
 fn App.sketch(edit self, stroke: Stroke) {
   @pad.apply(stroke) catch refusal { @refuse(refusal.explanation()) }
 }
 
-// Slices the frames onto the selected pair of fences. Returns false if they won't fit.
+// Slices the frames onto the picked pair of fences. Returns false if they won't fit.
 fn App.slice(edit self) -> Bool {
   // If they won't, the user is told why, and the fences stay as they were.
   claim if not result { @notice is some(:refusal(_)) and @roadside == old @roadside }

@@ -17,14 +17,14 @@ test "undo retraces every change that did something" (scene: Scene, changes: Lis
   expect app.notice == :refusal("There's nothing to undo.")
 }
 
-test "an adjustment goes to the selected fence, and undo selects that one again" {
+test "an adjustment goes to the picked fence, and undo picks that one again" {
   var app = App.new(Roadside.of(road.distances.map(distance => Fence.new(distance))))
   index = each(0..road.distances.size)
-  for _ in 0..index { app.select(:farther) }
+  for _ in 0..index { app.pick(:farther) }
   app.apply(:adjust(:lean(5)))
-  expect app.selected_fence() == Fence { ..Fence.new(road.distances[index]), lean: 5 }
+  expect app.picked_fence() == Fence { ..Fence.new(road.distances[index]), lean: 5 }
 
-  app.select(:nearer)
+  app.pick(:nearer)
   app.undo()
-  expect app.selected_fence() == Fence.new(road.distances[index])
+  expect app.picked_fence() == Fence.new(road.distances[index])
 }

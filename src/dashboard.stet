@@ -32,7 +32,7 @@ pub fn show(app: App, screen_columns: Size, screen_rows: Size) {
     }
 
     if spare_rows >= 2 {
-      ui.label(if app.selected_fence() is some(fence) { describe_fence(fence) } else { " " })
+      ui.label(if app.picked_fence() is some(fence) { describe_fence(fence) } else { " " })
     }
 
     ui.column(height: :fixed(min(line_rows, screen_rows)), () => ui.styled_text([words]))
@@ -57,7 +57,7 @@ fn fence_tabs(app: App) -> List<Run> {
   var runs: List<Run> = [Run { text: "Fences at" }]
   for index, fence in app.roadside.fences {
     runs.push(
-      if index == app.selected {
+      if index == app.picked {
         Run { text: " [{fence.distance}]", style: Style { bold: true } }
       } else {
         Run { text: " {fence.distance}" }
@@ -79,7 +79,7 @@ fn describe_fence(fence: Fence) -> Text {
     + "height {fence.height} cm   paint {fence.paint.title()}"
 }
 
-// How the selected pair is tuned, if it's a picture and its slats.
+// How the picked pair is tuned, if it's a picture and its slats.
 spec fn tuning_of(app: App) -> slicer.Tuning? {
   (fences, far) = (app.roadside.fences, far_index(app))
   if far < fences.size and fences[far].paint is :picture(picture) {

@@ -95,6 +95,6 @@ test "among any fences, whichever is picked, the line names the nearest that fla
   var app = App.new(Roadside.of(fences))
   for _ in 0..=fences.size {
     expect_true_warning(app)
-    app.select(:farther)
+    app.pick(:farther)
   }
 }

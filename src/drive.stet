@@ -4,15 +4,13 @@ import ./fence { Fence }
 import ./flipbook { Flipbook }
 import ./roadside { Roadside }
 
-pub data Drive { car: Car, roadside: Roadside, selected: Size, frames: Flipbook }
-  where selected < max(roadside.fences.size, 1)
+pub data Drive { car: Car, roadside: Roadside, picked: Size, frames: Flipbook }
+  where picked < max(roadside.fences.size, 1)
 
 pub fn Drive.to_text(self) -> Text {
   motion = if @car.is_parked { "parked" } else { "driving" }
   var text = "fences 1\ncar at {@car.position} speed {@car.speed} {motion}\n"
-  for index, fence in @roadside.fences {
-    text.add(fence_text(fence, is_picked: index == @selected))
-  }
+  for index, fence in @roadside.fences { text.add(fence_text(fence, is_picked: index == @picked)) }
 
   text + "easel\n" + flipbook.to_art(@frames)
 }

@@ -5,7 +5,7 @@ import ./samples { gull_art, gull_file }
 import ./scene { Scene }
 
 fn parked_at(roadside: Roadside) -> Drive {
-  Drive { car: Car { is_parked: true }, roadside, selected: 0, frames: flipbook.gull }
+  Drive { car: Car { is_parked: true }, roadside, picked: 0, frames: flipbook.gull }
 }
 
 test "a drive is written as the car, its fences and the easel" {
@@ -31,7 +31,7 @@ test "every setting and every ink is written" {
   ])
 
   car = Car { position: 43_199, speed: -12 }
-  expect Drive { car, roadside, selected: 1, frames: [inks] }.to_text() == """
+  expect Drive { car, roadside, picked: 1, frames: [inks] }.to_text() == """
     fences 1
     car at 43199 speed -12 driving
     fence 3 spacing 2 gap 1/60 lean -100 height 20 paint rainbow

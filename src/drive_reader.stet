@@ -23,10 +23,10 @@ pub fn parse(contents: [u8]) -> Drive {
 
   reader.end_line()
   car = reader.car()
-  (roadside, selected) = reader.fences()
+  (roadside, picked) = reader.fences()
   frames = reader.frames(1)
   if reader.next_line() { fail reader.wrong("nothing may follow the easel's frames") }
-  Drive { car, roadside, selected, frames }
+  Drive { car, roadside, picked, frames }
 }
 
 fn Reader.car(edit self) -> Car {
@@ -44,21 +44,21 @@ fn Reader.car(edit self) -> Car {
 // Reads up to and including the line "easel". Also returns the index of the picked fence.
 fn Reader.fences(edit self) -> (Roadside, Size) {
   var roadside = Roadside.of([])
-  var picked: Distance? = none
+  var picked_at: Distance? = none
   loop {
     @start_line("a fence or the easel")
     if @accept("easel") { break }
     if not @accept("fence") { fail @wrong("expected \"fence\" or \"easel\"") }
 
-    (fence, is_picked) = @fence(roadside, may_be_picked: picked is none)
-    if is_picked { picked = fence.distance }
+    (fence, is_picked) = @fence(roadside, may_be_picked: picked_at is none)
+    if is_picked { picked_at = fence.distance }
     _ = roadside.plant(fence)
   }
 
   @end_line()
 
   // If none is picked, the nearest is.
-  (roadside, roadside.fences.find_where(fence => fence.distance == picked) else 0)
+  (roadside, roadside.fences.find_where(fence => fence.distance == picked_at) else 0)
 }
 
 // Reads the rest of a fence's line, and any frames below it. Also returns whether it's picked.

@@ -4,7 +4,7 @@ import ./scene { Scene }
 const gull_drive = Drive {
   car: Car { is_parked: true },
   roadside: Scene.gull.roadside(),
-  selected: 0,
+  picked: 0,
   frames: flipbook.gull,
 }
 
@@ -26,8 +26,8 @@ fn drive_of(car: Car, fences: [Fence], choice: u8, frames: Flipbook) -> Drive {
     }
   }
 
-  selected = Int(choice) % max(planted.size, 1)
-  Drive { car, roadside: Roadside.of(planted), selected, frames }
+  picked = Int(choice) % max(planted.size, 1)
+  Drive { car, roadside: Roadside.of(planted), picked, frames }
 }
 
 test "any drive reads back exactly as it was" (
@@ -83,7 +83,7 @@ test "fences may come in any order, and if none is picked, the nearest is" {
 
   unpicked = moved.replace(" picked", "")
   expect parse(unpicked) == gull_drive
-  expect parse(unpicked.replace("picture 36", "picture 36 picked")).selected == 1
+  expect parse(unpicked.replace("picture 36", "picture 36 picked")).picked == 1
 }
 
 test "a wrong line is refused by its number, with what's wrong" {

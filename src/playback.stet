@@ -291,7 +291,7 @@ pub proof fn too_low_is_real(near: Fence, far: Fence, picture: Picture) {
     }
   }
 
-  claim if slicer.tuning(near, far, picture) is :uncovered {
+  claim if slicer.tuning(near, far, picture) is :too_short {
     any sight: Sight { is_leak(sight, near, far, picture) }
   }
 
@@ -305,7 +305,7 @@ pub proof fn too_low_is_real(near: Fence, far: Fence, picture: Picture) {
       is_toward_picture(past_picture, far, picture) and far.spot_on(past_picture) is none
     }
 
-    prove if slicer.tuning(near, far, picture) is :uncovered {
+    prove if slicer.tuning(near, far, picture) is :too_short {
       is_leak(Sight { position: 0, column: 1, row }, near, far, picture)
     }
   }

@@ -39,5 +39,5 @@ pub const stutter_at_8_and_10 =
   "Won't fit: 10 m isn't a multiple of 8 m, so the frames would stutter back and forth."
 
 pub const gull_in_tune = "In tune: 3 frames at 12 m play through the slats at 6 m."
-pub const gull_uncovered = "The slats at 6 m are too short to cover the picture. Make them taller."
+pub const gull_too_short = "The slats at 6 m are too short to cover the picture. Make them taller."
 pub const gull_cut_short = "The picture at 12 m is cut short. Make its fence taller."

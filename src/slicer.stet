@@ -67,7 +67,8 @@ fn height_to_hide(near: Distance, far: Distance, picture_height: Height) -> Int 
 }
 
 // Rebuilds two fences to play the frames. A picture that's in tune keeps its slats' paint and both
-// heights, except that a fence grows if the new picture would otherwise be cut short or uncovered.
+// heights, except that a fence grows if the new picture would otherwise be cut short, or its slats
+// too short.
 pub fn refit(near: Fence, far: Fence, frames: Flipbook) -> Fit {
   require near.distance < far.distance
 
@@ -139,7 +140,7 @@ pub spec fn plays(near: Fence, far: Fence) -> Bool {
 pub type Tuning =
   | in_tune
   | cut_short  // The far fence doesn't hold all of the picture.
-  | uncovered  // More than one frame shows above the slats, or between their points.
+  | too_short  // More than one frame shows above the slats, or between their points.
   | hiding(wanted_spacing: Spacing)
   | out_of_tune
 
@@ -161,7 +162,7 @@ pub fn tuning(near: Fence, far: Fence, picture: Picture) -> Tuning {
   if far.height < picture.height() { return :cut_short }
   top_row = road.row_below(picture.height(), far.distance)
   if not far.is_full_width_at(top_row) { return :cut_short }
-  if not near.is_full_width_at(top_row) { return :uncovered }
+  if not near.is_full_width_at(top_row) { return :too_short }
   if picture.loses_a_row_at(far.distance) { return :out_of_tune }
   :in_tune
 }
@@ -173,7 +174,7 @@ pub fn is_slats_of(near: Fence, far: Fence) -> Bool {
 
   :picture(picture) = far.paint else return false
   match tuning(near, far, picture) {
-    :in_tune | :cut_short | :uncovered => true
+    :in_tune | :cut_short | :too_short => true
     :hiding(_) | :out_of_tune => false
   }
 }
@@ -192,7 +193,7 @@ pub fn describe(
   match tuning(near, far, picture) {
     :in_tune => "In tune: {picture.frames.size} frames at {far.distance} m play through the slats at {near.distance} m."
     :cut_short => "The picture at {far.distance} m is cut short. Make its fence taller."
-    :uncovered =>
+    :too_short =>
       "The slats at {near.distance} m are too short to cover the picture. Make them taller."
     :hiding(wanted_spacing) => {
       change = if near.spacing < wanted_spacing { "Widen" } else { "Narrow" }

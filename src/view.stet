@@ -65,8 +65,8 @@ fn drive(edit car: Car) {
 }
 
 fn tend_fences(edit app: App) {
-  if ui.is_pressed(:up) { app.select(:farther) }
-  if ui.is_pressed(:down) { app.select(:nearer) }
+  if ui.is_pressed(:up) { app.pick(:farther) }
+  if ui.is_pressed(:down) { app.pick(:nearer) }
   if ui.is_pressed(:char('n')) { app.apply(:plant) }
   if ui.is_pressed(:char('x')) { app.apply(:pull_up) }
   if ui.is_pressed(:char('f')) { app.apply(:move(:farther)) }

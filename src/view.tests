@@ -37,7 +37,7 @@ test "on either screen, a key that the line names does what it says" {
   }
 }
 
-test "no keys at any small size crash it or lose the selection" (
+test "no keys at any small size crash it or leave no fence picked" (
   choices: List<u8>,
   columns: Extent,
   rows: Extent,
@@ -46,7 +46,7 @@ test "no keys at any small size crash it or lose the selection" (
   toy.wait(1)
   for choice in choices.first_items(60) {
     toy.press_any(choice)
-    expect toy.app.roadside.fences.is_empty() == (toy.app.selected_fence() is none)
+    expect toy.app.roadside.fences.is_empty() == (toy.app.picked_fence() is none)
   }
 }
 

@@ -1,5 +1,5 @@
 // What the line says of a picture and its slats, and how one that's in tune looks.
-import ../samples { gull_cut_short, gull_in_tune, gull_uncovered, stutter_at_8_and_10 }
+import ../samples { gull_cut_short, gull_in_tune, gull_too_short, stutter_at_8_and_10 }
 import ./keys { at_easel, down, left, make_frames, move, park, respace, right, up }
 import ./setups { fences_at_3_and_6, gull_at_18_m, gull_at_24_m, two_frames_sliced }
 import ./toy { Toy, fresh_start, line_after, screen_after }
@@ -18,9 +18,9 @@ test "a picture can be tuned out and back in" {
 
 test "slats that don't cover the picture aren't in tune" {
   expect screen_after("5s").contains("height 194 cm") and line_after("5s") == gull_in_tune
-  expect line_after("5ss") == gull_uncovered
+  expect line_after("5ss") == gull_too_short
   expect line_after("5sst") == gull_in_tune
-  expect line_after("5{"s".repeat(12)}") == gull_uncovered
+  expect line_after("5{"s".repeat(12)}") == gull_too_short
 }
 
 test "slats aren't in tune if the picture shows between their points" {
@@ -39,7 +39,7 @@ test "a fence that's lower than its picture isn't in tune, but a taller one is" 
 test "spacing is mended first, then the picture's height, and then the slats'" {
   expect line_after("5ss{up}s") == gull_cut_short
   expect line_after("6ss") == "A picture is hiding at 12 m. Narrow the spacing at 6 m to find it."
-  expect line_after("6ss{left.repeat(5)}") == gull_uncovered
+  expect line_after("6ss{left.repeat(5)}") == gull_too_short
 }
 
 test "a moved picture is judged by the size that it was painted at" {
@@ -48,7 +48,7 @@ test "a moved picture is judged by the size that it was painted at" {
   in_tune = "In tune: 3 frames at 18 m play through the slats at 6 m."
   expect toy.line_after(gull_at_18_m) == in_tune
   expect toy.line_after("{down}ssss") == in_tune
-  expect toy.line_after("s") == gull_uncovered
+  expect toy.line_after("s") == gull_too_short
 }
 
 test "a moved picture can be in tune where it would be too tall to slice afresh" {
@@ -93,7 +93,7 @@ test "in tune, hiding, cut short and too short don't depend on the easel" {
     ("5", gull_in_tune),
     ("6", "A picture is hiding at 12 m. Narrow the spacing at 6 m to find it."),
     ("5{up}s", gull_cut_short),
-    ("5ss", gull_uncovered),
+    ("5ss", gull_too_short),
   )
 
   var toy = Toy {}

@@ -10,7 +10,7 @@ fn crowd_after(keys: Str) -> List<Fence> {
   toy.app.roadside.fences
 }
 
-test "each setting of the selected fence has a pair of keys" {
+test "each setting of the picked fence has a pair of keys" {
   expect screen_after("")
     .contains("spacing 32 cm   gap 16 cm   lean 0%   height 170 cm   paint white")
   expect screen_after("{right}>]/tp")

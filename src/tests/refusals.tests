@@ -27,9 +27,7 @@ fn best_places(pair: (Int, Int), others: [Distance], frame_count: Int) -> (Dista
 
 fn Toy.pick(edit self, distance: Distance) {
   fences = @app.roadside.fences
-  _ = @press(
-    down.repeat(@app.selected) + up.repeat(fences.count(fence => fence.distance < distance))
-  )
+  _ = @press(down.repeat(@app.picked) + up.repeat(fences.count(fence => fence.distance < distance)))
 }
 
 fn Toy.move(edit self, from: Distance, to: Distance) {

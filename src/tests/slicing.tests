@@ -3,7 +3,7 @@ import ../fence { Fence }
 import ../flipbook { Drawing }
 import ../picture { Picture }
 import ../paint { Paint }
-import ../samples { gull_cut_short, gull_in_tune, gull_uncovered }
+import ../samples { gull_cut_short, gull_in_tune, gull_too_short }
 import ./keys { down, draw_a_dot, left, make_frames, move, park, respace, right, up }
 import ./setups { slats_behind_a_fence, two_frames_sliced }
 import ./toy { Toy, crowd, crowded, fresh_start, screen_after }
@@ -20,7 +20,7 @@ fn pair_after(keys: Str) -> (Fence, Fence) {
   toy.pair_after(keys)
 }
 
-test "Enter slices the frames onto the selected pair" {
+test "Enter slices the frames onto the picked pair" {
   sliced = "Sliced 3 frames onto the fence at 10 m, with slats every 15 cm at 5 m."
   expect screen_after("{move(8, 5)}\r").contains(sliced)
     and screen_after("{move(8, 5)}{up}\r").contains(sliced)
@@ -28,7 +28,7 @@ test "Enter slices the frames onto the selected pair" {
   expect screen_after("{move(8, 4)}n{up}\r").contains("may hide")
 }
 
-test "slicing rebuilds the selected pair alone, with a copy of the frames as they are then" {
+test "slicing rebuilds the picked pair alone, with a copy of the frames as they are then" {
   var toy = crowded(), frames = flipbook.gull
   frames[0] = Drawing {}
   expect toy.line_after("{up}{up}dc\r ")
@@ -86,7 +86,7 @@ test "slats that are kept still get the spacing and gap for the number of frames
 }
 
 test "a picture that isn't in tune is rebuilt afresh" {
-  // It's hiding, leaning, uncovered, cut short or painted over.
+  // It's hiding, leaning, behind slats that are too short, cut short or painted over.
   keys = each("6pt", "5pt/{up}t", "5pss{up}t", "5pt{up}s", "5pt{up}tp")
   (slats, far) = pair_after("{park}{keys}\r")
   expect slats.paint == :plain(:black) and slats.height == 204 and far.height == 288
@@ -142,7 +142,7 @@ test "picked slats stay with their picture, though another fence stands in front
 
 test "picked slats stay with a picture that only needs a taller fence, and with no other" {
   (keys, line, far) = each(
-    ("ss", gull_uncovered, 12),
+    ("ss", gull_too_short, 12),
     ("{up}s{down}", gull_cut_short, 12),
     ("ss{down}", "3 m and 6 m: too unlike", 6),
     (right, "3 m and 6 m: too unlike", 6),  // The picture is hiding.
