@@ -1,12 +1,12 @@
-// The lines below the window, which describe the car and the fences.
+// The rows below the window: the list of fences, the picked one's settings, the words and the key
+// hints. The words are the line, unless a message or a question is in its place.
 import extra/term_ui as ui
 import extra/tui { Run, Style }
-import ./app { App, far_index }
+import ./app { App }
 import ./car { Car }
 import ./fence { Fence }
 import ./help
-import ./ripple
-import ./slicer
+import ./line
 
 const warning = Style { color: :yellow, bold: true }
 
@@ -18,7 +18,7 @@ const other_rows = 3
 pub fn show(app: App, screen_columns: Size, screen_rows: Size) {
   ui.column(height: :fixed(least_line_rows + other_rows), () => {})
 
-  words = line(app)
+  words = notice_or_line(app)
   line_rows = max(tui.wrap([words], screen_columns).size, least_line_rows)
 
   // On a short screen, the other rows give way to the words.
@@ -43,12 +43,12 @@ pub fn show(app: App, screen_columns: Size, screen_rows: Size) {
   })
 }
 
-fn line(app: App) -> Run {
+fn notice_or_line(app: App) -> Run {
   match app.notice {
     some(:news(news)) => Run { text: news, style: Style { color: :green } }
     some(:refusal(reason)) => Run { text: reason, style: warning }
     some(:question(question)) => Run { text: question.words, style: warning }
-    none => Run { text: commentary(app), style: Style { color: :cyan } }
+    none => Run { text: line.text(app), style: Style { color: :cyan } }
   }
 }
 
@@ -77,66 +77,4 @@ fn describe_car(car: Car) -> Text {
 fn describe_fence(fence: Fence) -> Text {
   "spacing {fence.spacing} cm   gap {fence.gap()} cm   lean {fence.lean}%   "
     + "height {fence.height} cm   paint {fence.paint.title()}"
-}
-
-// How the picked pair is tuned, if it's a picture and its slats.
-spec fn tuning_of(app: App) -> slicer.Tuning? {
-  (fences, far) = (app.roadside.fences, far_index(app))
-  if far < fences.size and fences[far].paint is :picture(picture) {
-    slicer.tuning(fences[far - 1], fences[far], picture)
-  } else {
-    none
-  }
-}
-
-// Whether Enter would slice the easel's frames, as `App.apply` claims that it does.
-spec fn would_slice(app: App) -> Bool {
-  (fences, far) = (app.roadside.fences, far_index(app))
-  far < fences.size
-    and slicer.fit(fences[far - 1].distance, fences[far].distance, app.pad.frames) returns _
-}
-
-fn commentary(app: App) -> Text {
-  // It speaks of the pair, and then names the nearest fence that may flash, if there is one.
-  claim if every fence in app.roadside.fences { not fence.may_flash() } {
-    result == describe_pair(app)
-  }
-
-  claim every fence in app.roadside.fences {
-    is_nearest = every other in app.roadside.fences {
-      other.distance >= fence.distance or not other.may_flash()
-    }
-
-    if fence.may_flash() and is_nearest {
-      result == "{describe_pair(app)} The fence at {fence.distance} m may flash."
-    }
-  }
-
-  claim never panics
-
-  words = describe_pair(app)
-  flashing = app.roadside.fences.first_where(fence => fence.may_flash()) else return words
-  "{words} The fence at {flashing.distance} m may flash."
-}
-
-fn describe_pair(app: App) -> Text {
-  claim result.starts_with("In tune") == (tuning_of(app) is some(:in_tune))
-
-  // It offers to slice afresh exactly when the picture is out of tune and Enter would work.
-  claim result.ends_with("afresh.") == (tuning_of(app) is some(:out_of_tune) and would_slice(app))
-
-  claim never panics
-
-  index = app.pair_index() else {
-    how = if app.is_drawing { "Go back to the road" } else { "Press n" }
-    return "Ripples take two fences. {how} to plant one."
-  }
-
-  near = app.roadside.fences[index]
-  far = app.roadside.fences[index + 1]
-  if far.paint is :picture(picture) {
-    return slicer.describe(near, far, picture, app.pad.frames, app.roadside)
-  }
-
-  ripple.describe(near, far)
 }

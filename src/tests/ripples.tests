@@ -9,7 +9,7 @@ const first_bands = "8 m and 16 m: bands 36 columns apart run along with the pic
 const flash_at_8 = "The fence at 8 m may flash."
 const no_overlap = "8 m and 16 m: no ripples, since they don't overlap. Make them taller."
 
-test "the dashboard describes the ripples of the picked fence and its neighbor" {
+test "the line describes the ripples of the picked fence and its neighbor" {
   expect screen_after("").contains("8 m and 10 m: bands 30 columns apart run along")
   expect screen_after("{up}<").contains("8 m and 10 m: bands 36 columns apart run backward")
   expect screen_after("n").contains("8 m and 9 m: in tune")

@@ -1,4 +1,5 @@
 import ./app { Change }
+import ./fence { Fence }
 import ./flipbook { Drawing }
 import ./picture { Picture }
 import ./road
@@ -14,7 +15,7 @@ test "frames that have just been sliced are in tune, whatever was done before" (
   for change in changes { app.apply(change) }
   app.notice = none
   app.apply(:slice)
-  if app.notice is some(:news(_)) { expect commentary(app).starts_with("In tune: ") }
+  if app.notice is some(:news(_)) { expect text(app).starts_with("In tune: ") }
 }
 
 test "of a picture that's out of tune, the line offers Enter or gives the refusal that Enter would" {
@@ -34,7 +35,7 @@ test "of a picture that's out of tune, the line offers Enter or gives the refusa
       var app = App.new(Roadside.of(fences))
       while app.pad.frames.size < easel_count { app.apply(:sketch(:add_frame)) }
       while app.pad.frames.size > easel_count { app.apply(:sketch(:remove_frame)) }
-      line = commentary(app)
+      line = text(app)
       app.apply(:slice)
       expect line == match app.notice {
         some(:news(_)) =>
@@ -64,7 +65,7 @@ fn is_seen_to_flash(planted: Fence) -> Bool {
 }
 
 fn expect_true_warning(app: App) {
-  words = commentary(app)
+  words = text(app)
   if app.roadside.fences.first_where(is_seen_to_flash) is some(nearest) {
     expect words.ends_with(". The fence at {nearest.distance} m may flash.")
     expect words.count("flash") == 1
