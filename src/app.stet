@@ -4,11 +4,13 @@ import ./drive { Drive }
 import ./drive_file { DriveFile }
 import ./fence { Adjustment, Fence }
 import ./flipbook { Flipbook }
+import ./pair { Pair, far_index }
 import ./road { Distance }
 import ./roadside { Direction, Roadside, is_beyond, without }
 import ./scene { Scene }
 import ./sketchpad { Sketchpad, Stroke }
 import ./slicer
+import ./tuning
 
 const first_distance = 8
 
@@ -170,7 +172,7 @@ spec fn has_sliced(before: App, after: App) -> Bool {
   (was, now) = (before.roadside.fences, after.roadside.fences)
   is_refused = after.notice is some(:refusal(_)) and now == was
 
-  far = far_index(before)
+  far = far_index(before.roadside, before.picked)
   near = far - 1
   if far >= was.size { return is_refused }
 
@@ -182,25 +184,15 @@ spec fn has_sliced(before: App, after: App) -> Bool {
       and slicer.is_rebuilt(was[near], was[far], now[near], now[far], fit)
       and now[far].paint is :picture(picture)
       and picture.frames == before.pad.frames
-      and slicer.tuning(now[near], now[far], picture) is :in_tune
+      and tuning.judge(now[near], now[far], picture) is :in_tune(_)
   } else {
     is_refused
   }
 }
 
-// The far fence of the pair is the picked one, unless that's the nearest or a picture's slats.
-pub spec fn far_index(app: App) -> Int {
-  (fences, picked) = (app.roadside.fences, app.picked)
-  is_slats = fences.get(picked + 1) is some(behind)
-    and behind.paint is :picture(picture)
-    and slicer.tuning(fences[picked], behind, picture) is :in_tune | :cut_short | :too_short
-
-  if picked == 0 or is_slats { picked + 1 } else { picked }
-}
-
 spec fn has_playing_slats_picked(app: App) -> Bool {
   (fences, picked) = (app.roadside.fences, app.picked)
-  picked + 1 < fences.size and slicer.plays(fences[picked], fences[picked + 1])
+  picked + 1 < fences.size and tuning.plays(fences[picked], fences[picked + 1])
 }
 
 spec fn spares_unpicked(before: App, after: App) -> Bool { unpicked(after) == unpicked(before) }
@@ -311,16 +303,7 @@ fn App.visit(edit self, scene: Scene) {
 
 pub fn App.picked_fence(self) -> Fence? { @roadside.fences.get(@picked) }
 
-// The picked fence is paired with the one in front of it. But the nearest fence, or a picture's
-// slats, is paired with the one behind. Returns the index of the nearer of the two.
-pub fn App.pair_index(self) -> Size? {
-  claim if result is some(near) { near + 1 == far_index(self) }
-
-  fences = @roadside.fences
-  if fences.size < 2 { return none }
-  is_slats = fences.get(@picked + 1) is some(behind) and slicer.is_slats_of(fences[@picked], behind)
-  if is_slats { @picked } else { max(@picked - 1, 0) }
-}
+pub fn App.pair(self) -> Pair? { Pair.around(@roadside, @picked) }
 
 pub fn App.pick(edit self, direction: Direction) {
   match direction {
@@ -357,7 +340,7 @@ fn App.move(edit self, direction: Direction) {
 fn App.adjust(edit self, adjustment: Adjustment) {
   var fence = @picked_fence() else return
   fence.adjust(adjustment)
-  @roadside.rebuild(@picked, fence)
+  @roadside.rebuild(fence)
 }
 
 fn App.sketch(edit self, stroke: Stroke) {
@@ -370,23 +353,22 @@ fn App.slice(edit self) -> Bool {
   claim if not result { @notice is some(:refusal(_)) and @roadside == old @roadside }
   claim has_sliced(old self, self)
 
-  index = @pair_index() else {
+  pair = @pair() else {
     @refuse("A picture takes two fences: one to paint, and a nearer one to look through.")
     return false
   }
 
-  (near_fence, far_fence) = (@roadside.fences[index], @roadside.fences[index + 1])
-  (near, far) = (near_fence.distance, far_fence.distance)
+  (near, far) = (pair.near.distance, pair.far.distance)
   frames = @pad.frames
-  fit = slicer.refit(near_fence, far_fence, frames) catch reason {
+  fit = slicer.refit(pair, frames) catch reason {
     @refuse(slicer.explain(reason, near, far, frames.size, @roadside))
     return false
   }
 
-  @roadside.rebuild(index, fit.near)
-  @roadside.rebuild(index + 1, fit.far)
+  @roadside.rebuild(fit.near)
+  @roadside.rebuild(fit.far)
   var news = "Sliced {frames.size} frames onto the fence at {far} m, with slats every {fit.near.spacing} cm at {near} m."
-  if index > 0 {
+  if @roadside.fences.any(fence => fence.distance < near) {
     news.add(" Fences in front of the slats may hide some of the picture.")
   }
 

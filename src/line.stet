@@ -1,7 +1,9 @@
 // The line under the window, which describes the pair, and warns of a fence that may flash.
-import ./app { App, far_index }
+import ./app { App }
+import ./pair { far_index }
 import ./ripple
 import ./slicer
+import ./tuning { Tuning }
 
 pub fn text(app: App) -> Text {
   // It speaks of the pair, and then names the nearest fence that may flash, if there is one.
@@ -27,32 +29,29 @@ pub fn text(app: App) -> Text {
 }
 
 fn about_pair(app: App) -> Text {
-  claim result.starts_with("In tune") == (tuning_of(app) is some(:in_tune))
+  claim result.starts_with("In tune") == (tuning_of(app) is some(:in_tune(_)))
 
   // It offers to slice afresh exactly when the picture is out of tune and Enter would work.
   claim result.ends_with("afresh.") == (tuning_of(app) is some(:out_of_tune) and would_slice(app))
 
   claim never panics
 
-  index = app.pair_index() else {
+  pair = app.pair() else {
     how = if app.is_drawing { "Go back to the road" } else { "Press n" }
     return "Ripples take two fences. {how} to plant one."
   }
 
-  near = app.roadside.fences[index]
-  far = app.roadside.fences[index + 1]
-  if far.paint is :picture(picture) {
-    return slicer.describe(near, far, picture, app.pad.frames, app.roadside)
+  match pair.tuning() {
+    some(tuning) => slicer.describe(pair, tuning, app.pad.frames, app.roadside)
+    none => ripple.describe(pair.near, pair.far)
   }
-
-  ripple.describe(near, far)
 }
 
 // How the pair is tuned, if it's a picture and its slats.
-spec fn tuning_of(app: App) -> slicer.Tuning? {
-  (fences, far) = (app.roadside.fences, far_index(app))
+spec fn tuning_of(app: App) -> Tuning? {
+  (fences, far) = (app.roadside.fences, far_index(app.roadside, app.picked))
   if far < fences.size and fences[far].paint is :picture(picture) {
-    slicer.tuning(fences[far - 1], fences[far], picture)
+    tuning.judge(fences[far - 1], fences[far], picture)
   } else {
     none
   }
@@ -60,7 +59,7 @@ spec fn tuning_of(app: App) -> slicer.Tuning? {
 
 // Whether Enter would slice the easel's frames, as `App.apply` claims that it does.
 spec fn would_slice(app: App) -> Bool {
-  (fences, far) = (app.roadside.fences, far_index(app))
+  (fences, far) = (app.roadside.fences, far_index(app.roadside, app.picked))
   far < fences.size
     and slicer.fit(fences[far - 1].distance, fences[far].distance, app.pad.frames) returns _
 }

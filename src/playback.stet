@@ -5,6 +5,7 @@ import ./picture { Picture, panel_width }
 import ./paint { Spot }
 import ./road { Distance, Position, Sight }
 import ./slicer
+import ./tuning
 
 // The frame that should show: one more for each pixel that the slats have gained on the picture.
 spec fn frame_at(position: Int, near: Int, far: Int, frame_count: Int) -> Int {
@@ -107,7 +108,7 @@ pub proof fn sliced_is_in_tune(near: Distance, far: Distance, frames: Flipbook) 
   claim if slicer.fit(near, far, frames) returns fit {
     fit.far.paint is :picture(picture)
       and picture.frames == frames
-      and slicer.tuning(fit.near, fit.far, picture) is :in_tune
+      and tuning.judge(fit.near, fit.far, picture) is :in_tune(_)
   }
 }
 
@@ -126,7 +127,7 @@ spec fn is_in_slit(sight: Sight, near: Fence, picture: Picture) -> Bool {
 pub proof fn in_tune_is_whole(near: Fence, far: Fence, picture: Picture, sight: Sight) {
   require near.distance < far.distance
 
-  claim if slicer.tuning(near, far, picture) is :in_tune {
+  claim if tuning.judge(near, far, picture) is :in_tune(_) {
     far.height >= flipbook.height * picture.dot_height
       and if is_toward_picture(sight, far, picture) {
         far.spot_on(sight) is not none
@@ -141,7 +142,7 @@ pub proof fn in_tune_is_whole(near: Fence, far: Fence, picture: Picture, sight: 
 pub proof fn in_tune_loses_no_row(near: Fence, far: Fence, picture: Picture, dots_below: Int) {
   require near.distance < far.distance, 0 <= dots_below < flipbook.height
 
-  claim if slicer.tuning(near, far, picture) is :in_tune {
+  claim if tuning.judge(near, far, picture) is :in_tune(_) {
     any sight: Sight {
       sight.height(far.distance).floor_div(picture.dot_height) == dots_below
     }
@@ -149,7 +150,7 @@ pub proof fn in_tune_loses_no_row(near: Fence, far: Fence, picture: Picture, dot
 
   row = road.row_below((dots_below + 1) * picture.dot_height, far.distance)
   highest = Sight { position: 0, column: 0, row }
-  prove if slicer.tuning(near, far, picture) is :in_tune {
+  prove if tuning.judge(near, far, picture) is :in_tune(_) {
     highest.height(far.distance).floor_div(picture.dot_height) == dots_below
   }
 }
@@ -158,7 +159,7 @@ pub proof fn in_tune_loses_no_row(near: Fence, far: Fence, picture: Picture, dot
 pub proof fn in_tune_shows_one_frame(near: Fence, far: Fence, picture: Picture, sight: Sight) {
   require near.distance < far.distance, far.paint == :picture(picture)
 
-  claim if slicer.tuning(near, far, picture) is :in_tune {
+  claim if tuning.judge(near, far, picture) is :in_tune(_) {
     if near.spot_on(sight) is none and far.spot_on(sight) is some(spot) {
       count = picture.frames.size
       drawing = picture.frames[frame_at(sight.position, near.distance, far.distance, count)]
@@ -171,7 +172,7 @@ pub proof fn in_tune_shows_one_frame(near: Fence, far: Fence, picture: Picture, 
   }
 
   // So `frames_play_in_order` and `frames_keep_playing` cover this pair too.
-  claim if slicer.tuning(near, far, picture) is :in_tune {
+  claim if tuning.judge(near, far, picture) is :in_tune(_) {
     can_play(near.distance, far.distance, picture.frames.size)
   }
 
@@ -212,7 +213,7 @@ spec fn lands_on(sight: Sight, dot: Dot, far: Fence, picture: Picture) -> Bool {
 pub proof fn dots_are_in_place(near: Fence, far: Fence, picture: Picture, sight: Sight, dot: Dot) {
   require near.distance < far.distance, far.paint == :picture(picture)
 
-  claim if slicer.tuning(near, far, picture) is :in_tune {
+  claim if tuning.judge(near, far, picture) is :in_tune(_) {
     if lands_on(sight, dot, far, picture) and near.spot_on(sight) is none {
       frame = frame_at(sight.position, near.distance, far.distance, picture.frames.size)
       is_whole = is_whole_copy(dot.copies_before, picture.frames.size, far.spacing)
@@ -245,7 +246,7 @@ pub proof fn every_dot_shows(
   // This holds of every dot of a whole copy.
   require (13 * dot.copies_before + dot.x + 1) * picture.frames.size * far.distance <= 43_200
 
-  claim if slicer.tuning(near, far, picture) is :in_tune {
+  claim if tuning.judge(near, far, picture) is :in_tune(_) {
     any sight: Sight {
       sight.position == position
         and lands_on(sight, dot, far, picture)
@@ -262,7 +263,7 @@ pub proof fn every_dot_shows(
   row = road.row_below((8 - dot.y) * picture.dot_height, far.distance)
   through_slit = Sight { position, column: first + skipped, row }
   prove is_in_slit(through_slit, near, picture) by { cases count }
-  prove if slicer.tuning(near, far, picture) is :in_tune {
+  prove if tuning.judge(near, far, picture) is :in_tune(_) {
     (7 - dot.y) * picture.dot_height <= 90 + row * far.distance < (8 - dot.y) * picture.dot_height
   } by {
     cases dot.y
@@ -274,7 +275,7 @@ pub proof fn every_dot_shows(
     cases far.distance
   }
 
-  prove if slicer.tuning(near, far, picture) is :in_tune {
+  prove if tuning.judge(near, far, picture) is :in_tune(_) {
     lands_on(through_slit, dot, far, picture)
   }
 
@@ -285,13 +286,13 @@ pub proof fn every_dot_shows(
 pub proof fn too_low_is_real(near: Fence, far: Fence, picture: Picture) {
   require near.distance < far.distance
 
-  claim if slicer.tuning(near, far, picture) is :cut_short {
+  claim if tuning.judge(near, far, picture) is :cut_short {
     far.height < flipbook.height * picture.dot_height or any sight: Sight {
       is_toward_picture(sight, far, picture) and far.spot_on(sight) is none
     }
   }
 
-  claim if slicer.tuning(near, far, picture) is :too_short {
+  claim if tuning.judge(near, far, picture) is :too_short {
     any sight: Sight { is_leak(sight, near, far, picture) }
   }
 
@@ -301,11 +302,11 @@ pub proof fn too_low_is_real(near: Fence, far: Fence, picture: Picture) {
     past_picture = Sight { position: 0, column: 0, row }
 
     // If it's cut short, this one passes between the points of the picture's own pickets.
-    prove if slicer.tuning(near, far, picture) is :cut_short {
+    prove if tuning.judge(near, far, picture) is :cut_short {
       is_toward_picture(past_picture, far, picture) and far.spot_on(past_picture) is none
     }
 
-    prove if slicer.tuning(near, far, picture) is :too_short {
+    prove if tuning.judge(near, far, picture) is :too_short {
       is_leak(Sight { position: 0, column: 1, row }, near, far, picture)
     }
   }
@@ -348,7 +349,7 @@ pub proof fn playing_is_in_tune(near: Fence, far: Fence, picture: Picture) {
 
   claim if is_lined_up(near, far, picture.frames.size)
       and shows_all_and_no_more(near, far, picture) {
-    slicer.tuning(near, far, picture) is :in_tune
+    tuning.judge(near, far, picture) is :in_tune(_)
   }
 
   too_low_is_real(near, far, picture)

@@ -112,10 +112,17 @@ pub spec fn without(fences: [Fence], index: Int) -> [Fence] {
   fences[..index] + fences[index + 1..]
 }
 
-pub fn Roadside.rebuild(edit self, index: Size, take fence: Fence) {
-  require index < @fences.size, fence.distance == @fences[index].distance
+// Puts the fence in place of the one that stands at its distance.
+pub fn Roadside.rebuild(edit self, take fence: Fence) {
+  proved require not @is_free(fence.distance)
 
-  claim @fences == (old @fences)[..index] + [old fence] + (old @fences)[index + 1..]
+  claim every index in 0..(old @fences).size {
+    if (old @fences)[index].distance == (old fence).distance {
+      @fences == (old @fences)[..index] + [old fence] + (old @fences)[index + 1..]
+    }
+  }
 
+  index = @fences.find_where(other => other.distance == fence.distance)
+    else panic("no fence stands there")
   @fences[index] = fence
 }

@@ -3,13 +3,13 @@
 // Each of the picture's pickets is one pixel wide. With n frames, the slats leave a slit of one
 // pixel in every n, so the slits uncover one frame's pickets at a time. The slats pass faster than
 // the picture does, which moves the slits on to the next frame.
-import ./fence { Fence, Height, Spacing }
+import ./fence { Fence, Height }
 import ./flipbook { Flipbook }
+import ./pair { Pair }
 import ./picture { Picture }
 import ./road { Distance }
 import ./roadside { Roadside }
-
-pub data Fit { near: Fence, far: Fence }
+import ./tuning { Tuning, plays }
 
 pub type Misfit =
   | one_frame
@@ -34,7 +34,7 @@ spec fn fits(near: Distance, far: Distance, frame_count: Int) -> Bool {
   frame_count >= 2 and far % near == 0 and (frame_count == 2 or far <= 20)
 }
 
-pub fn fit(near: Distance, far: Distance, frames: Flipbook) -> Fit {
+pub fn fit(near: Distance, far: Distance, frames: Flipbook) -> Pair {
   require near < far
 
   // Nothing else is ever refused.
@@ -49,7 +49,7 @@ pub fn fit(near: Distance, far: Distance, frames: Flipbook) -> Fit {
   if misfit(near, far, frames.size) is some(reason) { fail reason }
   picture = Picture { frames, dot_height: dot_height(far, frames.size) }
   height = picture.height()
-  Fit {
+  Pair {
     near: Fence {
       distance: near,
       spacing: frames.size * near,
@@ -66,38 +66,38 @@ fn height_to_hide(near: Distance, far: Distance, picture_height: Height) -> Int 
   road.eye_height + ((picture_height - road.eye_height).floor_div(far) + 3) * near
 }
 
-// Rebuilds two fences to play the frames. A picture that's in tune keeps its slats' paint and both
-// heights, except that a fence grows if the new picture would otherwise be cut short, or its slats
-// too short.
-pub fn refit(near: Fence, far: Fence, frames: Flipbook) -> Fit {
-  require near.distance < far.distance
-
+// Rebuilds the pair to play the frames. A picture that's in tune keeps its slats' paint and both
+// heights, except that a fence grows if the new picture would be cut short, or its slats too short.
+pub fn refit(pair: Pair, frames: Flipbook) -> Pair {
   // Work on a picture in tune is never lost.
-  claim if succeeds and plays(near, far) {
-    result.near.paint == near.paint
-      and result.near.height >= near.height
-      and result.far.height >= far.height
+  claim if succeeds and plays(pair.near, pair.far) {
+    result.near.paint == pair.near.paint
+      and result.near.height >= pair.near.height
+      and result.far.height >= pair.far.height
   }
 
   // It refuses just what a fresh fit does, and for the same reason.
-  claim if fit(near.distance, far.distance, frames) returns standard {
-    succeeds and is_rebuilt(near, far, result.near, result.far, standard)
+  claim if fit(pair.near.distance, pair.far.distance, frames) returns standard {
+    succeeds and is_rebuilt(pair.near, pair.far, result.near, result.far, standard)
   } else {
     fails
   }
 
-  claim if fails Misfit(reason) { misfit(near.distance, far.distance, frames.size) == reason }
+  claim if fails Misfit(reason) {
+    misfit(pair.near.distance, pair.far.distance, frames.size) == reason
+  }
+
   claim never panics
 
+  Pair { near, far } = pair
   fresh = fit(near.distance, far.distance, frames)
-  is_in_tune = far.paint is :picture(picture) and tuning(near, far, picture) is :in_tune
-  if not is_in_tune { return fresh }
+  if pair.tuning() is not some(:in_tune(_)) { return fresh }
 
-  // A fresh picture's fence is exactly as tall as its picture, but fresh slats have height to
+  // A fresh picture's fence is exactly as tall as the picture, but fresh slats have height to
   // spare.
   top_row = road.row_below(fresh.far.height, far.distance)
   slats_height = max(near.height, fresh.near.least_height_to_fill(top_row))
-  Fit {
+  Pair {
     near: Fence { ..fresh.near, height: slats_height, paint: near.paint },
     far: Fence { ..fresh.far, height: max(far.height, fresh.far.height) },
   }
@@ -109,7 +109,7 @@ pub spec fn is_rebuilt(
   far: Fence,
   new_near: Fence,
   new_far: Fence,
-  standard: Fit,
+  standard: Pair,
 ) -> Bool {
   if not plays(near, far) { return new_near == standard.near and new_far == standard.far }
 
@@ -129,69 +129,12 @@ pub spec fn is_rebuilt(
     and has_least_far
 }
 
-// Whether the two are a picture and its slats, in tune.
-pub spec fn plays(near: Fence, far: Fence) -> Bool {
-  near.distance < far.distance
-    and far.paint is :picture(picture)
-    and tuning(near, far, picture) is :in_tune
-}
-
-// Whether a picture plays through the fence in front of it.
-pub type Tuning =
-  | in_tune
-  | cut_short  // The far fence doesn't hold all of the picture.
-  | too_short  // More than one frame shows above the slats, or between their points.
-  | hiding(wanted_spacing: Spacing)
-  | out_of_tune
-
-// `picture` is what's painted on the far fence.
-pub fn tuning(near: Fence, far: Fence, picture: Picture) -> Tuning {
-  require near.distance < far.distance
-
-  claim never panics
-
-  // A picture keeps its size when its fence is moved, so it can play where a fresh one is too tall.
-  count = picture.frames.size
-  if count < 2 or far.distance % near.distance != 0 { return :out_of_tune }
-
-  slat_spacing = count * near.distance
-  if not is_upright_with(far, spacing: far.distance, gap: 0) { return :out_of_tune }
-  if near.spacing != slat_spacing { return :hiding(slat_spacing) }
-  if not is_upright_with(near, spacing: slat_spacing, gap: near.distance) { return :out_of_tune }
-
-  if far.height < picture.height() { return :cut_short }
-  top_row = road.row_below(picture.height(), far.distance)
-  if not far.is_full_width_at(top_row) { return :cut_short }
-  if not near.is_full_width_at(top_row) { return :too_short }
-  if picture.loses_a_row_at(far.distance) { return :out_of_tune }
-  :in_tune
-}
-
-// Whether the far fence's picture plays through the near one, or only needs one of them to be
-// taller.
-pub fn is_slats_of(near: Fence, far: Fence) -> Bool {
-  require near.distance < far.distance
-
-  :picture(picture) = far.paint else return false
-  match tuning(near, far, picture) {
-    :in_tune | :cut_short | :too_short => true
-    :hiding(_) | :out_of_tune => false
-  }
-}
-
 // Says whether a picture is playing, and if not, how to tune it in. `frames` are those that Enter
 // would slice, which may not be the picture's.
-pub fn describe(
-  near: Fence,
-  far: Fence,
-  picture: Picture,
-  frames: Flipbook,
-  roadside: Roadside,
-) -> Text {
-  require near.distance < far.distance
-
-  match tuning(near, far, picture) {
-    :in_tune => "In tune: {picture.frames.size} frames at {far.distance} m play through the slats at {near.distance} m."
+pub fn describe(pair: Pair, tuning: Tuning, frames: Flipbook, roadside: Roadside) -> Text {
+  Pair { near, far } = pair
+  match tuning {
+    :in_tune(frame_count) => "In tune: {frame_count} frames at {far.distance} m play through the slats at {near.distance} m."
     :cut_short => "The picture at {far.distance} m is cut short. Make its fence taller."
     :too_short =>
       "The slats at {near.distance} m are too short to cover the picture. Make them taller."
@@ -205,10 +148,6 @@ pub fn describe(
         "The picture at {far.distance} m is out of tune. Enter slices your frames onto it afresh."
     }
   }
-}
-
-fn is_upright_with(actual: Fence, spacing: Int, gap: Int) -> Bool {
-  actual.spacing == spacing and actual.gap() == gap and actual.lean == 0
 }
 
 // Says why frames won't fit the roadside's fences at `near` and `far`, and what to do about it.

@@ -27,7 +27,7 @@ fn through_slits(
   seen
 }
 
-fn Fit.planted(self) -> Roadside { Roadside.of([@near, @far]) }
+fn Pair.planted(self) -> Roadside { Roadside.of([@near, @far]) }
 
 test "slat spacing follows from the distances and the number of frames" {
   four = fit(6, 12, numbered_frames(4))
@@ -112,7 +112,8 @@ test "the frames keep playing in order for a whole lap" {
 
 test "slats keep any paint, even a picture of their own" (paint: Paint) {
   was = fit(6, 12, flipbook.gull)
-  expect refit(Fence { ..was.near, paint }, was.far, flipbook.heart).near.paint == paint
+  repainted = Pair { near: Fence { ..was.near, paint }, far: was.far }
+  expect refit(repainted, flipbook.heart).near.paint == paint
 }
 
 test "distances that are refused as stuttering really would stutter" {

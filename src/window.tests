@@ -6,6 +6,7 @@ import ./pigment
 import ./plain_window
 import ./samples { one_per_row }
 import ./slicer
+import ./tuning
 
 test "each half of a cell shows its own line of sight" {
   // The red fence ends just above the horizon, halfway up a cell.
@@ -79,7 +80,7 @@ fn window_on(picture: Picture, far: road.Distance, has_color: Bool) -> List<List
   fit = slicer.fit(near, far, picture.frames)
   slats = Fence { ..fit.near, height: 500 }
   behind = Fence { ..fit.far, height: 500, paint: :picture(picture) }
-  if slicer.tuning(slats, behind, picture) is not :in_tune { return none }
+  if tuning.judge(slats, behind, picture) is not :in_tune(_) { return none }
 
   var frame = Frame.new((4, 56))
   draw(edit frame, Roadside.of([slats, behind]), 0, has_color)
