@@ -10,6 +10,7 @@ import ./roadside { Direction, Roadside, is_beyond, without }
 import ./scene { Scene }
 import ./sketchpad { Sketchpad, Stroke }
 import ./slicer
+import ./slicing_words
 import ./tuning
 
 const first_distance = 8
@@ -354,25 +355,18 @@ fn App.slice(edit self) -> Bool {
   claim has_sliced(old self, self)
 
   pair = @pair() else {
-    @refuse("A picture takes two fences: one to paint, and a nearer one to look through.")
+    @refuse(slicing_words.no_pair)
     return false
   }
 
-  (near, far) = (pair.near.distance, pair.far.distance)
-  frames = @pad.frames
-  fit = slicer.refit(pair, frames) catch reason {
-    @refuse(slicer.explain(reason, near, far, frames.size, @roadside))
+  sliced = slicer.refit(pair, @pad.frames) catch reason {
+    @refuse(slicing_words.refusal(reason, pair, @pad.frames.size, @roadside))
     return false
   }
 
-  @roadside.rebuild(fit.near)
-  @roadside.rebuild(fit.far)
-  var news = "Sliced {frames.size} frames onto the fence at {far} m, with slats every {fit.near.spacing} cm at {near} m."
-  if @roadside.fences.any(fence => fence.distance < near) {
-    news.add(" Fences in front of the slats may hide some of the picture.")
-  }
-
-  @notice = :news(news)
+  @roadside.rebuild(sliced.near)
+  @roadside.rebuild(sliced.far)
+  @notice = :news(slicing_words.news(sliced, @pad.frames.size, @roadside))
   true
 }
 

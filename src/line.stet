@@ -3,6 +3,7 @@ import ./app { App }
 import ./pair { far_index }
 import ./ripple
 import ./slicer
+import ./slicing_words
 import ./tuning { Tuning }
 
 pub fn text(app: App) -> Text {
@@ -42,7 +43,7 @@ fn about_pair(app: App) -> Text {
   }
 
   match pair.tuning() {
-    some(tuning) => slicer.describe(pair, tuning, app.pad.frames, app.roadside)
+    some(tuning) => slicing_words.about_picture(pair, tuning, app.pad.frames, app.roadside)
     none => ripple.describe(pair.near, pair.far)
   }
 }

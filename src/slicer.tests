@@ -3,6 +3,7 @@ import ./paint { Paint }
 import ./pigment { Pigment }
 import ./road { Position, Sight }
 import ./roadside { Roadside }
+import ./suggestion { distance_pairs }
 
 // Frame n is filled with pigment n.
 fn numbered_frames(count: Size) -> Flipbook {
@@ -123,27 +124,8 @@ test "distances that are refused as stuttering really would stutter" {
   expect played == [0, 1, 0, 1]
 }
 
-test "a misfit says why, and what would work" {
+test "a misfit says why" {
   expect fit(6, 12, numbered_frames(1)) fails :one_frame
   expect fit(8, 10, numbered_frames(4)) fails :stutters
   expect fit(4, 24, numbered_frames(4)) fails :too_tall(576)
-
-  expect explain(:one_frame, 6, 12, 1, Roadside.of([]))
-    == "One frame can't move. Draw at least two."
-  expect explain(:stutters, 8, 10, 4, Roadside.of([]))
-    == "Won't fit: 10 m isn't a multiple of 8 m, so the frames would stutter back and forth. "
-      + "Fences at 5 m and 10 m would work."
-  expect explain(:too_tall(576), 4, 24, 4, Roadside.of([]))
-    == "Won't fit: at 24 m, 4 frames need a fence 576 cm tall, and pickets stop at 500 cm. "
-      + "Fences at 4 m and 20 m would work."
-}
-
-test "the distances that a misfit suggests always fit" {
-  count = each(2..=6)
-  for (near, far) in distance_pairs() {
-    pair = Roadside.of([Fence.new(near), Fence.new(far)])
-    (better_near, better_far) =
-      closest_fit(near, far, count, pair) else panic("nothing is in the way")
-    expect fit(better_near, better_far, numbered_frames(count)).near.distance == better_near
-  }
 }
