@@ -32,7 +32,7 @@ pub fn show(app: App, screen_columns: Size, screen_rows: Size) {
     }
 
     if spare_rows >= 2 {
-      ui.label(if app.picked_fence() is some(fence) { describe_fence(fence) } else { " " })
+      ui.label(if app.work.picked_fence() is some(fence) { describe_fence(fence) } else { " " })
     }
 
     ui.column(height: :fixed(min(line_rows, screen_rows)), () => ui.styled_text([words]))
@@ -53,11 +53,11 @@ fn notice_or_line(app: App) -> Run {
 }
 
 fn fence_tabs(app: App) -> List<Run> {
-  if app.roadside.fences.is_empty() { return [Run { text: "No fences" }] }
+  if app.work.roadside.fences.is_empty() { return [Run { text: "No fences" }] }
   var runs: List<Run> = [Run { text: "Fences at" }]
-  for index, fence in app.roadside.fences {
+  for index, fence in app.work.roadside.fences {
     runs.push(
-      if index == app.picked {
+      if index == app.work.picked {
         Run { text: " [{fence.distance}]", style: Style { bold: true } }
       } else {
         Run { text: " {fence.distance}" }

@@ -8,12 +8,12 @@ import ./tuning { Tuning }
 
 pub fn text(app: App) -> Text {
   // It speaks of the pair, and then names the nearest fence that may flash, if there is one.
-  claim if every fence in app.roadside.fences { not fence.may_flash() } {
+  claim if every fence in app.work.roadside.fences { not fence.may_flash() } {
     result == about_pair(app)
   }
 
-  claim every fence in app.roadside.fences {
-    is_nearest = every other in app.roadside.fences {
+  claim every fence in app.work.roadside.fences {
+    is_nearest = every other in app.work.roadside.fences {
       other.distance >= fence.distance or not other.may_flash()
     }
 
@@ -25,7 +25,7 @@ pub fn text(app: App) -> Text {
   claim never panics
 
   words = about_pair(app)
-  flashing = app.roadside.fences.first_where(fence => fence.may_flash()) else return words
+  flashing = app.work.roadside.fences.first_where(fence => fence.may_flash()) else return words
   "{words} The fence at {flashing.distance} m may flash."
 }
 
@@ -37,20 +37,21 @@ fn about_pair(app: App) -> Text {
 
   claim never panics
 
-  pair = app.pair() else {
+  pair = app.work.pair() else {
     how = if app.is_drawing { "Go back to the road" } else { "Press n" }
     return "Ripples take two fences. {how} to plant one."
   }
 
   match pair.tuning() {
-    some(tuning) => slicing_words.about_picture(pair, tuning, app.pad.frames, app.roadside)
+    some(tuning) =>
+      slicing_words.about_picture(pair, tuning, app.work.pad.frames, app.work.roadside)
     none => ripple.describe(pair.near, pair.far)
   }
 }
 
 // How the pair is tuned, if it's a picture and its slats.
 spec fn tuning_of(app: App) -> Tuning? {
-  (fences, far) = (app.roadside.fences, far_index(app.roadside, app.picked))
+  (fences, far) = (app.work.roadside.fences, far_index(app.work.roadside, app.work.picked))
   if far < fences.size and fences[far].paint is :picture(picture) {
     tuning.judge(fences[far - 1], fences[far], picture)
   } else {
@@ -60,7 +61,7 @@ spec fn tuning_of(app: App) -> Tuning? {
 
 // Whether Enter would slice the easel's frames, as `App.apply` claims that it does.
 spec fn would_slice(app: App) -> Bool {
-  (fences, far) = (app.roadside.fences, far_index(app.roadside, app.picked))
+  (fences, far) = (app.work.roadside.fences, far_index(app.work.roadside, app.work.picked))
   far < fences.size
-    and slicer.fit(fences[far - 1].distance, fences[far].distance, app.pad.frames) returns _
+    and slicer.fit(fences[far - 1].distance, fences[far].distance, app.work.pad.frames) returns _
 }

@@ -1,4 +1,4 @@
-import ./app { Change }
+import ./change { Change }
 import ./fence { Fence }
 import ./flipbook { Drawing }
 import ./picture { Picture }
@@ -33,8 +33,8 @@ test "of a picture that's out of tune, the line offers Enter or gives the refusa
       }
 
       var app = App.new(Roadside.of(fences))
-      while app.pad.frames.size < easel_count { app.apply(:sketch(:add_frame)) }
-      while app.pad.frames.size > easel_count { app.apply(:sketch(:remove_frame)) }
+      while app.work.pad.frames.size < easel_count { app.apply(:sketch(:add_frame)) }
+      while app.work.pad.frames.size > easel_count { app.apply(:sketch(:remove_frame)) }
       line = text(app)
       app.apply(:slice)
       expect line == match app.notice {
@@ -66,7 +66,7 @@ fn is_seen_to_flash(planted: Fence) -> Bool {
 
 fn expect_true_warning(app: App) {
   words = text(app)
-  if app.roadside.fences.first_where(is_seen_to_flash) is some(nearest) {
+  if app.work.roadside.fences.first_where(is_seen_to_flash) is some(nearest) {
     expect words.ends_with(". The fence at {nearest.distance} m may flash.")
     expect words.count("flash") == 1
   } else {

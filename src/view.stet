@@ -28,10 +28,12 @@ pub fn show(edit app: App, has_color: Bool = true) {
 
   ui.with_size((columns, rows) => {
     if app.is_drawing {
-      ui.canvas((edit frame) => easel.draw(edit frame, app.pad, has_color))
+      ui.canvas((edit frame) => easel.draw(edit frame, app.work.pad, has_color))
       sketch(edit app)
     } else {
-      ui.canvas((edit frame) => window.draw(edit frame, app.roadside, app.car.position, has_color))
+      ui.canvas(
+        (edit frame) => window.draw(edit frame, app.work.roadside, app.car.position, has_color)
+      )
       drive(edit app.car)
       tend_fences(edit app)
     }

@@ -25,13 +25,14 @@ test "on either screen, a key that the line names does what it says" {
   was = toy.app
   if line.contains("Enter") {
     _ = toy.press("\r")
-    expect toy.app.notice is some(:news(_)) and toy.app.roadside != was.roadside
+    expect toy.app.notice is some(:news(_)) and toy.app.work.roadside != was.work.roadside
   } else if line.cut_text("Press ") is (_, some(advice)) {
     (key, purpose) = advice.cut(' ')
     _ = toy.press(key)
     expect match purpose {
-      some("to plant one.") => toy.app.roadside.fences.size == was.roadside.fences.size + 1
-      some("to clear it.") => toy.app.pad.frames == [Drawing {}]
+      some("to plant one.") =>
+        toy.app.work.roadside.fences.size == was.work.roadside.fences.size + 1
+      some("to clear it.") => toy.app.work.pad.frames == [Drawing {}]
       else => panic("this test doesn't know that advice")
     }
   }
@@ -46,7 +47,7 @@ test "no keys at any small size crash it or leave no fence picked" (
   toy.wait(1)
   for choice in choices.first_items(60) {
     toy.press_any(choice)
-    expect toy.app.roadside.fences.is_empty() == (toy.app.picked_fence() is none)
+    expect toy.app.work.roadside.fences.is_empty() == (toy.app.work.picked_fence() is none)
   }
 }
 
@@ -62,12 +63,12 @@ test "whatever keys came before, the window shows the present fences from the pr
     toy.press_any(choice)
     if toy.app.is_drawing or toy.app.is_showing_help { continue }
 
-    wanted = plain_window.paint(toy.app.roadside.fences, toy.app.car.position, 80, 19)
+    wanted = plain_window.paint(toy.app.work.roadside.fences, toy.app.car.position, 80, 19)
     window = toy.window()
     expect plain_window.read_off(window) == wanted[..2 * window.size]
 
     // At this width, only a fence that may flash can take the line onto a third row.
-    may_flash = toy.app.roadside.fences.any(fence => fence.may_flash())
+    may_flash = toy.app.work.roadside.fences.any(fence => fence.may_flash())
     expect window.size == 19 or (window.size == 18 and may_flash)
   }
 }

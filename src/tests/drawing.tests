@@ -9,20 +9,20 @@ test "the easel has keys of its own, and the car waits for it" {
   expect toy.press("nnn").contains("More than 6 frames won't fit")
   toy.wait(5)
   expect not toy.press("\x1b").contains("Frame")
-  expect toy.app.car.position == 0 and toy.app.roadside == Toy {}.app.roadside
+  expect toy.app.car.position == 0 and toy.app.work.roadside == Toy {}.app.work.roadside
 }
 
 test "with no colors, changing a dot's ink leaves no hole in the small frames" {
   var toy = Toy { has_color: false }
   all_white = toy.press("dp{left}{left}{left}")
   expect toy.press(" ").lines()[2] == all_white.lines()[2]
-  expect toy.app.pad.frames[0].dots[1][2] == :yellow
+  expect toy.app.work.pad.frames[0].dots[1][2] == :yellow
 }
 
 test "the pen goes left and up, and the pages turn back" {
   var toy = Toy {}
   expect toy.press("d,{left}{up}").contains("Frame 3 of 3")
-  expect toy.app.pad.x == 4 and toy.app.pad.y == 0
+  expect toy.app.work.pad.x == 4 and toy.app.work.pad.y == 0
 }
 
 test "undo goes to the screen where the change was made" {

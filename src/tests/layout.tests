@@ -58,9 +58,9 @@ test "whatever the toy says is whole if the terminal has room, and never shifts 
       // The window is laid out for two rows of words, with two rows above them and one below.
       var alone = tui.Frame.new((columns, max(height - 5, 0)))
       if toy.app.is_drawing {
-        easel.draw(edit alone, toy.app.pad, true)
+        easel.draw(edit alone, toy.app.work.pad, true)
       } else {
-        window.draw(edit alone, toy.app.roadside, toy.app.car.position, true)
+        window.draw(edit alone, toy.app.work.roadside, toy.app.car.position, true)
       }
 
       uncovered = max(height - 3 - max(rows_needed, 2), 0)

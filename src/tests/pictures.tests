@@ -27,7 +27,7 @@ test "slats aren't in tune if the picture shows between their points" {
   var toy = Toy {}
   expect toy.line_after("1{make_frames(6)}\rs")
     == "The slats at 8 m are too short to cover the picture. Make them taller."
-  expect toy.app.roadside.fences[0].height == 248
+  expect toy.app.work.roadside.fences[0].height == 248
   expect toy.line_after("t") == "In tune: 6 frames at 16 m play through the slats at 8 m."
 }
 

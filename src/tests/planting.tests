@@ -7,7 +7,7 @@ import ./toy { Toy, crowd, crowded, fresh_start, screen_after }
 fn crowd_after(keys: Str) -> List<Fence> {
   var toy = crowded()
   _ = toy.press(keys)
-  toy.app.roadside.fences
+  toy.app.work.roadside.fences
 }
 
 test "each setting of the picked fence has a pair of keys" {

@@ -26,14 +26,16 @@ fn best_places(pair: (Int, Int), others: [Distance], frame_count: Int) -> (Dista
 }
 
 fn Toy.pick(edit self, distance: Distance) {
-  fences = @app.roadside.fences
-  _ = @press(down.repeat(@app.picked) + up.repeat(fences.count(fence => fence.distance < distance)))
+  fences = @app.work.roadside.fences
+  _ = @press(
+    down.repeat(@app.work.picked) + up.repeat(fences.count(fence => fence.distance < distance))
+  )
 }
 
 fn Toy.move(edit self, from: Distance, to: Distance) {
   @pick(from)
   on_the_way = road.distances.filter(place => min(from, to) <= place <= max(from, to))
-  presses = on_the_way.count(place => @app.roadside.is_free(place))
+  presses = on_the_way.count(place => @app.work.roadside.is_free(place))
   key = if to < from { "c" } else { "f" }
   expect @press(key.repeat(presses)).contains("[{to}]")
 }
@@ -41,7 +43,7 @@ fn Toy.move(edit self, from: Distance, to: Distance) {
 test "frames that won't fit are explained, and the fences are left alone" {
   var toy = Toy {}
   expect toy.press("\r").contains("Won't fit: 10 m isn't a multiple of 8 m")
-  expect toy.app.roadside == two_fences()
+  expect toy.app.work.roadside == two_fences()
   expect screen_after("x\r").contains("A picture takes two fences")
 }
 
@@ -61,8 +63,8 @@ test "a pair that's in tune is refused like any other" {
 
   var toy = Toy {}
   expect toy.line_after("{park}{keys}").starts_with("In tune")
-  planted = toy.app.roadside
-  expect toy.line_after("\r").starts_with(reason) and toy.app.roadside == planted
+  planted = toy.app.work.roadside
+  expect toy.line_after("\r").starts_with(reason) and toy.app.work.roadside == planted
 }
 
 test "every refusal gives its own reason, whole, on a screen of 80 columns" {
@@ -82,7 +84,7 @@ test "every refusal gives its own reason, whole, on a screen of 80 columns" {
       planted = Roadside.of([Fence.new(near), Fence.new(far)])
       var toy = Toy { app: App.new(planted), session: ui.Session.new((80, 5)) }
       message = toy.line_after("{make_frames(count)}\r")
-      expect message.starts_with(reason) and toy.app.roadside == planted
+      expect message.starts_with(reason) and toy.app.work.roadside == planted
       expect message.ends_with(if count == 1 { "at least two." } else { "would work." })
     }
   }
@@ -111,9 +113,9 @@ test "the advice says to pick the far one if another fence would stand in front"
 test "if other fences are in the way of every fit, Enter says to pull them up" {
   var toy = Toy {}
   expect toy.press("{park}{fences_at_6_8_and_10}nf{down}").contains("Fences at 6 8 [10] 15 m")
-  planted = toy.app.roadside
+  planted = toy.app.work.roadside
   expect toy.line_after("\r") == "{stutter_at_8_and_10} Pull up other fences to make room."
-  expect toy.app.roadside == planted
+  expect toy.app.work.roadside == planted
 }
 
 test "among any fences, the closest distances that work are suggested, and they do work" (

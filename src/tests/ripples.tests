@@ -50,7 +50,7 @@ test "fences that don't overlap have no ripples" {
   var toy = Toy {}
   expect toy.line_after("1{"s".repeat(11)}")
     == "8 m and 16 m: bands 36 columns apart run along with the pickets."
-  expect toy.app.roadside.fences[0].height == 60
+  expect toy.app.work.roadside.fences[0].height == 60
   expect toy.line_after("s") == no_overlap
 }
 

@@ -11,7 +11,7 @@ import ./toy { Toy, crowd, crowded, fresh_start, screen_after }
 // The slats and the picture's fence after these keys are typed.
 fn Toy.pair_after(edit self, keys: Str) -> (Fence, Fence) {
   _ = @press(keys)
-  [slats, far] = @app.roadside.fences else panic("there should be two fences")
+  [slats, far] = @app.work.roadside.fences else panic("there should be two fences")
   (slats, far)
 }
 
@@ -37,10 +37,10 @@ test "slicing rebuilds the picked pair alone, with a copy of the frames as they 
   slats = Fence { distance: 4, spacing: 12, height: 150, openness: 20, paint: :plain(:black) }
   paint = Paint.picture(Picture { frames, dot_height: 24 })
   far = Fence { distance: 8, spacing: 8, height: 192, openness: 0, paint }
-  expect toy.app.roadside.fences == [crowd[0], slats, far, crowd[3]]
+  expect toy.app.work.roadside.fences == [crowd[0], slats, far, crowd[3]]
 
   _ = toy.press("d\tcnd")
-  expect toy.app.roadside.fences[2] == far
+  expect toy.app.work.roadside.fences[2] == far
   expect toy.line_after("") == "In tune: 3 frames at 8 m play through the slats at 4 m."
 }
 
@@ -53,7 +53,8 @@ test "what's drawn is what's sliced onto the far fence" {
   var first = Drawing {}, second = Drawing {}
   first.dots[1][5] = :white
   second.dots[2][6] = :yellow
-  expect toy.app.roadside.fences[1].paint is :picture(picture) and picture.frames == [first, second]
+  expect toy.app.work.roadside.fences[1].paint is :picture(picture)
+    and picture.frames == [first, second]
 }
 
 test "a first drawing fits the opening scene, however many frames it has" {
@@ -71,7 +72,7 @@ test "slicing again keeps the slats' paint and height, and one u takes the slice
     == "Sliced 3 frames onto the fence at 12 m, with slats every 18 cm at 6 m."
   paint = Paint.picture(Picture { frames: dotted, dot_height: 36 })
   expect toy.pair_after("") == (slats, Fence { ..far, paint })
-  expect toy.pair_after("u") == (slats, far) and toy.app.pad.frames == dotted
+  expect toy.pair_after("u") == (slats, far) and toy.app.work.pad.frames == dotted
 }
 
 test "slicing again keeps heights that are below or above the standard ones" {
@@ -131,13 +132,13 @@ test "picked slats stay with their picture, though another fence stands in front
   var toy = Toy {}
   expect toy.press("{park}{slats_behind_a_fence}").contains("Fences at 3 [6] 12 m")
   line = toy.line_after("")
-  in_front = toy.app.roadside.fences[0]
+  in_front = toy.app.work.roadside.fences[0]
   expect toy.line_after("pt{draw_a_dot}\r")
     == "Sliced 3 frames onto the fence at 12 m, with slats every 18 cm at 6 m. "
       + "Fences in front of the slats may hide some of the picture."
   expect toy.press("").contains("Fences at 3 [6] 12 m")
   expect toy.press("").contains("height 214 cm   paint rainbow")
-  expect toy.app.roadside.fences[0] == in_front and line == gull_in_tune
+  expect toy.app.work.roadside.fences[0] == in_front and line == gull_in_tune
 }
 
 test "picked slats stay with a picture that only needs a taller fence, and with no other" {
