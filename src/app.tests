@@ -1,5 +1,7 @@
 import ./fence { Fence }
+import ./flipbook
 import ./road
+import ./scene { Scene }
 
 test "undo retraces every change that did something" (scene: Scene, changes: List<Change>) {
   var app = App.new(scene.roadside())

@@ -1,11 +1,22 @@
-// All that's kept of a drive, and how it's written as text. README.md has the form.
+// All that a file keeps, and how it's written as text. README.md has the form.
 import ./car { Car }
 import ./fence { Fence }
 import ./flipbook { Flipbook }
 import ./roadside { Roadside }
+import ./work { Work }
 
+// It's the car, and the Work without its pen.
 pub data Drive { car: Car, roadside: Roadside, picked: Size, frames: Flipbook }
   where picked < max(roadside.fences.size, 1)
+
+// The drive that the toy starts with, past these fences.
+pub fn Drive.new(take roadside: Roadside) -> Drive {
+  Drive { car: Car {}, roadside, picked: 0, frames: flipbook.gull }
+}
+
+pub fn Drive.of(car: Car, work: Work) -> Drive {
+  Drive { car, roadside: work.roadside, picked: work.picked, frames: work.pad.frames }
+}
 
 pub fn Drive.to_text(self) -> Text {
   motion = if @car.is_parked { "parked" } else { "driving" }

@@ -8,6 +8,7 @@ import system
 import terminal
 import extra/term_ui as ui
 import ./app { App }
+import ./drive { Drive }
 import ./drive_file
 import ./drive_reader { WrongLine }
 import ./scene { Scene }
@@ -19,6 +20,8 @@ data Options {
 }
 
 Options is cli.Cli { file as "FILE" }
+
+const first_scene = Scene.ripples
 
 // How long the program has to finish after a signal such as SIGTERM.
 const time_to_stop = 5s
@@ -40,7 +43,7 @@ fn run_on_screen(edit app: App) -> ui.Ending {
 
 fn main() -> u8 {
   options = cli.read<Options>("fences") catch e { return cli.report(e) }
-  var app = App.new(Scene.ripples.roadside())
+  var app = App.new(first_scene.roadside())
   if options.file is some(file) {
     (kept_in, drive) = drive_file.open(file.path(), file.text()) catch e {
       why = match e {
@@ -51,8 +54,7 @@ fn main() -> u8 {
       return io.report(1, "fences: {system.unquoted_line(why)}")
     }
 
-    if drive is some(opened) { app = App.of(opened) }
-    app.file = kept_in
+    app = App.of(drive else Drive.new(first_scene.roadside()), kept_in)
   }
 
   ending = run_on_screen(edit app) catch e {

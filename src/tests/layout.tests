@@ -2,6 +2,7 @@
 import system { FakeDisk }
 import extra/term_ui as ui
 import extra/tui
+import ../app { App }
 import ../drive_file
 import ../easel
 import ../help
@@ -88,7 +89,7 @@ test "a message is laid out afresh as soon as the terminal is resized" {
 test "a save's message is whole, whatever characters FILE's name has" {
   name = "nowhere/" + each("a\tb", "a\nb", "a\x01b", "柵 ", "a   ").repeat(12)
   var toy = Toy { session: ui.Session.new((each(7, 40), 40)) }
-  toy.app.file = drive_file.open("nowhere/a.fences", name).0
+  toy.app = App.of(toy.app.drive(), drive_file.open("nowhere/a.fences", name).0)
   expect without_spaces(toy.press("w")).contains("alone.Savedtodrive-1.fences.?all")
 }
 

@@ -192,8 +192,7 @@ test "whatever came before, q asks the first question that applies, or else quit
   if exists { Fs.files[name] = concat([gull_file, "\n"]) }
   if has_file {
     (file, opened) = drive_file.open("a.fences", name)
-    if opened is some(kept_drive) { toy.app = App.of(kept_drive) }
-    toy.app.file = file
+    toy.app = App.of(opened else toy.app.drive(), file)
   }
 
   var saved = toy.app.drive(), known: List<u8>? = Fs.files.get(name)
