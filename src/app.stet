@@ -47,10 +47,6 @@ pub fn App.apply(edit self, change: Change) {
       and has_playing_slats_picked(@work)
   }
 
-  // A fence is only ever lost by pulling it up, or by going to a scene.
-  claim change is :pull_up | :visit(_)
-    or @work.roadside.fences.size >= old @work.roadside.fences.size
-
   // No change moves the car, and only drawing touches the user's frames.
   claim @car == old @car and (change is :sketch(_) or @work.pad == old @work.pad)
 

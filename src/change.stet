@@ -41,7 +41,8 @@ pub fn Change.apply_to(self, edit work: Work) -> Notice? {
   none
 }
 
-// Each change does its own job to the fences, and nothing else.
+// Each change does its own job to the fences, and nothing else. So a fence is only ever lost by
+// pulling it up, or by going to a scene.
 pub spec fn has_done_its_job(change: Change, before: Work, after: Work, notice: Notice?) -> Bool {
   match change {
     :visit(scene) => after.roadside == scene.roadside()
@@ -115,7 +116,10 @@ pub spec fn has_playing_slats_picked(work: Work) -> Bool {
   picked + 1 < fences.size and tuning.plays(fences[picked], fences[picked + 1])
 }
 
-spec fn spares_unpicked(before: Work, after: Work) -> Bool { unpicked(after) == unpicked(before) }
+// The count matters too, since nothing is unpicked whether there's one fence or none.
+spec fn spares_unpicked(before: Work, after: Work) -> Bool {
+  after.roadside.fences.size == before.roadside.fences.size and unpicked(after) == unpicked(before)
+}
 
 spec fn unpicked(work: Work) -> [Fence] {
   if work.picked_fence() is none { [] } else { without(work.roadside.fences, work.picked) }
