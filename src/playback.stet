@@ -19,40 +19,6 @@ spec fn is_whole_copy(copies_before: Int, frame_count: Int, spacing: Int) -> Boo
   (13 * copies_before + 11) * frame_count * spacing <= 43_200
 }
 
-// With n frames, exactly every nth column of the picture is uncovered, from its foot to its top.
-pub proof fn slits_are_even(near: Distance, far: Distance, frames: Flipbook, sight: Sight) {
-  require near < far
-
-  claim if slicer.fit(near, far, frames) returns fit {
-    if 0 <= sight.height(far) < fit.far.height {
-      fit.far.spot_on(sight) is not none
-        and (fit.near.spot_on(sight) is none)
-          == ((sight.position / near + sight.column).floor_mod(frames.size) == 0)
-    }
-  }
-
-  counts_pixels(sight, near, frames.size)
-}
-
-// Whichever slit a line of sight passes through, it finds a dot of that one frame, or blank paper.
-pub proof fn slits_show_one_frame(near: Distance, far: Distance, frames: Flipbook, sight: Sight) {
-  require near < far
-
-  claim if slicer.fit(near, far, frames) returns fit {
-    if fit.near.spot_on(sight) is none and fit.far.spot_on(sight) is some(spot) {
-      drawing = frames[frame_at(sight.position, near, far, frames.size)]
-      x = spot.picket / frames.size % panel_width
-      y = flipbook.height - 1 - spot.height / (fit.far.height / flipbook.height)
-      is_whole = is_whole_copy(spot.picket / frames.size / panel_width, frames.size, far)
-      fit.far.pigment_at(spot)
-        == if is_whole and x < flipbook.width { drawing.dots[y][x] } else { :black }
-    }
-  }
-
-  slits_are_even(near, far, frames, sight)
-  slit_finds_frame(sight, near, far, frames.size)
-}
-
 // This holds of every pair that's in tune, and so of every pair that has just been sliced.
 spec fn can_play(near: Distance, far: Distance, frame_count: Int) -> Bool {
   frame_count >= 2 and far % near == 0
@@ -101,7 +67,9 @@ pub proof fn frames_keep_playing(
   }
 }
 
-// Frames that have just been sliced are in tune.
+// Frames that have just been sliced are in tune, at the distances that were asked for. So all
+// that's proved below of a picture in tune holds of them, from the foot of their fence to its very
+// top.
 pub proof fn sliced_is_in_tune(near: Distance, far: Distance, frames: Flipbook) {
   require near < far
 
@@ -109,6 +77,8 @@ pub proof fn sliced_is_in_tune(near: Distance, far: Distance, frames: Flipbook) 
     fit.far.paint is :picture(picture)
       and picture.frames == frames
       and tuning.judge(fit.near, fit.far, picture) is :in_tune(_)
+      and (fit.near.distance, fit.far.distance, fit.far.spacing) == (near, far, far)
+      and fit.far.height == flipbook.height * picture.dot_height
   }
 }
 
