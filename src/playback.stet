@@ -1,11 +1,17 @@
-// Proofs that fences which the slicer has fitted, or calls in tune, play their frames properly.
+// Proofs of what's seen of a picture through its slats. Nothing here runs. Each section is headed
+// by the rule in NOTES.md that it proves, and each `pub proof fn` states a part of that rule in its
+// claims. Whatever follows the claims is only steps for the prover.
+part playback_lemmas
+
 import ./fence { Fence }
 import ./flipbook { Flipbook }
-import ./picture { Picture, panel_width }
 import ./paint { Spot }
+import ./picture { Picture, panel_width }
 import ./road { Distance, Position, Sight }
 import ./slicer
 import ./tuning
+
+// ---- Terms that several of the proofs use ----
 
 // The frame that should show: one more for each pixel that the slats have gained on the picture.
 spec fn frame_at(position: Int, near: Int, far: Int, frame_count: Int) -> Int {
@@ -14,61 +20,34 @@ spec fn frame_at(position: Int, near: Int, far: Int, frame_count: Int) -> Int {
   (position / near - position / far).floor_mod(frame_count)
 }
 
-// Whether a copy of the picture has room for all 11 of its columns of dots before the start line.
-spec fn is_whole_copy(copies_before: Int, frame_count: Int, spacing: Int) -> Bool {
-  (13 * copies_before + 11) * frame_count * spacing <= 43_200
-}
-
 // This holds of every pair that's in tune, and so of every pair that has just been sliced.
 spec fn can_play(near: Distance, far: Distance, frame_count: Int) -> Bool {
   frame_count >= 2 and far % near == 0
 }
 
-// A centimeter further on, even over the start line, the frame is the same one or the next.
-pub proof fn frames_play_in_order(
-  near: Distance,
-  far: Distance,
-  frames: Flipbook,
-  position: Position,
-) {
-  require near < far
-
-  claim if can_play(near, far, frames.size) {
-    now = frame_at(position, near, far, frames.size)
-    next = frame_at((position + 1) % road.lap, near, far, frames.size)
-    next == now or next == (now + 1) % frames.size
-  }
-
-  if far % near == 0 { steps_by_one(position, near, far, frames.size) }
+// Whether the line of sight crosses the far fence between the picture's foot and its top.
+spec fn is_toward_picture(sight: Sight, far: Fence, picture: Picture) -> Bool {
+  0 <= sight.height(far.distance) < flipbook.height * picture.dot_height
 }
 
-// The picture never stalls. Wherever the car is, the next frame has come by the time the slats have
-// moved two pixels.
-pub proof fn frames_keep_playing(
-  near: Distance,
-  far: Distance,
-  frames: Flipbook,
-  position: Position,
-) {
-  require near < far
-
-  claim if can_play(near, far, frames.size) {
-    now = frame_at(position, near, far, frames.size)
-    any length in 1..=2 * near {
-      later = frame_at((position + length) % road.lap, near, far, frames.size)
-      later != now and later == (now + 1) % frames.size
-    }
-  }
-
-  if far % near == 0 {
-    length = length_to_next_frame(position, near, far)
-    gains_a_pixel(position, near, far)
-    ignores_laps(position + length, near, far, frames.size)
-  }
+// Whether the line of sight is in one of the columns that the slats should leave open.
+spec fn is_in_slit(sight: Sight, near: Fence, picture: Picture) -> Bool {
+  (sight.position / near.distance + sight.column).floor_mod(picture.frames.size) == 0
 }
+
+// Whether a copy of the picture has room for all 11 of its columns of dots before the start line.
+spec fn is_whole_copy(copies_before: Int, frame_count: Int, spacing: Int) -> Bool {
+  (13 * copies_before + 11) * frame_count * spacing <= 43_200
+}
+
+// One dot's place on the far fence. Copies of the picture are counted from the start line, and each
+// is 11 columns of dots and then two of margin. Rows are counted from the top, as they're drawn.
+pub spec data Dot { copies_before: Size, x: Size, y: Size } where x < 13, y < 8
+
+// ---- Rule 7: frames that have just been sliced are in tune ----
 
 // Frames that have just been sliced are in tune, at the distances that were asked for. So all
-// that's proved below of a picture in tune holds of them, from the foot of their fence to its very
+// that's proved here of a picture in tune holds of them, from the foot of their fence to its very
 // top.
 pub proof fn sliced_is_in_tune(near: Distance, far: Distance, frames: Flipbook) {
   require near < far
@@ -82,15 +61,7 @@ pub proof fn sliced_is_in_tune(near: Distance, far: Distance, frames: Flipbook) 
   }
 }
 
-// Whether the line of sight crosses the far fence between the picture's foot and its top.
-spec fn is_toward_picture(sight: Sight, far: Fence, picture: Picture) -> Bool {
-  0 <= sight.height(far.distance) < flipbook.height * picture.dot_height
-}
-
-// Whether the line of sight is in one of the columns that the slats should leave open.
-spec fn is_in_slit(sight: Sight, near: Fence, picture: Picture) -> Bool {
-  (sight.position / near.distance + sight.column).floor_mod(picture.frames.size) == 0
-}
+// ---- Rule 3: a pair in tune shows the whole picture, one frame at a time ----
 
 // However a pair came to be in tune, the far fence holds all of the picture, and exactly every nth
 // column of that is uncovered.
@@ -148,24 +119,6 @@ pub proof fn in_tune_shows_one_frame(near: Fence, far: Fence, picture: Picture, 
 
   in_tune_is_whole(near, far, picture, sight)
   slit_finds_frame(sight, near.distance, far.distance, picture.frames.size)
-}
-
-// One dot's place on the far fence. Copies of the picture are counted from the start line, and each
-// is 11 columns of dots and then two of margin. Rows are counted from the top, as they're drawn.
-pub spec data Dot { copies_before: Size, x: Size, y: Size } where x < 13, y < 8
-
-// At any distance and spacing, in tune or not, a copy has all of its dots or is blank paper.
-pub proof fn copies_are_whole_or_blank(fence: Fence, picture: Picture, spot: Spot, dot: Dot) {
-  require fence.paint == :picture(picture)
-  require spot.picket / picture.frames.size == 13 * dot.copies_before + dot.x
-  require spot.height / picture.dot_height == 7 - dot.y
-
-  claim if is_whole_copy(dot.copies_before, picture.frames.size, fence.spacing) and dot.x < 11 {
-    drawing = picture.frames[(-spot.picket).floor_mod(picture.frames.size)]
-    fence.pigment_at(spot) == drawing.dots[dot.y][dot.x]
-  } else {
-    fence.pigment_at(spot) == :black
-  }
 }
 
 // Whether the line of sight lands between the dot's four edges. These are measured out from the
@@ -252,6 +205,69 @@ pub proof fn every_dot_shows(
   in_tune_is_whole(near, far, picture, through_slit)
 }
 
+// ---- Rule 4: the frames play in order ----
+
+// A centimeter further on, even over the start line, the frame is the same one or the next.
+pub proof fn frames_play_in_order(
+  near: Distance,
+  far: Distance,
+  frames: Flipbook,
+  position: Position,
+) {
+  require near < far
+
+  claim if can_play(near, far, frames.size) {
+    now = frame_at(position, near, far, frames.size)
+    next = frame_at((position + 1) % road.lap, near, far, frames.size)
+    next == now or next == (now + 1) % frames.size
+  }
+
+  if far % near == 0 { steps_by_one(position, near, far, frames.size) }
+}
+
+// The picture never stalls. Wherever the car is, the next frame has come by the time the slats have
+// moved two pixels.
+pub proof fn frames_keep_playing(
+  near: Distance,
+  far: Distance,
+  frames: Flipbook,
+  position: Position,
+) {
+  require near < far
+
+  claim if can_play(near, far, frames.size) {
+    now = frame_at(position, near, far, frames.size)
+    any length in 1..=2 * near {
+      later = frame_at((position + length) % road.lap, near, far, frames.size)
+      later != now and later == (now + 1) % frames.size
+    }
+  }
+
+  if far % near == 0 {
+    length = length_to_next_frame(position, near, far)
+    gains_a_pixel(position, near, far)
+    ignores_laps(position + length, near, far, frames.size)
+  }
+}
+
+// ---- Rule 8: a picture is made of whole copies ----
+
+// At any distance and spacing, in tune or not, a copy has all of its dots or is blank paper.
+pub proof fn copies_are_whole_or_blank(fence: Fence, picture: Picture, spot: Spot, dot: Dot) {
+  require fence.paint == :picture(picture)
+  require spot.picket / picture.frames.size == 13 * dot.copies_before + dot.x
+  require spot.height / picture.dot_height == 7 - dot.y
+
+  claim if is_whole_copy(dot.copies_before, picture.frames.size, fence.spacing) and dot.x < 11 {
+    drawing = picture.frames[(-spot.picket).floor_mod(picture.frames.size)]
+    fence.pigment_at(spot) == drawing.dots[dot.y][dot.x]
+  } else {
+    fence.pigment_at(spot) == :black
+  }
+}
+
+// ---- The line: "cut short", "too short" and "In tune" are judged fairly ----
+
 // A fence is only called too low if it is: some of the picture is missing, or shows outside a slit.
 pub proof fn too_low_is_real(near: Fence, far: Fence, picture: Picture) {
   require near.distance < far.distance
@@ -323,92 +339,4 @@ pub proof fn playing_is_in_tune(near: Fence, far: Fence, picture: Picture) {
   }
 
   too_low_is_real(near, far, picture)
-}
-
-// Wrapping at the start line doesn't change a pixel's place in its group of `count`.
-proof fn counts_pixels(sight: Sight, distance: Distance, count: Int) {
-  require 1 <= count <= flipbook.max_frames
-
-  claim sight.along(distance) / distance % count
-    == (sight.position / distance + sight.column).floor_mod(count)
-
-  claim (sight.along(distance) % (count * distance) < distance)
-    == (sight.along(distance) / distance % count == 0)
-
-  laps = (sight.position + sight.column * distance).floor_div(road.lap)
-  sixties = laps * (road.lap / 60 / distance)
-  prove sight.along(distance) / distance == sight.position / distance + sight.column - 60 * sixties
-
-  ignores_sixties(sight.position / distance + sight.column, sixties, count)
-}
-
-proof fn ignores_sixties(number: Int, sixties: Int, count: Int) {
-  require 1 <= count <= flipbook.max_frames
-
-  claim (number - 60 * sixties).floor_mod(count) == number.floor_mod(count) by { cases count }
-}
-
-proof fn slit_finds_frame(sight: Sight, near: Distance, far: Distance, count: Int) {
-  require 1 <= count <= flipbook.max_frames
-
-  claim if (sight.position / near + sight.column).floor_mod(count) == 0 {
-    (-(sight.along(far) / far)).floor_mod(count) == frame_at(sight.position, near, far, count)
-  } by {
-    cases count
-  }
-
-  counts_pixels(sight, far, count)
-}
-
-proof fn steps_by_one(position: Position, near: Distance, far: Distance, count: Int) {
-  require 1 <= count <= flipbook.max_frames, far % near == 0
-
-  claim {
-    now = frame_at(position, near, far, count)
-    next = frame_at((position + 1) % road.lap, near, far, count)
-    next == now or next == (now + 1) % count
-  }
-
-  gain = position / near - position / far
-  if position + 1 == road.lap {
-    sixties = road.lap / 60 / near - road.lap / 60 / far
-
-    // A lap is a whole number of plays, so the next one starts where it left off.
-    prove gain == 60 * sixties
-  } else {
-    // The picture only moves when the slats do.
-    prove gain <= (position + 1) / near - (position + 1) / far <= gain + 1
-  }
-}
-
-// The frame changes when the slats next move, or if the picture moves with them, the time after
-// that.
-spec fn length_to_next_frame(position: Int, near: Distance, far: Distance) -> Int {
-  length = near - position % near
-  if (position + length) % far == 0 { length + near } else { length }
-}
-
-proof fn gains_a_pixel(position: Position, near: Distance, far: Distance) {
-  require near < far, far % near == 0
-
-  claim {
-    later = position + length_to_next_frame(position, near, far)
-    later / near - later / far == position / near - position / far + 1
-  } by {
-    cases near
-  }
-}
-
-// A lap is a whole number of plays.
-proof fn ignores_laps(driven: Int, near: Distance, far: Distance, count: Int) {
-  require 0 <= driven < 2 * road.lap, 1 <= count <= flipbook.max_frames
-
-  claim frame_at(driven % road.lap, near, far, count) == frame_at(driven, near, far, count)
-
-  if driven >= road.lap {
-    // In a lap each fence moves a multiple of 60 pixels, and any number of frames divides 60.
-    prove (driven - road.lap) / near == driven / near - 60 * (road.lap / 60 / near)
-    prove (driven - road.lap) / far == driven / far - 60 * (road.lap / 60 / far)
-    ignores_sixties(driven / near - driven / far, road.lap / 60 / near - road.lap / 60 / far, count)
-  }
 }
