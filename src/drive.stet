@@ -1,6 +1,6 @@
 // All that a file keeps, and how it's written as text. README.md has the form.
 import ./car { Car }
-import ./fence { Fence }
+import ./fence { Fence, full_openness }
 import ./flipbook { Flipbook }
 import ./roadside { Roadside }
 import ./work { Work }
@@ -27,7 +27,8 @@ pub fn Drive.to_text(self) -> Text {
 }
 
 fn fence_text(fence: Fence, is_picked: Bool) -> Text {
-  line = "fence {fence.distance} spacing {fence.spacing} gap {fence.openness}/60 lean {fence.lean} "
+  line = "fence {fence.distance} spacing {fence.spacing} "
+    + "gap {fence.openness}/{full_openness} lean {fence.lean} "
     + "height {fence.height} paint {fence.paint.title()}"
 
   ending = if is_picked { " picked\n" } else { "\n" }

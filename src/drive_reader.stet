@@ -93,11 +93,12 @@ fn Reader.distance(edit self) -> Distance {
 
 fn Reader.gap(edit self) -> fence.Openness {
   @require_word("gap")
-  if @word().strip_suffix("/60") is some(digits) and to_number(digits) is some(sixtieths) {
-    if fence.Openness.of(sixtieths) is some(openness) { return openness }
+  out_of = "/{fence.full_openness}"
+  if @word().strip_suffix(out_of) is some(digits) and to_number(digits) is some(share) {
+    if fence.Openness.of(share) is some(openness) { return openness }
   }
 
-  fail @wrong("the gap has to be from 0/60 to {fence.max_openness}/60")
+  fail @wrong("the gap has to be from 0{out_of} to {fence.max_openness}{out_of}")
 }
 
 // What a fence's own line says of its paint. A picture's frames are on the lines below.

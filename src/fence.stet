@@ -10,6 +10,10 @@ pub const max_height = 500
 pub const max_lean = 100
 pub const max_openness = 50
 
+// A gap is measured in sixtieths of the spacing, so that a half, a third and so on to a sixth are
+// all exact. Saved files spell this number out.
+pub const full_openness = 60
+
 // From the start of one picket to the start of the next.
 pub type Spacing = Int where min_spacing <= it <= max_spacing
 pub type Height = Int where min_height <= it <= max_height
@@ -17,8 +21,7 @@ pub type Height = Int where min_height <= it <= max_height
 // How far a picket's top is ahead of its foot, as a percentage of its height.
 pub type Lean = Int where -max_lean <= it <= max_lean
 
-// The gap's share of the spacing, in sixtieths, so that a half, a third and so on to a sixth are
-// all exact.
+// The gap's share of the spacing, out of `full_openness`.
 pub type Openness = Int where 0 <= it <= max_openness
 
 pub data Fence {
@@ -35,7 +38,7 @@ pub fn Fence.new(distance: Distance) -> Fence {
   Fence { distance, spacing: 4 * distance, height: road.eye_height + 10 * distance }
 }
 
-pub fn Fence.gap(self) -> Int { @spacing * @openness / 60 }
+pub fn Fence.gap(self) -> Int { @spacing * @openness / full_openness }
 
 // The window's columns only meet the fence at every `step` centimeters of its spacing, so anything
 // narrower can slip between all of them at once.

@@ -1,6 +1,9 @@
 // Arithmetic that the proofs in playback.stet lean on. None of it is a rule of the toy.
 part of playback
 
+// In a lap, a fence at this distance moves by this many times `road.frame_cycle` pixels.
+spec fn cycles_in_a_lap(distance: Distance) -> Int { road.lap / road.frame_cycle / distance }
+
 // Wrapping at the start line doesn't change a pixel's place in its group of `count`.
 proof fn counts_pixels(sight: Sight, distance: Distance, count: Int) {
   require 1 <= count <= flipbook.max_frames
@@ -12,16 +15,20 @@ proof fn counts_pixels(sight: Sight, distance: Distance, count: Int) {
     == (sight.along(distance) / distance % count == 0)
 
   laps = (sight.position + sight.column * distance).floor_div(road.lap)
-  sixties = laps * (road.lap / 60 / distance)
-  prove sight.along(distance) / distance == sight.position / distance + sight.column - 60 * sixties
+  cycles = laps * cycles_in_a_lap(distance)
+  prove sight.along(distance) / distance
+    == sight.position / distance + sight.column - road.frame_cycle * cycles
 
-  ignores_sixties(sight.position / distance + sight.column, sixties, count)
+  ignores_cycles(sight.position / distance + sight.column, cycles, count)
 }
 
-proof fn ignores_sixties(number: Int, sixties: Int, count: Int) {
+// Nor do whole cycles, since any number of frames divides one.
+proof fn ignores_cycles(number: Int, cycles: Int, count: Int) {
   require 1 <= count <= flipbook.max_frames
 
-  claim (number - 60 * sixties).floor_mod(count) == number.floor_mod(count) by { cases count }
+  claim (number - road.frame_cycle * cycles).floor_mod(count) == number.floor_mod(count) by {
+    cases count
+  }
 }
 
 proof fn slit_finds_frame(sight: Sight, near: Distance, far: Distance, count: Int) {
@@ -47,10 +54,10 @@ proof fn steps_by_one(position: Position, near: Distance, far: Distance, count: 
 
   gain = position / near - position / far
   if position + 1 == road.lap {
-    sixties = road.lap / 60 / near - road.lap / 60 / far
+    cycles = cycles_in_a_lap(near) - cycles_in_a_lap(far)
 
     // A lap is a whole number of plays, so the next one starts where it left off.
-    prove gain == 60 * sixties
+    prove gain == road.frame_cycle * cycles
   } else {
     // The picture only moves when the slats do.
     prove gain <= (position + 1) / near - (position + 1) / far <= gain + 1
@@ -82,9 +89,12 @@ proof fn ignores_laps(driven: Int, near: Distance, far: Distance, count: Int) {
   claim frame_at(driven % road.lap, near, far, count) == frame_at(driven, near, far, count)
 
   if driven >= road.lap {
-    // In a lap each fence moves a multiple of 60 pixels, and any number of frames divides 60.
-    prove (driven - road.lap) / near == driven / near - 60 * (road.lap / 60 / near)
-    prove (driven - road.lap) / far == driven / far - 60 * (road.lap / 60 / far)
-    ignores_sixties(driven / near - driven / far, road.lap / 60 / near - road.lap / 60 / far, count)
+    prove (driven - road.lap) / near == driven / near - road.frame_cycle * cycles_in_a_lap(near)
+    prove (driven - road.lap) / far == driven / far - road.frame_cycle * cycles_in_a_lap(far)
+    ignores_cycles(
+      driven / near - driven / far,
+      cycles_in_a_lap(near) - cycles_in_a_lap(far),
+      count,
+    )
   }
 }

@@ -4,13 +4,17 @@
 // are in meters, and all other lengths are in centimeters. The window is scaled so that one pixel
 // covers d centimeters of something that's d meters away.
 
-// The length of the loop. Any picture's slats go into it a whole number of times, so that an
-// animation has no seam at the start line.
+// The length of the loop.
 pub const lap = 43_200
+
+// Every number of frames, from one to six, divides this. At any distance a lap is a whole number of
+// groups of this many pixels, so any slats go into it exactly, and no picture skips at the start
+// line.
+pub const frame_cycle = 60
 
 pub const eye_height = 90
 
-// The distances at which a fence can stand. Each divides `lap / 60`.
+// The distances at which a fence can stand. Each divides `lap / frame_cycle`.
 pub const distances: List<Distance> = [3, 4, 5, 6, 8, 9, 10, 12, 15, 16, 18, 20, 24, 30]
 
 pub type Distance = Int where it is 3 | 4 | 5 | 6 | 8 | 9 | 10 | 12 | 15 | 16 | 18 | 20 | 24 | 30

@@ -52,7 +52,7 @@ pub fn fit(near: Distance, far: Distance, frames: Flipbook) -> Pair {
     near: Fence {
       distance: near,
       spacing: frames.size * near,
-      openness: 60 / frames.size,
+      openness: fence.full_openness / frames.size,
       height: height_to_hide(near, far, height),
       paint: :plain(:black),
     },
