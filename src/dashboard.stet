@@ -10,33 +10,37 @@ import ./line
 
 const warning = Style { color: :yellow, bold: true }
 
-const least_line_rows = 2
-const other_rows = 3
+const least_word_rows = 2
+
+type OtherRow = fence_list | settings | key_hints
+
+// On a short screen, the other rows give way to the words in this order.
+const giving_way: List<OtherRow> = [:key_hints, :settings, :fence_list]
 
 // The room that it takes from the window is fixed, so that the view doesn't jump when a message
 // comes or goes. If it needs more, it covers the bottom of the window.
 pub fn show(app: App, screen_columns: Size, screen_rows: Size) {
-  ui.column(height: :fixed(least_line_rows + other_rows), () => {})
+  ui.column(height: :fixed(least_word_rows + giving_way.size), () => {})
 
   words = notice_or_line(app)
-  line_rows = max(tui.wrap([words], screen_columns).size, least_line_rows)
+  rows_needed = max(tui.wrap([words], screen_columns).size, least_word_rows)
+  word_rows = min(rows_needed, screen_rows)
+  shown = giving_way.last_items(screen_rows - word_rows)
 
-  // On a short screen, the other rows give way to the words.
-  spare_rows = screen_rows - line_rows
   ui.overlay(:bottom_left, width: :fill, () => {
-    if spare_rows >= 1 {
+    if shown.has(:fence_list) {
       ui.row(gap: 1, () => {
-        ui.styled_text(fence_tabs(app), wraps: false, width: :fill)
+        ui.styled_text(fence_list(app), wraps: false, width: :fill)
         ui.label(describe_car(app.car))
       })
     }
 
-    if spare_rows >= 2 {
-      ui.label(if app.work.picked_fence() is some(fence) { describe_fence(fence) } else { " " })
+    if shown.has(:settings) {
+      ui.label(if app.work.picked_fence() is some(fence) { settings(fence) } else { " " })
     }
 
-    ui.column(height: :fixed(min(line_rows, screen_rows)), () => ui.styled_text([words]))
-    if spare_rows >= other_rows {
+    ui.column(height: :fixed(word_rows), () => ui.styled_text([words]))
+    if shown.has(:key_hints) {
       hints = if app.is_drawing { help.easel_hints } else { help.road_hints }
       ui.label(hints, style: Style { dim: true })
     }
@@ -52,7 +56,7 @@ fn notice_or_line(app: App) -> Run {
   }
 }
 
-fn fence_tabs(app: App) -> List<Run> {
+fn fence_list(app: App) -> List<Run> {
   if app.work.roadside.fences.is_empty() { return [Run { text: "No fences" }] }
   var runs: List<Run> = [Run { text: "Fences at" }]
   for index, fence in app.work.roadside.fences {
@@ -74,7 +78,7 @@ fn describe_car(car: Car) -> Text {
   "{motion} at {car.position / 100}.{(car.position % 100).zero_pad(2)} m"
 }
 
-fn describe_fence(fence: Fence) -> Text {
+fn settings(fence: Fence) -> Text {
   "spacing {fence.spacing} cm   gap {fence.gap()} cm   lean {fence.lean}%   "
     + "height {fence.height} cm   paint {fence.paint.title()}"
 }
