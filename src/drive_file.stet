@@ -59,10 +59,15 @@ pub fn save(file: DriveFile?, drive: Drive) -> (DriveFile, Text) {
   }
 
   var number = 1
-  while not write_if_unused("drive-{number}.fences", contents) { number += 1 }
-  name = "drive-{number}.fences"
-  (DriveFile { path: "drive-{number}.fences", name, known }, "{news}Saved to {name}.")
+  while not write_if_unused(numbered_path(number), contents) { number += 1 }
+  path = numbered_path(number)
+
+  // Stet begins a path that has data in it with "./", which the user wouldn't write.
+  name: Text = path.display().trim_prefix("./")
+  (DriveFile { path, name, known }, "{news}Saved to {name}.")
 }
+
+fn numbered_path(number: Int) -> Path { "drive-{number}.fences" }
 
 // Whether this run has opened or saved the file, and can't now read those same bytes there.
 pub fn DriveFile.has_changed(self) -> Bool {
