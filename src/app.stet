@@ -4,9 +4,9 @@ import ./change { Change, has_done_its_job, has_playing_slats_picked }
 import ./drive { Drive }
 import ./drive_file { DriveFile }
 import ./history { History, Step }
-import ./last_save { LastSave }
+import ./last_save { LastSave, is_kept }
 import ./notice { Notice }
-import ./quitting { has_scene_replaced_work, is_kept }
+import ./quitting { has_scene_replaced_work }
 import ./roadside { Direction, Roadside }
 import ./work { Work }
 
@@ -19,8 +19,15 @@ pub type App {
   history: History = History(),
   last_save: LastSave,
 }
-  // So once there's a new save, no step has been made since.
+  // No step follows a save that's yet to be made, so a new save leaves them all behind.
   claim every step in @history.steps { step.since_save <= @last_save.number }
+
+  // The fences that q says a scene replaced are still unsaved, and undo can still bring them back.
+  claim every step in @history.steps {
+    if step.replaced_unsaved_fences and step.since_save == @last_save.number {
+      not is_kept(step.before.roadside, @last_save)
+    }
+  }
 
 pub fn App.new(take roadside: Roadside) -> App { App.of(Drive.new(roadside), none) }
 
@@ -54,7 +61,8 @@ pub fn App.apply(edit self, change: Change) {
   claim if @work.roadside == old @work.roadside and @work.pad.frames == old @work.pad.frames {
     @history == old @history
   } else {
-    step = Step { change, before: old @work, since_save: @last_save.number }
+    replaced_unsaved_fences = change is :visit(_) and not is_kept(old @work.roadside, @last_save)
+    step = Step { before: old @work, replaced_unsaved_fences, since_save: @last_save.number }
     @history.steps.value == old @history.steps.value + [Frozen.of(step)]
   }
 
@@ -74,7 +82,8 @@ pub fn App.apply(edit self, change: Change) {
   if change is :slice and @work.pad.frames.size > 1 { @is_drawing = false }
 
   if @work.differs_from(before) {
-    @history.push(Step { change, before, since_save: @last_save.number })
+    replaced_unsaved_fences = change is :visit(_) and @last_save.lacks(before.roadside)
+    @history.push(Step { before, replaced_unsaved_fences, since_save: @last_save.number })
   }
 }
 

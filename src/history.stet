@@ -1,11 +1,10 @@
 // The changes that undo can take back.
-import ./change { Change }
 import ./work { Work }
 
 pub data Step {
-  change: Change,
   before: Work,
-  since_save: Int,  // the `number` of the LastSave when the change was made
+  replaced_unsaved_fences: Bool,  // by going to a scene
+  since_save: Int,                // the `number` of the LastSave when the change was made
 }
 
 // The App is copied at every tick, and the steps are frozen so that they aren't.

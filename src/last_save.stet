@@ -31,3 +31,8 @@ pub fn LastSave.save(edit self, car: Car, work: Work) -> Notice {
 pub fn LastSave.lacks(self, fences: Roadside) -> Bool {
   fences != @work.roadside and not Scene.all.any(scene => scene.roadside() == fences)
 }
+
+// Whether these fences can be had again, from the file or with a scene's key.
+pub spec fn is_kept(roadside: Roadside, last_save: LastSave) -> Bool {
+  roadside == last_save.work.roadside or any scene: Scene { roadside == scene.roadside() }
+}
