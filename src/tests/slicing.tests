@@ -1,9 +1,11 @@
 // What Enter makes of the pair when the frames fit. refusals.tests has those that don't.
+import ../app { App }
 import ../fence { Fence }
 import ../flipbook { Drawing }
 import ../picture { Picture }
 import ../paint { Paint }
 import ../samples { gull_cut_short, gull_in_tune, gull_too_short }
+import ../scene { Scene }
 import ./keys { down, draw_a_dot, left, make_frames, move, park, respace, right, up }
 import ./setups { slats_behind_a_fence, two_frames_sliced }
 import ./toy { Toy, crowd, crowded, fresh_start, screen_after }
@@ -162,4 +164,22 @@ test "slats with a fence between them and their picture aren't a pair, so Enter 
   expect toy.line_after("\r")
     == "Sliced 3 frames onto the fence at 6 m, with slats every 9 cm at 3 m."
   expect toy.press("u").contains("spacing 18 cm   gap 6 cm   lean 0%   height 204 cm   paint black")
+}
+
+test "the example in README.md plays its two bars in turn" {
+  var toy = Toy { app: App.new(Scene.ripples.roadside()), has_color: false }
+  upright_bar = "cb{down.repeat(4)}b"
+  level_bar = "c{up}{up}{left}{left}b{right.repeat(4)}b"
+  expect toy.line_after("dx{upright_bar}\t{level_bar}\r")
+    == "Sliced 2 frames onto the fence at 16 m, with slats every 16 cm at 8 m."
+
+  // The picture is in these rows. A dot is a row tall, and starts halfway down one.
+  var bar_heights = List<Int>()
+  for _ in 0..24 {
+    bar_heights.push(toy.press("").lines()[7..14].count(row => not row.is_blank()))
+    toy.wait(1)
+  }
+
+  bar_heights.dedup()
+  expect bar_heights == [6, 2, 6, 2]
 }
